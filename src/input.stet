@@ -1,0 +1,94 @@
+// The part of the document that has been decoded and not yet read. Its line ends are all LF, and it
+// has only characters that XML allows, so the code that reads it needn't think about either.
+
+import ./decoder { Decoder }
+import ./errors { Position, Problem }
+
+const controls = ascii_set_where(byte => byte < ' ' and byte != '\t' and byte != '\n')
+
+pub type Input {
+  decoder: Decoder = Decoder.new(),
+  pub readonly text: Text = "",
+  pub readonly at: Size = 0,      // How much of the text has been read.
+  start: Position = Position {},  // Where the text begins in the document.
+  follows_return: Bool = false,   // Whether the last character was a CR.
+
+  // What's wrong just after the text. It isn't reported until the reader gets there, or else the
+  // size of the chunks would decide how many events came first.
+  pub readonly problem: Problem? = none,
+}
+
+// After `:stopped`, no more text will come, either at the document's end or because of `problem`.
+pub type Refill = progressed | need_input | stopped
+
+pub fn Input.new() -> Input { Input {} }
+
+pub fn Input.push(edit self, chunk: [u8]) { @decoder.push(chunk) }
+
+pub fn Input.finish(edit self) { @decoder.finish() }
+
+pub fn Input.advance_to(edit self, at: Size) { @at = at }
+
+pub fn Input.position_of(self, at: Size) -> Position { after(@start, @text.bytes[..at]) }
+
+// Drops the text that has been read, and decodes some more. Offsets into the text change.
+pub fn Input.refill(edit self) -> Refill {
+  if @problem is not none { return :stopped }
+  if @at > 0 {
+    @start = @position_of(@at)
+    @text.replace_range(0, @at, "")
+    @at = 0
+  }
+
+  match @decoder.next() {
+    :text(block) => {
+      forbidden = add_normalized(edit @text, block, @follows_return)
+      @problem = forbidden.map(c => :forbidden_character(c))
+      @follows_return = block.ends_with("\r")
+      :progressed
+    }
+    :invalid => {
+      @problem = :invalid_bytes
+      :stopped
+    }
+    :need_input => :need_input
+    :ended => :stopped
+  }
+}
+
+// Adds a block with each CR and CR LF changed to LF. It stops at the first character that XML
+// forbids, and returns that.
+fn add_normalized(edit text: Text, block: Str, follows_return: Bool) -> Char? {
+  (before_ffff, after_ffff) = block.cut_text("\u{ffff}")
+  (allowed, after_fffe) = before_ffff.cut_text("\u{fffe}")
+  var rest = if follows_return { allowed.trim_prefix("\n") } else { allowed }
+  loop {
+    (run, after_control) = rest.cut_in(controls)
+    text.add(run)
+    following = after_control else break
+    if rest[run.size] != '\r' { return Char(rest[run.size]) }
+    text.push('\n')
+    rest = following.trim_prefix("\n")
+  }
+
+  if after_fffe is not none {
+    '\u{fffe}'
+  } else if after_ffff is not none {
+    '\u{ffff}'
+  } else {
+    none
+  }
+}
+
+fn after(start: Position, passed: [u8]) -> Position {
+  (before_last_line, last_line) = passed.cut_last('\n')
+  match last_line {
+    some(line) => Position {
+      line: start.line + 1 + before_last_line.count(byte => byte == '\n'),
+      column: 1 + char_count(line),
+    }
+    none => Position { ..start, column: start.column + char_count(passed) }
+  }
+}
+
+fn char_count(utf8: [u8]) -> Int { utf8.count(byte => (byte & 0xc0) != 0x80) }
