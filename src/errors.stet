@@ -3,13 +3,29 @@
 // Both count from 1. A column counts characters, and not bytes.
 pub data Position { line: Int = 1, column: Int = 1 }
 
-pub type Problem = invalid_bytes | forbidden_character(Char)
+// A problem at an offset in the text that's being read. Lines and columns are only worked out for
+// one that reaches the caller.
+pub data Flaw { problem: Problem, at: Size }
+
+pub type Problem =
+  | invalid_bytes
+  | forbidden_character(Char)
+  | unexpected_end
+  | expected(Text)         // What had to come next, in words.
+  | misplaced_colon(Text)  // The name.
+  | unknown_entity(Text)   // The entity's name.
+  | invalid_character_reference
 
 Problem is Shown {
   fn text(self) -> Text {
     match self {
       :invalid_bytes => "these bytes aren't valid in the document's encoding"
       :forbidden_character(c) => "XML doesn't allow the character U+{Int(c).hex(4).upper_ascii()}"
+      :unexpected_end => "the document ends too soon"
+      :expected(what) => "expected {what}"
+      :misplaced_colon(name) => "the name {name} has a misplaced colon"
+      :unknown_entity(name) => "&{name}; isn't one of XML's five entities"
+      :invalid_character_reference => "this refers to a character that XML doesn't allow"
     }
   }
 }

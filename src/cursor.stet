@@ -1,0 +1,109 @@
+// Reads the small pieces of XML's grammar from text that may stop at any point.
+//
+// A method never guesses. If its answer depends on what follows the text, it fails with
+// `:unexpected_end`, and the caller tries again when there's more. That's what makes the events the
+// same however the input was cut.
+
+import ./errors { Flaw }
+
+const spaces = ascii_set(" \t\n")  // A CR has already become an LF.
+pub const ascii_name_chars = ascii_set_where(byte => is_name_char(Char(byte)))
+
+pub type Cursor { pub readonly text: Str, pub readonly at: Size }
+
+// A name as it's written. The prefix is empty if there's no colon.
+pub data QualifiedName { prefix: Text, local: Text }
+
+QualifiedName is Shown {
+  fn text(self) -> Text {
+    if @prefix.is_empty() { @local } else { "{@prefix}:{@local}" }
+  }
+}
+
+pub fn Cursor.new(text: Str, at: Size = 0) -> Cursor { Cursor { text, at } }
+
+pub fn Cursor.is_at_end(self) -> Bool { @at == @text.size }
+
+pub fn Cursor.peek(self) -> u8 { @text.get(@at) else fail @cut_short() }
+
+// Passes over an ASCII word if it comes next, and says whether it did.
+pub inline fn Cursor.accept(edit self, word: Str) -> Bool {
+  rest = @text.bytes[@at..]
+  if rest.starts_with(word) {
+    @at += word.size
+    return true
+  }
+
+  if rest.size < word.size and word.bytes.starts_with(rest) { fail @cut_short() }
+  false
+}
+
+pub inline fn Cursor.demand(edit self, word: Str) {
+  if not @accept(word) { fail @expected("'{word}'") }
+}
+
+// Passes over white space, and says whether there was any.
+pub fn Cursor.skip_spaces(edit self) -> Bool { not @run_of(spaces).is_empty() }
+
+// These two stop at the end of the text, so the run may continue in the next chunk.
+pub inline fn Cursor.run_of(edit self, set: AsciiSet) -> Str {
+  @read_to(@text.bytes.skip(@at, set))
+}
+
+pub inline fn Cursor.run_until(edit self, set: AsciiSet) -> Str {
+  @read_to(@at + @text.bytes[@at..].find_in_or_end(set))
+}
+
+// Reads a name, which may have colons anywhere.
+pub fn Cursor.name(edit self) -> Str {
+  (first, _) = @text.bytes.decode_char(@at) else fail @cut_short()
+  if not is_name_start(first) { fail @expected("a name") }
+
+  var end = @at
+  loop {
+    end = @text.bytes.skip(end, ascii_name_chars)
+    (next, size) = @text.bytes.decode_char(end) else fail @cut_short()
+    if size == 1 or not is_name_char(next) { return @read_to(end) }
+    end += size
+  }
+}
+
+pub fn Cursor.qualified_name(edit self) -> QualifiedName {
+  start = @at
+  name = @name()
+  (prefix, after_colon) = name.cut(':')
+  local = after_colon else return QualifiedName { prefix: "", local: name }
+  starts_well = local.bytes.decode_char(0) is some((first, _)) and is_name_start(first)
+  if prefix.is_empty() or not starts_well or local.has(':') {
+    fail Flaw { problem: :misplaced_colon(name), at: start }
+  }
+
+  QualifiedName { prefix, local }
+}
+
+pub fn Cursor.expected(self, what: Str) -> Flaw {
+  if @is_at_end() { @cut_short() } else { Flaw { problem: :expected(what), at: @at } }
+}
+
+fn Cursor.cut_short(self) -> Flaw { Flaw { problem: :unexpected_end, at: @text.size } }
+
+inline fn Cursor.read_to(edit self, end: Size) -> Str {
+  passed = @text[@at..end]
+  @at = end
+  passed
+}
+
+// Productions 4 and 4a of XML 1.0.
+fn is_name_start(c: Char) -> Bool {
+  match Int(c) {
+    0x3a | 0x41..=0x5a | 0x5f | 0x61..=0x7a => true
+    0xc0..=0xd6 | 0xd8..=0xf6 | 0xf8..=0x2ff | 0x370..=0x37d | 0x37f..=0x1fff => true
+    0x200c..=0x200d | 0x2070..=0x218f | 0x2c00..=0x2fef | 0x3001..=0xd7ff => true
+    0xf900..=0xfdcf | 0xfdf0..=0xfffd | 0x10000..=0xeffff => true
+    else => false
+  }
+}
+
+fn is_name_char(c: Char) -> Bool {
+  is_name_start(c) or Int(c) is 0x2d | 0x2e | 0x30..=0x39 | 0xb7 | 0x300..=0x36f | 0x203f..=0x2040
+}
