@@ -26,6 +26,12 @@ pub fn Cursor.is_at_end(self) -> Bool { @at == @text.size }
 
 pub fn Cursor.peek(self) -> u8 { @text.get(@at) else fail @cut_short() }
 
+pub fn Cursor.read_char(edit self) -> Char {
+  (c, size) = @text.bytes.decode_char(@at) else fail @cut_short()
+  @at += size
+  c
+}
+
 // Passes over an ASCII word if it comes next, and says whether it did.
 pub inline fn Cursor.accept(edit self, word: Str) -> Bool {
   rest = @text.bytes[@at..]

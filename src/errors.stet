@@ -15,6 +15,7 @@ pub type Problem =
   | misplaced_colon(Text)  // The name.
   | unknown_entity(Text)   // The entity's name.
   | invalid_character_reference
+  | less_than_in_attribute
 
 Problem is Shown {
   fn text(self) -> Text {
@@ -26,6 +27,7 @@ Problem is Shown {
       :misplaced_colon(name) => "the name {name} has a misplaced colon"
       :unknown_entity(name) => "&{name}; isn't one of XML's five entities"
       :invalid_character_reference => "this refers to a character that XML doesn't allow"
+      :less_than_in_attribute => "an attribute's value can't contain '<'"
     }
   }
 }
