@@ -16,6 +16,10 @@ pub type Problem =
   | unknown_entity(Text)   // The entity's name.
   | invalid_character_reference
   | less_than_in_attribute
+  | duplicate_attribute(Text)  // The later one's name, as it's written.
+  | undeclared_prefix(Text)
+  | empty_namespace(Text)  // The prefix.
+  | reserved_namespace
 
 Problem is Shown {
   fn text(self) -> Text {
@@ -28,6 +32,10 @@ Problem is Shown {
       :unknown_entity(name) => "&{name}; isn't one of XML's five entities"
       :invalid_character_reference => "this refers to a character that XML doesn't allow"
       :less_than_in_attribute => "an attribute's value can't contain '<'"
+      :duplicate_attribute(name) => "the attribute {name} has the same name as an earlier one"
+      :undeclared_prefix(prefix) => "the prefix {prefix} isn't declared"
+      :empty_namespace(prefix) => "the prefix {prefix} can't be bound to an empty namespace"
+      :reserved_namespace => "the prefixes xml and xmlns, and their namespaces, are reserved"
     }
   }
 }

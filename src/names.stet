@@ -1,0 +1,49 @@
+// Names whose prefixes have been resolved, and the elements and attributes that have them.
+
+import ./cursor { QualifiedName }
+
+// To recognize a name, use `matches`, since each document chooses its own prefixes. `==` compares
+// the prefix too.
+pub type Name {
+  uri: Frozen<Text>,  // It's shared, or a long one would be copied for each name that uses it.
+  pub readonly prefix: Text,  // It's empty if the name was written without one.
+  pub readonly local: Text,
+}
+
+pub Name is Equal
+
+// A name is shown as it was written.
+pub Name is Shown {
+  fn text(self) -> Text {
+    if @prefix.is_empty() { @local } else { "{@prefix}:{@local}" }
+  }
+}
+
+pub data Attribute { name: Name, value: Text }
+
+// The attributes are in the document's order, and don't include namespace declarations.
+pub data Element { name: Name, attributes: List<Attribute> }
+
+pub fn name_in(take uri: Frozen<Text>, take written: QualifiedName) -> Name {
+  QualifiedName { prefix, local } = take written
+  Name { uri, prefix, local }
+}
+
+// Returns the namespace's URI, or "" for a name that isn't in one.
+pub fn Name.namespace(self) -> Str { @uri.value }
+
+pub fn Name.matches(self, namespace: Str, local: Str) -> Bool {
+  @local == local and @namespace() == namespace
+}
+
+// Returns an attribute's value. The namespace of an attribute without a prefix is "", whatever its
+// element's is.
+pub fn Element.attribute(self, namespace: Str, local: Str) -> Str? {
+  from self
+
+  for attribute in @attributes {
+    if attribute.name.matches(namespace, local) { return attribute.value }
+  }
+
+  none
+}
