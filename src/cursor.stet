@@ -24,7 +24,7 @@ pub fn Cursor.new(text: Str, at: Size = 0) -> Cursor { Cursor { text, at } }
 
 pub fn Cursor.is_at_end(self) -> Bool { @at == @text.size }
 
-pub fn Cursor.peek(self) -> u8 { @text.get(@at) else fail @cut_short() }
+pub fn Cursor.peek(self, ahead: Size = 0) -> u8 { @text.get(@at + ahead) else fail @cut_short() }
 
 pub fn Cursor.read_char(edit self) -> Char {
   (c, size) = @text.bytes.decode_char(@at) else fail @cut_short()

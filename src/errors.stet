@@ -20,6 +20,8 @@ pub type Problem =
   | undeclared_prefix(Text)
   | empty_namespace(Text)  // The prefix.
   | reserved_namespace
+  | text_outside_root
+  | cdata_end_in_text
 
 Problem is Shown {
   fn text(self) -> Text {
@@ -36,6 +38,8 @@ Problem is Shown {
       :undeclared_prefix(prefix) => "the prefix {prefix} isn't declared"
       :empty_namespace(prefix) => "the prefix {prefix} can't be bound to an empty namespace"
       :reserved_namespace => "the prefixes xml and xmlns, and their namespaces, are reserved"
+      :text_outside_root => "there can't be text outside the root element"
+      :cdata_end_in_text => "text can't contain ']]>'"
     }
   }
 }

@@ -1,0 +1,52 @@
+// Runs the grammar over input that arrives in chunks. A step that's cut short changes nothing, and
+// is tried again from its start when more has come.
+
+import ./content { Token, step }
+import ./cursor { Cursor }
+import ./errors { Flaw, Position }
+import ./input { Input }
+
+pub type Scanner { input: Input = Input.new() }
+pub type Scanned = token(Token) | need_input | ended
+
+pub fn Scanner.new() -> Scanner { Scanner {} }
+
+pub fn Scanner.push(edit self, chunk: [u8]) { @input.push(chunk) }
+
+pub fn Scanner.finish(edit self) { @input.finish() }
+
+// An offset in a token or a Flaw is only good until the next call of `next`.
+pub fn Scanner.position_of(self, at: Size) -> Position { @input.position_of(at) }
+
+pub fn Scanner.next(edit self, is_in_root: Bool) -> Scanned {
+  var is_stopped = false
+  loop {
+    if @read_token(is_in_root) is some(token) { return :token(token) }
+    if is_stopped { return @end() }
+    match @input.refill() {
+      :progressed => {}
+      :need_input => return :need_input
+      :stopped => is_stopped = true
+    }
+  }
+}
+
+// Returns none if the text runs out first.
+fn Scanner.read_token(edit self, is_in_root: Bool) -> Token? {
+  loop {
+    var cursor = Cursor.new(@input.text, @input.at)
+    token = step(edit cursor, is_in_root) catch Flaw { problem: :unexpected_end, .. } {
+      return none
+    }
+
+    @input.advance_to(cursor.at)
+    if token is not none { return token }
+  }
+}
+
+fn Scanner.end(self) -> Scanned {
+  at = @input.text.size
+  if @input.problem is some(problem) { fail Flaw { problem, at } }
+  if @input.at < at { fail Flaw { problem: :unexpected_end, at } }
+  :ended
+}

@@ -1,0 +1,52 @@
+// Everything that the scanner can tell so far, with a bar after each token.
+fn Scanner.drain(edit self, is_in_root: Bool = true) -> Text {
+  var seen = ""
+  loop {
+    match @next(is_in_root) {
+      :token(:start_tag(tag)) => seen.add("<{tag.name}>|")
+      :token(:end_tag(tag)) => seen.add("</{tag.name}>|")
+      :token(:text(text)) => seen.add("{text}|")
+      :need_input => return seen
+      :ended => return "{seen}ended"
+    }
+  }
+}
+
+fn Scanner.feed(edit self, chunk: Str) -> Text {
+  @push(chunk)
+  @drain()
+}
+
+test "each token is delivered as soon as its last byte has come" {
+  var scanner = Scanner.new()
+  expect scanner.feed("<a b='>") == ""
+  expect scanner.feed("'>x &lt; y &a") == "<a>|x < y |"
+  expect scanner.feed("mp;]]") == "&|"
+  expect scanner.feed("]") == "]|"
+  expect scanner.feed("z</a") == "]]z|"
+  expect scanner.feed(">") == "</a>|"
+  scanner.finish()
+  expect scanner.drain() == "ended"
+}
+
+test "the text before an error is delivered first" {
+  var scanner = Scanner.new()
+  scanner.push(each("ab]]>", "ab&c;", "ab\u{0}"))
+  expect scanner.next(true) is :token(:text("ab"))
+  expect scanner.next(true) fails Flaw { .. }
+}
+
+test "input can't end partway through a token" {
+  var scanner = Scanner.new()
+  expect scanner.feed(each("<", "<a", "<a b='", "</a", "&amp")) == ""
+  scanner.finish()
+  expect scanner.drain() fails Flaw { problem: :unexpected_end, .. }
+}
+
+test "only white space can be outside the root, and it isn't reported" {
+  var scanner = Scanner.new()
+  scanner.push(" \r\n\t")
+  expect scanner.drain(is_in_root: false) == ""
+  scanner.push(each("x", "&#32;"))
+  expect scanner.drain(is_in_root: false) fails Flaw { problem: :text_outside_root, .. }
+}
