@@ -22,6 +22,11 @@ pub type Problem =
   | reserved_namespace
   | text_outside_root
   | cdata_end_in_text
+  | mismatched_end_tag(Text)  // The name of the element that's open.
+  | unclosed_element(Text)    // The innermost one's name.
+  | end_tag_outside_root
+  | second_root
+  | no_root
 
 Problem is Shown {
   fn text(self) -> Text {
@@ -40,6 +45,11 @@ Problem is Shown {
       :reserved_namespace => "the prefixes xml and xmlns, and their namespaces, are reserved"
       :text_outside_root => "there can't be text outside the root element"
       :cdata_end_in_text => "text can't contain ']]>'"
+      :mismatched_end_tag(name) => "expected the end tag </{name}>"
+      :unclosed_element(name) => "the document ends before </{name}>"
+      :end_tag_outside_root => "this end tag has no element to close"
+      :second_root => "a document can have only one root element"
+      :no_root => "the document has no root element"
     }
   }
 }

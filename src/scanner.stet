@@ -7,7 +7,7 @@ import ./errors { Flaw, Position }
 import ./input { Input }
 
 pub type Scanner { input: Input = Input.new() }
-pub type Scanned = token(Token) | need_input | ended
+pub type Scanned = token(Token) | need_input | ended(Size)  // It holds the end's offset.
 
 pub fn Scanner.new() -> Scanner { Scanner {} }
 
@@ -48,5 +48,5 @@ fn Scanner.end(self) -> Scanned {
   at = @input.text.size
   if @input.problem is some(problem) { fail Flaw { problem, at } }
   if @input.at < at { fail Flaw { problem: :unexpected_end, at } }
-  :ended
+  :ended(at)
 }

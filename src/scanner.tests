@@ -7,7 +7,7 @@ fn Scanner.drain(edit self, is_in_root: Bool = true) -> Text {
       :token(:end_tag(tag)) => seen.add("</{tag.name}>|")
       :token(:text(text)) => seen.add("{text}|")
       :need_input => return seen
-      :ended => return "{seen}ended"
+      :ended(_) => return "{seen}ended"
     }
   }
 }

@@ -1,0 +1,58 @@
+// The elements that are open, and the namespaces that they've declared.
+
+import ./errors { Flaw, Problem }
+import ./names { Element, Name }
+import ./namespaces { outermost_scope, resolve }
+import ./scope { Scope }
+import ./tags { EndTag, StartTag }
+
+pub data OpenElement {
+  name: Name,
+  outer_bindings: Size,  // How many bindings there were before its own.
+}
+
+pub type Elements {
+  pub readonly open: List<OpenElement> = [],  // The root is first.
+  scope: Scope = outermost_scope(),
+  has_root: Bool = false,
+}
+
+pub fn Elements.new() -> Elements { Elements {} }
+
+pub fn Elements.start(edit self, take tag: StartTag) -> Element {
+  if @open.is_empty() and @has_root { fail Flaw { problem: :second_root, at: tag.at } }
+  outer_bindings = @scope.bindings.size
+  element = resolve(edit @scope, tag)
+  @open.push(OpenElement { name: element.name, outer_bindings })
+  @has_root = true
+  element
+}
+
+// An end tag has to be spelled like its start tag. Another prefix for the same namespace won't do.
+pub fn Elements.check_end_tag(self, tag: EndTag) {
+  innermost = @open.last() else fail Flaw { problem: :end_tag_outside_root, at: tag.at }
+  if innermost.name.local != tag.name.local or innermost.name.prefix != tag.name.prefix {
+    fail Flaw { problem: :mismatched_end_tag("{innermost.name}"), at: tag.at }
+  }
+}
+
+// Ends the innermost element, along with its declarations.
+pub fn Elements.end(edit self) -> Name {
+  require not @open.is_empty()
+
+  innermost = @open.pop() else never
+  @scope.truncate(innermost.outer_bindings)
+  innermost.name
+}
+
+// Returns what's wrong with ending the document here, if anything is.
+pub fn Elements.problem_at_end(self) -> Problem? {
+  if @open.last() is some(innermost) { return :unclosed_element("{innermost.name}") }
+  if @has_root { none } else { :no_root }
+}
+
+pub fn Elements.namespace_of(self, prefix: Str) -> Str? {
+  from self
+
+  @scope.bindings[try @scope.find(prefix)].uri.value
+}

@@ -1,0 +1,69 @@
+import xmlpull { Error, Parser, Position }
+import ./helpers { parsed, show }
+
+test "elements nest, and a self-closing one has an end event too" {
+  expect parsed(" <a x='1'>é<b/> <c>&lt;\r\n</c ></a>\n") == "<a x=1>[é]<b></b>[ ]<c>[<\n]</c></a>"
+}
+
+test "a declaration lasts until its element ends" {
+  expect parsed("<a xmlns='u'><b xmlns='v'><c/></b><d xmlns=''/><e/></a>")
+    == "<u|a><v|b><v|c></v|c></v|b><d></d><u|e></u|e></u|a>"
+
+  expect parsed("<a><b xmlns:p='u'/><p:c/></a>")
+    == "<a><b></b>!line 1, column 20: the prefix p isn't declared"
+}
+
+test "attributes clash according to the nearest declarations" {
+  expect parsed("<a xmlns:p='u' xmlns:q='v'><b p:x='1' q:x='2'/>\n<c xmlns:q='u' p:x='' q:x=''/>")
+    == "<a><b u|x=1 v|x=2></b>[\n]"
+      + "!line 2, column 23: the attribute q:x has the same name as an earlier one"
+}
+
+test "an end tag has to be spelled like its start tag" {
+  expect parsed("<a><b></a>") == "<a><b>!line 1, column 7: expected the end tag </b>"
+  expect parsed("<p:a xmlns:p='u' xmlns:q='u'></q:a>")
+    == "<u|a>!line 1, column 30: expected the end tag </p:a>"
+}
+
+test "a document is exactly one element" {
+  expect parsed("") == "!line 1, column 1: the document has no root element"
+  expect parsed("</a>") == "!line 1, column 1: this end tag has no element to close"
+  expect parsed("<a>\r\né") == "<a>[\né]!line 2, column 2: the document ends before </a>"
+  expect parsed("<a/><a/>") == "<a></a>!line 1, column 5: a document can have only one root element"
+  expect parsed("<a/> x")
+    == "<a></a>!line 1, column 6: there can't be text outside the root element"
+  expect parsed("<a/><") == "<a></a>!line 1, column 6: the document ends too soon"
+  expect parsed("<a/>\u{0}") == "<a></a>!line 1, column 5: XML doesn't allow the character U+0000"
+}
+
+test "a document isn't done until the input is finished" {
+  var parser = Parser.new()
+  parser.push("<a/>")
+  expect show(parser.next()) == "<a>" and parser.depth() == 1
+  expect show(parser.next()) == "</a>" and parser.depth() == 0
+  expect parser.next() is :need_input
+  parser.finish()
+  expect parser.next() is :done and parser.next() is :done
+}
+
+test "nothing is read after an error" {
+  var parser = Parser.new()
+  for _ in 0..2 {
+    parser.push("<p:a/><b/>")
+    expect parser.next() fails Error {
+      problem: :undeclared_prefix("p"),
+      position: Position { line: 1, column: 1 },
+    }
+  }
+}
+
+test "a prefix in a value can be looked up" {
+  var parser = Parser.new()
+  parser.push("<a xmlns:p='u'><b xmlns:p='v' xmlns='w'/>")
+  _ = parser.next()
+  _ = parser.next()
+  expect parser.namespace_of("p") == "v" and parser.namespace_of("") == "w"
+  _ = parser.next()
+  expect parser.namespace_of("p") == "u" and parser.namespace_of("") == ""
+  expect parser.namespace_of("q") is none and parser.namespace_of("xml") == xmlpull.xml_namespace
+}

@@ -1,0 +1,73 @@
+import xmlpull { Error, Event, Name, Parser }
+
+// The events up to `:done` or the error, with adjacent text joined.
+pub data Outcome { events: List<Event>, error: Error? }
+
+// Reads a document in chunks of the given sizes, which are used in turn and then again.
+pub fn read_in_chunks(document: [u8], sizes: [Int]) -> Outcome {
+  var parser = Parser.new(), events = List<Event>(), rest = document, chunk_count = 0
+  loop {
+    event = parser.next() catch error { return Outcome { events, error } }
+    match event {
+      :done => return Outcome { events, error: none }
+      :need_input if rest.is_empty() => {
+        expect not parser.is_finished
+        parser.finish()
+      }
+      :need_input => {
+        chunk = rest.first_items(sizes[chunk_count % sizes.size])
+        parser.push(chunk)
+        rest = rest[chunk.size..]
+        chunk_count += 1
+      }
+      else => add_joined(edit events, event)
+    }
+  }
+}
+
+fn add_joined(edit events: List<Event>, take event: Event) {
+  if event is :text(more) {
+    expect not more.is_empty()
+    if edit events.last() is some(:text(text)) {
+      text.add(more)
+      return
+    }
+  }
+
+  events.push(event)
+}
+
+// Reads a document whole, and checks that other ways of cutting it give the same outcome.
+pub fn read_every_way(document: [u8]) -> Outcome {
+  whole = read_in_chunks(document, [document.size])
+  for size in [1, 2, 3, 7] { expect read_in_chunks(document, [size]) == whole }
+  for cut in 0..min(document.size, 200) {
+    expect read_in_chunks(document, [cut, document.size]) == whole
+  }
+
+  whole
+}
+
+// Shows a document's events in the form <uri|a b=1>[text]</uri|a>, and then its error, if any.
+pub fn parsed(document: [u8]) -> Text {
+  outcome = read_every_way(document)
+  shown = outcome.events.map(show).join("")
+  if outcome.error is some(error) { "{shown}!{error}" } else { shown }
+}
+
+pub fn show(event: Event) -> Text {
+  match event {
+    :start(element) => {
+      attributes = element.attributes.map(found => " {expanded(found.name)}={found.value}")
+      "<{expanded(element.name)}{attributes.join("")}>"
+    }
+    :text(text) => "[{text}]"
+    :end(name) => "</{expanded(name)}>"
+    :need_input => "(need input)"
+    :done => "(done)"
+  }
+}
+
+fn expanded(name: Name) -> Text {
+  if name.namespace().is_empty() { name.local } else { "{name.namespace()}|{name.local}" }
+}
