@@ -60,6 +60,17 @@ pub inline fn Cursor.run_until(edit self, set: AsciiSet) -> Str {
   @read_to(@at + @text.bytes[@at..].find_in_or_end(set))
 }
 
+// Reads up to an ASCII word. If that hasn't come, it reads all that can't be the start of it.
+pub fn Cursor.run_before(edit self, word: Str) -> Str {
+  rest = @text.bytes[@at..]
+  if rest.find_bytes(word) is some(offset) { return @read_to(@at + offset) }
+  for size in reverse 1..word.size {
+    if rest.ends_with(word.bytes[..size]) { return @read_to(@text.size - size) }
+  }
+
+  @read_to(@text.size)
+}
+
 // Reads a name, which may have colons anywhere.
 pub fn Cursor.name(edit self) -> Str {
   (first, _) = @text.bytes.decode_char(@at) else fail @cut_short()

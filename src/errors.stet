@@ -27,6 +27,9 @@ pub type Problem =
   | end_tag_outside_root
   | second_root
   | no_root
+  | document_type
+  | double_hyphen_in_comment
+  | misplaced_declaration
 
 Problem is Shown {
   fn text(self) -> Text {
@@ -50,6 +53,9 @@ Problem is Shown {
       :end_tag_outside_root => "this end tag has no element to close"
       :second_root => "a document can have only one root element"
       :no_root => "the document has no root element"
+      :document_type => "document type declarations are refused"
+      :double_hyphen_in_comment => "a comment can't contain '--'"
+      :misplaced_declaration => "'<?xml' can only be at the very start, in lower case"
     }
   }
 }

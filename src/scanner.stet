@@ -1,12 +1,12 @@
 // Runs the grammar over input that arrives in chunks. A step that's cut short changes nothing, and
 // is tried again from its start when more has come.
 
-import ./content { Token, step }
+import ./content { Mode, Token, step }
 import ./cursor { Cursor }
 import ./errors { Flaw, Position }
 import ./input { Input }
 
-pub type Scanner { input: Input = Input.new() }
+pub type Scanner { input: Input = Input.new(), mode: Mode = :content }
 pub type Scanned = token(Token) | need_input | ended(Size)  // It holds the end's offset.
 
 pub fn Scanner.new() -> Scanner { Scanner {} }
@@ -35,7 +35,7 @@ pub fn Scanner.next(edit self, is_in_root: Bool) -> Scanned {
 fn Scanner.read_token(edit self, is_in_root: Bool) -> Token? {
   loop {
     var cursor = Cursor.new(@input.text, @input.at)
-    token = step(edit cursor, is_in_root) catch Flaw { problem: :unexpected_end, .. } {
+    token = step(edit cursor, edit @mode, is_in_root) catch Flaw { problem: :unexpected_end, .. } {
       return none
     }
 
@@ -47,6 +47,6 @@ fn Scanner.read_token(edit self, is_in_root: Bool) -> Token? {
 fn Scanner.end(self) -> Scanned {
   at = @input.text.size
   if @input.problem is some(problem) { fail Flaw { problem, at } }
-  if @input.at < at { fail Flaw { problem: :unexpected_end, at } }
+  if @input.at < at or @mode is :inside(_) { fail Flaw { problem: :unexpected_end, at } }
   :ended(at)
 }
