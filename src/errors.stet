@@ -30,6 +30,7 @@ pub type Problem =
   | document_type
   | double_hyphen_in_comment
   | misplaced_declaration
+  | unsupported_encoding(Text)  // The name that the document gives it.
 
 Problem is Shown {
   fn text(self) -> Text {
@@ -56,6 +57,7 @@ Problem is Shown {
       :document_type => "document type declarations are refused"
       :double_hyphen_in_comment => "a comment can't contain '--'"
       :misplaced_declaration => "'<?xml' can only be at the very start, in lower case"
+      :unsupported_encoding(name) => "the encoding {name} isn't supported"
     }
   }
 }

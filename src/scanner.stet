@@ -3,10 +3,11 @@
 
 import ./content { Mode, Token, step }
 import ./cursor { Cursor }
+import ./declaration { read_declaration }
 import ./errors { Flaw, Position }
 import ./input { Input }
 
-pub type Scanner { input: Input = Input.new(), mode: Mode = :content }
+pub type Scanner { input: Input = Input.new(), mode: Mode = :content, is_at_start: Bool = true }
 pub type Scanned = token(Token) | need_input | ended(Size)  // It holds the end's offset.
 
 pub fn Scanner.new() -> Scanner { Scanner {} }
@@ -34,14 +35,28 @@ pub fn Scanner.next(edit self, is_in_root: Bool) -> Scanned {
 // Returns none if the text runs out first.
 fn Scanner.read_token(edit self, is_in_root: Bool) -> Token? {
   loop {
-    var cursor = Cursor.new(@input.text, @input.at)
-    token = step(edit cursor, edit @mode, is_in_root) catch Flaw { problem: :unexpected_end, .. } {
-      return none
-    }
-
-    @input.advance_to(cursor.at)
+    token = @take_step(is_in_root) catch Flaw { problem: :unexpected_end, .. } { return none }
     if token is not none { return token }
   }
+}
+
+fn Scanner.take_step(edit self, is_in_root: Bool) -> Token? {
+  if @is_at_start { @read_start() }
+  var cursor = Cursor.new(@input.text, @input.at)
+  token = step(edit cursor, edit @mode, is_in_root)
+  @input.advance_to(cursor.at)
+  token
+}
+
+fn Scanner.read_start(edit self) {
+  var cursor = Cursor.new(@input.text, @input.at)
+  encoding = read_declaration(edit cursor)
+  if encoding is some(name) and not name.value.equals_no_case_ascii("UTF-8") {
+    fail Flaw { problem: :unsupported_encoding(name.value), at: name.at }
+  }
+
+  @input.advance_to(cursor.at)
+  @is_at_start = false
 }
 
 fn Scanner.end(self) -> Scanned {

@@ -51,7 +51,7 @@ fn read_attribute(edit cursor: Cursor) -> WrittenAttribute {
 }
 
 // Reads the equals sign and the opening quote, and returns the quote.
-fn open_value(edit cursor: Cursor) -> Str {
+pub fn open_value(edit cursor: Cursor) -> Str {
   _ = cursor.skip_spaces()
   cursor.demand("=")
   _ = cursor.skip_spaces()
