@@ -40,6 +40,7 @@ pub type Parser {
   scanner: Scanner = Scanner.new(),
   elements: Elements = Elements.new(),
   is_self_closing: Bool = false,  // Whether the innermost element's end is the next event.
+  skipped_depth: Size? = none,    // The depth of the element that's being skipped.
   error: Error? = none,
   pub readonly is_finished: Bool = false,
 }
@@ -63,22 +64,42 @@ pub fn Parser.finish(edit self) {
 // Returns the next event. Once it has failed, it always fails with the same error.
 pub fn Parser.next(edit self) -> Event fails Error {
   if @error is some(error) { fail error }
-  @read_event() catch flaw {
+  @read_unskipped_event() catch flaw {
     error = Error { problem: flaw.problem, position: @scanner.position_of(flaw.at) }
     @error = error
     fail error
   }
 }
 
+// Skips the rest of the innermost open element, so that the next event is its end. `next` may ask
+// for more input first, and still fails if what's skipped isn't well formed.
+pub fn Parser.skip(edit self) {
+  require @depth() > 0
+
+  @skipped_depth = @depth()
+}
+
 // Returns how many start events haven't had their end event.
-pub fn Parser.depth(self) -> Size { @elements.open.size }
+pub fn Parser.depth(self) -> Size { @skipped_depth else @elements.open.size }
 
 // Returns what a prefix means in the innermost open element, for a value such as xsi:type="p:T".
 // The prefix "" gives the default namespace, which is "" if there isn't one.
 pub fn Parser.namespace_of(self, prefix: Str) -> Str? {
   from self
 
-  @elements.namespace_of(prefix)
+  @elements.namespace_of(prefix, @depth())
+}
+
+fn Parser.read_unskipped_event(edit self) -> Event {
+  depth = @skipped_depth else return @read_event()
+  loop {
+    event = @read_event()
+    if event is :need_input { return event }
+    if @elements.open.size < depth {
+      @skipped_depth = none
+      return event
+    }
+  }
 }
 
 fn Parser.read_event(edit self) -> Event {

@@ -51,8 +51,13 @@ pub fn Elements.problem_at_end(self) -> Problem? {
   if @has_root { none } else { :no_root }
 }
 
-pub fn Elements.namespace_of(self, prefix: Str) -> Str? {
+// Returns what a prefix means in the element at a depth. The deeper ones are being skipped, so
+// their declarations don't count.
+pub fn Elements.namespace_of(self, prefix: Str, depth: Size) -> Str? {
   from self
 
-  @scope.bindings[try @scope.find(prefix)].uri.value
+  visible = @open.get(depth)?.outer_bindings else @scope.bindings.size
+  var position = try @scope.find(prefix)
+  while position >= visible { position = try @scope.bindings[position].hides }
+  @scope.bindings[position].uri.value
 }
