@@ -27,6 +27,8 @@ pub fn Input.push(edit self, chunk: [u8]) { @decoder.push(chunk) }
 
 pub fn Input.finish(edit self) { @decoder.finish() }
 
+pub fn Input.unread(self) -> [u8] { @text.bytes[@at..] }
+
 pub fn Input.advance_to(edit self, at: Size) { @at = at }
 
 pub fn Input.position_of(self, at: Size) -> Position { after(@start, @text.bytes[..at]) }

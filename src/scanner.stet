@@ -6,8 +6,15 @@ import ./cursor { Cursor }
 import ./declaration { read_declaration }
 import ./errors { Flaw, Position }
 import ./input { Input }
+import ./lookout { Lookout, watch }
 
-pub type Scanner { input: Input = Input.new(), mode: Mode = :content, is_at_start: Bool = true }
+pub type Scanner {
+  input: Input = Input.new(),
+  mode: Mode = :content,
+  is_at_start: Bool = true,
+  lookout: Lookout? = none,  // It's there while a long step waits for the rest of its text.
+}
+
 pub type Scanned = token(Token) | need_input | ended(Size)  // It holds the end's offset.
 
 pub fn Scanner.new() -> Scanner { Scanner {} }
@@ -22,7 +29,11 @@ pub fn Scanner.position_of(self, at: Size) -> Position { @input.position_of(at) 
 pub fn Scanner.next(edit self, is_in_root: Bool) -> Scanned {
   var is_stopped = false
   loop {
-    if @read_token(is_in_root) is some(token) { return :token(token) }
+    // When the input stops, an unfinished step gets a last try, since it may hold an earlier error.
+    if (is_stopped or @is_worth_trying()) and @read_token(is_in_root) is some(token) {
+      return :token(token)
+    }
+
     if is_stopped { return @end() }
     match @input.refill() {
       :progressed => {}
@@ -32,10 +43,20 @@ pub fn Scanner.next(edit self, is_in_root: Bool) -> Scanned {
   }
 }
 
+fn Scanner.is_worth_trying(edit self) -> Bool {
+  edit lookout = @lookout else return true
+  lookout.sees_end(@input.unread())
+}
+
 // Returns none if the text runs out first.
 fn Scanner.read_token(edit self, is_in_root: Bool) -> Token? {
+  @lookout = none
   loop {
-    token = @take_step(is_in_root) catch Flaw { problem: :unexpected_end, .. } { return none }
+    token = @take_step(is_in_root) catch Flaw { problem: :unexpected_end, .. } {
+      @lookout = watch(@input.unread())
+      return none
+    }
+
     if token is not none { return token }
   }
 }

@@ -50,3 +50,45 @@ test "only white space can be outside the root, and it isn't reported" {
   scanner.push(each("x", "&#32;"))
   expect scanner.drain(is_in_root: false) fails Flaw { problem: :text_outside_root, .. }
 }
+
+test "a long token is also delivered as soon as its last byte has come" {
+  long = "0".repeat(40)
+  (written, token) = each(
+    ("<a b='{long}\">' c=\"'>\">", "<a>|"),
+    ("</a{" ".repeat(40)}>", "</a>|"),
+    ("&#{long}65;", "A|"),
+    ("<?p{long} \"?>x", "x|"),
+    ("<?p{long}?>x", "x|"),
+    ("<?xml{" ".repeat(40)}version='1.0'?>x", "x|"),
+  )
+
+  var scanner = Scanner.new()
+  for at in 0..written.size - 1 { expect scanner.feed(written[at..at + 1]) == "" }
+  expect scanner.feed(written[written.size - 1..]) == token
+}
+
+test "a missing quote is noticed at the next tag" {
+  var scanner = Scanner.new()
+  expect scanner.feed("<a b='{"x".repeat(40)}>") == ""
+  expect scanner.feed("text<") fails Flaw { problem: :less_than_in_attribute, .. }
+}
+
+test "an error in a long tag is found even if the tag never ends" {
+  var scanner = Scanner.new()
+  expect scanner.feed("<a{" ".repeat(40)}") == ""
+  scanner.push("=")
+  scanner.finish()
+  expect scanner.drain() fails Flaw { problem: :expected("a name"), at: 42 }
+}
+
+// If each byte made the scanner start again, these would read billions of bytes.
+test "a long token that comes a byte at a time isn't read over and over" {
+  (start, repeated) =
+    each(("<a", "é"), ("<a b='", ">"), ("<a", " b='\"'"), ("&#", "0"), ("<?p", "é"))
+  var scanner = Scanner.new()
+  scanner.push(start)
+  for byte in repeated.repeat(100_000 / repeated.size).bytes {
+    scanner.push([byte])
+    expect scanner.next(true) is :need_input
+  }
+}
