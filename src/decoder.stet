@@ -1,9 +1,29 @@
 // Turns chunks of bytes into blocks of text, wherever the chunks were cut.
 
+import ./encodings { Decoded, Encoding, max_char_size }
+import ./errors { Problem }
+
 // Text is decoded a block at a time, so that a huge chunk isn't held twice.
 const block_size = 64 * 1024
 
+// First bytes that give the encoding away, and how many of them aren't part of the text.
+data Mark { bytes: List<u8>, encoding: Encoding, dropped: Size }
+
+const marks: List<Mark> = [
+  Mark { bytes: [0xef, 0xbb, 0xbf], encoding: :utf8, dropped: 3 },
+  Mark { bytes: [0xfe, 0xff], encoding: :utf16_big, dropped: 2 },
+  Mark { bytes: [0xff, 0xfe], encoding: :utf16_little, dropped: 2 },
+  Mark { bytes: [0, '<'], encoding: :utf16_big, dropped: 0 },
+  Mark { bytes: ['<', 0], encoding: :utf16_little, dropped: 0 },
+]
+
+// Without a mark, UTF-8 is a guess that the XML declaration may correct. Until then each block ends
+// at a ">", so that nothing after the declaration is decoded wrongly.
+type Stage = unread | guessed | settled
+
 pub type Decoder {
+  encoding: Encoding = :utf8,
+  stage: Stage = :unread,
   bytes: List<u8> = [],
   used: Size = 0,  // How many of the bytes have been decoded.
   pub readonly is_finished: Bool = false,
@@ -29,20 +49,52 @@ pub fn Decoder.push(edit self, chunk: [u8]) {
 
 pub fn Decoder.finish(edit self) { @is_finished = true }
 
-// All the text that comes before an invalid byte is returned before `:invalid` is.
-pub fn Decoder.next(edit self) -> Block {
-  block = @bytes[@used..].first_items(block_size)
-  whole = block.trim_partial_char()
-  if whole.is_empty() {
-    return if not @is_finished { :need_input } else if block.is_empty() { :ended } else { :invalid }
+// Settles the encoding, given the name in the XML declaration. Returns the reason if it can't.
+pub fn Decoder.declare(edit self, name: Str) -> Problem? {
+  meanings = encodings.named(name)
+  if meanings.is_empty() { return :unsupported_encoding(name) }
+  if @stage is :settled {
+    return if meanings.has(@encoding) { none } else { :wrong_encoding(name) }
   }
 
-  text = valid_utf8_prefix(whole)
-  @used += text.size
-  if text.is_empty() { :invalid } else { :text(text) }
+  // The declaration was read a byte to a character, so it can't be right that it's in UTF-16.
+  if meanings[0] is :utf16_big | :utf16_little { return :wrong_encoding(name) }
+  @encoding = meanings[0]
+  @stage = :settled
+  none
 }
 
-fn valid_utf8_prefix(bytes: [u8]) -> Str {
-  if bytes.utf8() is some(text) { return text }
-  bytes[..bytes.find_invalid_utf8() else never].utf8() else never
+// Settles the encoding of a document that doesn't name one.
+pub fn Decoder.keep_encoding(edit self) { @stage = :settled }
+
+// All the text that comes before an invalid byte is returned before `:invalid` is.
+pub fn Decoder.next(edit self) -> Block {
+  if @stage is :unread and not @read_mark() { return :need_input }
+
+  var block = @bytes[@used..].first_items(block_size)
+  if @stage is :guessed and block.find('>') is some(end) { block = block[..end + 1] }
+  Decoded { text, size } = take encodings.decode(@encoding, block)
+  @used += size
+  if not text.is_empty() { return :text(text) }
+
+  left = @bytes.size - @used
+  if left < max_char_size and not @is_finished { return :need_input }
+  if left == 0 { :ended } else { :invalid }
+}
+
+// Looks for a mark at the start of the bytes. Returns false if it's too soon to tell.
+fn Decoder.read_mark(edit self) -> Bool {
+  for mark in marks {
+    if @bytes.starts_with(mark.bytes) {
+      @encoding = mark.encoding
+      @used = mark.dropped
+      @stage = :settled
+      return true
+    }
+
+    if mark.bytes.starts_with(@bytes) and not @is_finished { return false }
+  }
+
+  @stage = :guessed
+  true
 }

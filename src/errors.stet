@@ -31,6 +31,7 @@ pub type Problem =
   | double_hyphen_in_comment
   | misplaced_declaration
   | unsupported_encoding(Text)  // The name that the document gives it.
+  | wrong_encoding(Text)        // The same.
 
 Problem is Shown {
   fn text(self) -> Text {
@@ -58,6 +59,7 @@ Problem is Shown {
       :double_hyphen_in_comment => "a comment can't contain '--'"
       :misplaced_declaration => "'<?xml' can only be at the very start, in lower case"
       :unsupported_encoding(name) => "the encoding {name} isn't supported"
+      :wrong_encoding(name) => "the document says that it's in {name}, but it isn't"
     }
   }
 }

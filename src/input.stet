@@ -27,6 +27,10 @@ pub fn Input.push(edit self, chunk: [u8]) { @decoder.push(chunk) }
 
 pub fn Input.finish(edit self) { @decoder.finish() }
 
+pub fn Input.declare_encoding(edit self, name: Str) -> Problem? { @decoder.declare(name) }
+
+pub fn Input.keep_encoding(edit self) { @decoder.keep_encoding() }
+
 pub fn Input.unread(self) -> [u8] { @text.bytes[@at..] }
 
 pub fn Input.advance_to(edit self, at: Size) { @at = at }

@@ -72,12 +72,11 @@ fn Scanner.take_step(edit self, is_in_root: Bool) -> Token? {
 fn Scanner.read_start(edit self) {
   var cursor = Cursor.new(@input.text, @input.at)
   encoding = read_declaration(edit cursor)
-  if encoding is some(name) and not name.value.equals_no_case_ascii("UTF-8") {
-    fail Flaw { problem: :unsupported_encoding(name.value), at: name.at }
-  }
-
   @input.advance_to(cursor.at)
   @is_at_start = false
+
+  name = encoding else return @input.keep_encoding()
+  if @input.declare_encoding(name.value) is some(problem) { fail Flaw { problem, at: name.at } }
 }
 
 fn Scanner.end(self) -> Scanned {

@@ -1,0 +1,65 @@
+import ./helpers { parsed, read_every_way }
+
+fn utf16(text: Str, is_big_endian: Bool) -> List<u8> { bytes_of(text.to_utf16(), is_big_endian) }
+
+fn bytes_of(units: [u16], is_big_endian: Bool) -> List<u8> {
+  var bytes = List<u8>()
+  for unit in units {
+    if is_big_endian { bytes.put_be16(unit) } else { bytes.put_le16(unit) }
+  }
+
+  bytes
+}
+
+fn declaration(encoding: Str) -> Text { "<?xml version='1.0' encoding='{encoding}'?>" }
+
+test "a byte order mark isn't part of the document" {
+  expect parsed("\u{feff}{each("", declaration("UTF-8"))}<a>\u{feff}</a>") == "<a>[\u{feff}]</a>"
+  expect parsed("\u{feff}\u{feff}<a/>")
+    == "!line 1, column 1: there can't be text outside the root element"
+}
+
+test "UTF-16 is read in either byte order" {
+  start = each("\u{feff}", "\u{feff}{declaration("utf-16")}", declaration("UTF-16"))
+  expect parsed(utf16("{start}<é b='㸾'>😀\r\n\u{10ffff}</é>", each(true, false)))
+    == "<é b=㸾>[😀\n\u{10ffff}]</é>"
+}
+
+test "half of a UTF-16 character is refused" {
+  is_big_endian = each(true, false)
+  bad = each(
+    bytes_of([0xd800, 0x41], is_big_endian),
+    bytes_of([0xdc00, 0xdc00], is_big_endian),
+    bytes_of([0xd800], is_big_endian),
+    [0x41],
+  )
+
+  expect parsed(utf16("\u{feff}<a>x", is_big_endian) + bad)
+    == "<a>[x]!line 1, column 5: these bytes aren't valid in the document's encoding"
+}
+
+test "the declaration decides what the bytes after it mean" {
+  body = "\n<a>é</a>"
+  expect parsed(declaration("UTF-8") + body) == "<a>[é]</a>"
+  expect parsed(declaration("ISO-8859-1") + body) == "<a>[Ã©]</a>"
+  expect parsed(concat([declaration("iso-8859-1"), "<a>", [0xe9], "</a>"])) == "<a>[é]</a>"
+  expect parsed(declaration("US-ASCII") + body)
+    == "<a>!line 2, column 4: these bytes aren't valid in the document's encoding"
+}
+
+test "a declaration can't contradict the first bytes" {
+  expect parsed("{declaration("UTF-16")}<a/>")
+    == "!line 1, column 31: the document says that it's in UTF-16, but it isn't"
+
+  expect read_every_way("\u{feff}{declaration("latin1")}<a/>").error?.problem
+    == :wrong_encoding("latin1")
+
+  name = each("UTF-8", "UTF-16LE")
+  expect read_every_way(utf16("\u{feff}{declaration(name)}<a/>", true)).error?.problem
+    == :wrong_encoding(name)
+}
+
+test "part of a mark isn't a document" {
+  bytes: List<u8> = each([0xef], [0xef, 0xbb], [0xfe], [0xff])
+  expect read_every_way(bytes).error?.problem == :invalid_bytes
+}
