@@ -8,13 +8,17 @@ pub module
 
 import ./src/elements { Elements }
 import ./src/errors { Flaw }
+import ./src/limits
 import ./src/names
 import ./src/namespaces
 import ./src/scanner { Scanner }
 
+pub type TagSize = limits.TagSize
+
 pub type Name = names.Name
 pub type Attribute = names.Attribute
 pub type Element = names.Element
+pub type Limits = limits.Limits
 pub type Position = errors.Position
 pub type Problem = errors.Problem
 
@@ -37,15 +41,17 @@ pub Error is Shown {
 }
 
 pub type Parser {
-  scanner: Scanner = Scanner.new(),
-  elements: Elements = Elements.new(),
+  scanner: Scanner,
+  elements: Elements,
   is_self_closing: Bool = false,  // Whether the innermost element's end is the next event.
   skipped_depth: Size? = none,    // The depth of the element that's being skipped.
   error: Error? = none,
   pub readonly is_finished: Bool = false,
 }
 
-pub fn Parser.new() -> Parser { Parser {} }
+pub fn Parser.new(limits: Limits = Limits {}) -> Parser {
+  Parser { scanner: Scanner.new(limits.max_tag_bytes), elements: Elements.new(limits.max_depth) }
+}
 
 // Adds the document's next bytes. A chunk can be any size, and can end anywhere.
 pub fn Parser.push(edit self, chunk: [u8]) {

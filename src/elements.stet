@@ -15,12 +15,15 @@ pub type Elements {
   pub readonly open: List<OpenElement> = [],  // The root is first.
   scope: Scope = outermost_scope(),
   has_root: Bool = false,
+  max_depth: Size,
 }
 
-pub fn Elements.new() -> Elements { Elements {} }
+pub fn Elements.new(max_depth: Size) -> Elements { Elements { max_depth } }
 
 pub fn Elements.start(edit self, take tag: StartTag) -> Element {
   if @open.is_empty() and @has_root { fail Flaw { problem: :second_root, at: tag.at } }
+  if @open.size >= @max_depth { fail Flaw { problem: :too_deep(@max_depth), at: tag.at } }
+
   outer_bindings = @scope.bindings.size
   element = resolve(edit @scope, tag)
   @open.push(OpenElement { name: element.name, outer_bindings })

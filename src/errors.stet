@@ -32,6 +32,8 @@ pub type Problem =
   | misplaced_declaration
   | unsupported_encoding(Text)  // The name that the document gives it.
   | wrong_encoding(Text)        // The same.
+  | tag_too_long(Int)           // The limit.
+  | too_deep(Int)               // The limit.
 
 Problem is Shown {
   fn text(self) -> Text {
@@ -60,6 +62,8 @@ Problem is Shown {
       :misplaced_declaration => "'<?xml' can only be at the very start, in lower case"
       :unsupported_encoding(name) => "the encoding {name} isn't supported"
       :wrong_encoding(name) => "the document says that it's in {name}, but it isn't"
+      :tag_too_long(limit) => "this markup is longer than max_tag_bytes, which is {limit}"
+      :too_deep(limit) => "this element is nested deeper than max_depth, which is {limit}"
     }
   }
 }

@@ -1,6 +1,7 @@
 // The part of the document that has been decoded and not yet read. Its line ends are all LF, and it
 // has only characters that XML allows, so the code that reads it needn't think about either.
 
+import ./cursor { Cursor }
 import ./decoder { Decoder }
 import ./errors { Position, Problem }
 
@@ -32,6 +33,11 @@ pub fn Input.declare_encoding(edit self, name: Str) -> Problem? { @decoder.decla
 pub fn Input.keep_encoding(edit self) { @decoder.keep_encoding() }
 
 pub fn Input.unread(self) -> [u8] { @text.bytes[@at..] }
+
+// The cursor sees at most `max_size` unread bytes, so a limit acts the same however many have come.
+pub fn Input.cursor(self, max_size: Size) -> Cursor {
+  Cursor.new(@text.first_bytes(@at + max_size), @at)
+}
 
 pub fn Input.advance_to(edit self, at: Size) { @at = at }
 

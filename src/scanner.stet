@@ -2,13 +2,14 @@
 // is tried again from its start when more has come.
 
 import ./content { Mode, Token, step }
-import ./cursor { Cursor }
 import ./declaration { read_declaration }
 import ./errors { Flaw, Position }
 import ./input { Input }
+import ./limits { TagSize }
 import ./lookout { Lookout, watch }
 
 pub type Scanner {
+  max_step_size: TagSize,
   input: Input = Input.new(),
   mode: Mode = :content,
   is_at_start: Bool = true,
@@ -17,7 +18,7 @@ pub type Scanner {
 
 pub type Scanned = token(Token) | need_input | ended(Size)  // It holds the end's offset.
 
-pub fn Scanner.new() -> Scanner { Scanner {} }
+pub fn Scanner.new(max_step_size: TagSize) -> Scanner { Scanner { max_step_size } }
 
 pub fn Scanner.push(edit self, chunk: [u8]) { @input.push(chunk) }
 
@@ -44,15 +45,23 @@ pub fn Scanner.next(edit self, is_in_root: Bool) -> Scanned {
 }
 
 fn Scanner.is_worth_trying(edit self) -> Bool {
+  if @is_over_limit() { return true }
   edit lookout = @lookout else return true
   lookout.sees_end(@input.unread())
 }
+
+// Whether a step that's cut short now would have had all the text that it's allowed.
+fn Scanner.is_over_limit(self) -> Bool { @input.unread().size > @max_step_size }
 
 // Returns none if the text runs out first.
 fn Scanner.read_token(edit self, is_in_root: Bool) -> Token? {
   @lookout = none
   loop {
     token = @take_step(is_in_root) catch Flaw { problem: :unexpected_end, .. } {
+      if @is_over_limit() {
+        fail Flaw { problem: :tag_too_long(@max_step_size), at: @input.at }
+      }
+
       @lookout = watch(@input.unread())
       return none
     }
@@ -63,14 +72,14 @@ fn Scanner.read_token(edit self, is_in_root: Bool) -> Token? {
 
 fn Scanner.take_step(edit self, is_in_root: Bool) -> Token? {
   if @is_at_start { @read_start() }
-  var cursor = Cursor.new(@input.text, @input.at)
+  var cursor = @input.cursor(@max_step_size)
   token = step(edit cursor, edit @mode, is_in_root)
   @input.advance_to(cursor.at)
   token
 }
 
 fn Scanner.read_start(edit self) {
-  var cursor = Cursor.new(@input.text, @input.at)
+  var cursor = @input.cursor(@max_step_size)
   encoding = read_declaration(edit cursor)
   @input.advance_to(cursor.at)
   @is_at_start = false

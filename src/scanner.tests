@@ -1,3 +1,7 @@
+import ./limits { Limits }
+
+fn unlimited() -> Scanner { Scanner.new(Limits {}.max_tag_bytes) }
+
 // Everything that the scanner can tell so far, with a bar after each token.
 fn Scanner.drain(edit self, is_in_root: Bool = true) -> Text {
   var seen = ""
@@ -18,7 +22,7 @@ fn Scanner.feed(edit self, chunk: Str) -> Text {
 }
 
 test "each token is delivered as soon as its last byte has come" {
-  var scanner = Scanner.new()
+  var scanner = unlimited()
   expect scanner.feed("<a b='>") == ""
   expect scanner.feed("'>x &lt; y &a") == "<a>|x < y |"
   expect scanner.feed("mp;]]") == "&|"
@@ -30,21 +34,21 @@ test "each token is delivered as soon as its last byte has come" {
 }
 
 test "the text before an error is delivered first" {
-  var scanner = Scanner.new()
+  var scanner = unlimited()
   scanner.push(each("ab]]>", "ab&c;", "ab\u{0}"))
   expect scanner.next(true) is :token(:text("ab"))
   expect scanner.next(true) fails Flaw { .. }
 }
 
 test "input can't end partway through a token" {
-  var scanner = Scanner.new()
+  var scanner = unlimited()
   expect scanner.feed(each("<", "<a", "<a b='", "</a", "&amp")) == ""
   scanner.finish()
   expect scanner.drain() fails Flaw { problem: :unexpected_end, .. }
 }
 
 test "only white space can be outside the root, and it isn't reported" {
-  var scanner = Scanner.new()
+  var scanner = unlimited()
   scanner.push(" \r\n\t")
   expect scanner.drain(is_in_root: false) == ""
   scanner.push(each("x", "&#32;"))
@@ -62,19 +66,19 @@ test "a long token is also delivered as soon as its last byte has come" {
     ("<?xml{" ".repeat(40)}version='1.0'?>x", "x|"),
   )
 
-  var scanner = Scanner.new()
+  var scanner = unlimited()
   for at in 0..written.size - 1 { expect scanner.feed(written[at..at + 1]) == "" }
   expect scanner.feed(written[written.size - 1..]) == token
 }
 
 test "a missing quote is noticed at the next tag" {
-  var scanner = Scanner.new()
+  var scanner = unlimited()
   expect scanner.feed("<a b='{"x".repeat(40)}>") == ""
   expect scanner.feed("text<") fails Flaw { problem: :less_than_in_attribute, .. }
 }
 
 test "an error in a long tag is found even if the tag never ends" {
-  var scanner = Scanner.new()
+  var scanner = unlimited()
   expect scanner.feed("<a{" ".repeat(40)}") == ""
   scanner.push("=")
   scanner.finish()
@@ -85,7 +89,7 @@ test "an error in a long tag is found even if the tag never ends" {
 test "a long token that comes a byte at a time isn't read over and over" {
   (start, repeated) =
     each(("<a", "é"), ("<a b='", ">"), ("<a", " b='\"'"), ("&#", "0"), ("<?p", "é"))
-  var scanner = Scanner.new()
+  var scanner = unlimited()
   scanner.push(start)
   for byte in repeated.repeat(100_000 / repeated.size).bytes {
     scanner.push([byte])

@@ -1,12 +1,17 @@
-import xmlpull { Error, Event, Name, Parser }
+import xmlpull { Error, Event, Limits, Name, Parser }
 
 // The events up to `:done` or the error, with adjacent text joined.
 pub data Outcome { events: List<Event>, error: Error? }
 
 // Reads a document in chunks of the given sizes, which are used in turn and then again. Each
 // element whose local name is `skipped` is skipped.
-pub fn read_in_chunks(document: [u8], sizes: [Int], skipped: Str = "") -> Outcome {
-  var parser = Parser.new(), events = List<Event>(), rest = document, chunk_count = 0
+pub fn read_in_chunks(
+  document: [u8],
+  sizes: [Int],
+  skipped: Str = "",
+  limits: Limits = Limits {},
+) -> Outcome {
+  var parser = Parser.new(limits), events = List<Event>(), rest = document, chunk_count = 0
   loop {
     event = parser.next() catch error { return Outcome { events, error } }
     if event is :start(element) and element.name.local == skipped { parser.skip() }
@@ -40,19 +45,22 @@ fn add_joined(edit events: List<Event>, take event: Event) {
 }
 
 // Reads a document whole, and checks that other ways of cutting it give the same outcome.
-pub fn read_every_way(document: [u8], skipped: Str = "") -> Outcome {
-  whole = read_in_chunks(document, [document.size], skipped)
-  for size in [1, 2, 3, 7] { expect read_in_chunks(document, [size], skipped) == whole }
+pub fn read_every_way(document: [u8], skipped: Str = "", limits: Limits = Limits {}) -> Outcome {
+  whole = read_in_chunks(document, [document.size], skipped, limits)
+  for size in [1, 2, 3, 7] {
+    expect read_in_chunks(document, [size], skipped, limits) == whole
+  }
+
   for cut in 0..min(document.size, 200) {
-    expect read_in_chunks(document, [cut, document.size], skipped) == whole
+    expect read_in_chunks(document, [cut, document.size], skipped, limits) == whole
   }
 
   whole
 }
 
 // Shows a document's events in the form <uri|a b=1>[text]</uri|a>, and then its error, if any.
-pub fn parsed(document: [u8], skipped: Str = "") -> Text {
-  outcome = read_every_way(document, skipped)
+pub fn parsed(document: [u8], skipped: Str = "", limits: Limits = Limits {}) -> Text {
+  outcome = read_every_way(document, skipped, limits)
   shown = outcome.events.map(show).join("")
   if outcome.error is some(error) { "{shown}!{error}" } else { shown }
 }
