@@ -1,0 +1,139 @@
+// Generated documents, most of them well formed or nearly so.
+import sim
+import xmlpull { Limits }
+import ./helpers { read_in_chunks, show }
+import ./model { plain_events }
+
+// There are few of each, so that prefixes often hide one another and attributes often clash.
+const prefixes: List<Text> = ["", "", "p:", "q:"]
+const locals: List<Text> = ["a", "b", "s"]
+
+const attributes: List<Text> = [
+  "x='1'",
+  "y = \"'>\t\r\n&#10;\"",
+  "p:x='&lt;'",
+  "q:x=''",
+  "q:y='€'",
+  "xml:lang='en'",
+  "xmlns='u'",
+  "xmlns='v'",
+  "xmlns=''",
+  "xmlns:p='u'",
+  "xmlns:p='v'",
+  "xmlns:q='u'",
+  "xmlns:q='&#118;'",
+]
+
+const contents: List<Text> = [
+  "x",
+  " ",
+  "\r",
+  "\n",
+  "€😀",
+  "]",
+  "]]",
+  ">",
+  "&amp;",
+  "&#13;",
+  "&#x00000000000000001F600;",
+  "<![CDATA[]]>",
+  "<![CDATA[<&\r]]]>",
+  "<!--<a>- -->",
+  "<?p?>",
+  "<?a_long_target_name '>??>",
+]
+
+const damage: List<Text> = [
+  "",
+  "<",
+  ">",
+  "/",
+  "&",
+  ";",
+  "'",
+  "\"",
+  "=",
+  ":",
+  " ",
+  "-",
+  "--",
+  "?",
+  "!",
+  "]]>",
+  "#",
+  "1",
+  "x",
+  "\u{1}",
+  "\u{ffff}",
+  "<a>",
+  "</a>",
+  "<!DOCTYPE a>",
+  "<![CDATA[",
+  " xmlns:p=''",
+  " r:x=''",
+]
+
+fn pick(choices: [Text]) -> Str { choices[Sim.below(choices.size)] }
+
+fn element(depth: Int, extra: Str = "") -> Text {
+  name = "{pick(prefixes)}{pick(locals)}"
+  var text = "<{name}{extra}"
+  if extra.is_empty() {
+    for _ in 0..Sim.below(4) { text.add(" {pick(attributes)}") }
+  }
+
+  if Sim.below(5) == 4 { return "{text}/>" }
+  text.add(">")
+  for _ in 0..Sim.below(6) {
+    if depth < 3 and Sim.below(3) == 2 {
+      text.add(element(depth + 1))
+    } else {
+      text.add(pick(contents))
+    }
+  }
+
+  "{text}</{name}>"
+}
+
+// Half of them have a character replaced, or something put in.
+fn document() -> Text {
+  text = "{pick(["", "\r\n<!---->"])}{element(0, " xmlns:p='u' xmlns:q='v'")}{pick(["", " <?p?>"])}"
+  if Sim.below(2) == 0 { return text }
+
+  before = text.first_bytes(Sim.below(text.size))
+  var after = text[before.size..]
+  if Sim.below(2) == 1 { _ = after.next_char() }
+  "{before}{pick(damage)}{after}"
+}
+
+// Each run tries many documents, since one takes so little time.
+const documents_per_run = 40
+
+test "the parser agrees with a plain reader" (is_skipping: Bool) {
+  skipped = if is_skipping { "s" } else { "" }
+  for _ in 0..documents_per_run {
+    text = document()
+    outcome = read_in_chunks(text, [1 + Sim.below(50)], skipped)
+    events = if outcome.error is none { some(outcome.events.map(show).join("")) } else { none }
+    expect (text, events) == (text, plain_events(text, skipped))
+  }
+}
+
+test "the events and the error don't depend on the chunks" (is_skipping: Bool, is_limited: Bool) {
+  skipped = if is_skipping { "s" } else { "" }
+  for _ in 0..documents_per_run {
+    text = document()
+    limits = if is_limited { Limits { max_tag_bytes: 16 + Sim.below(40) } } else { Limits {} }
+    whole = read_in_chunks(text, [text.size], skipped, limits)
+    for sizes in [[1, 1, 1], [Sim.below(4), Sim.below(40), 1 + Sim.below(9)]] {
+      expect (text, read_in_chunks(text, sizes, skipped, limits)) == (text, whole)
+    }
+  }
+}
+
+test "nor do they when any byte is damaged" (byte: u8) {
+  start = pick(["", "\u{feff}", "<?xml version='1.0' encoding='latin1'?>"])
+  var bytes = concat([start, document()])
+  bytes[Sim.below(bytes.size)] = byte
+  expect read_in_chunks(bytes, [1 + Sim.below(3)]) == read_in_chunks(bytes, [bytes.size])
+}
