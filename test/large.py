@@ -1,0 +1,78 @@
+#!/usr/bin/env python3
+"""Streams long documents, and ones that are shaped to be slow, through a built program."""
+import os
+import subprocess
+import tempfile
+import time
+
+MB = 1 << 20
+ENTRY = (
+    "<entry xmlns:m='urn:m'><title type='text'>Fish &amp; chips</title>\r\n"
+    "<m:image m:w='10' m:h='20'/><summary>Some text about a café, and no more.</summary></entry>\n"
+).encode()
+
+
+def repeated(start, middle, times, end):
+    yield start
+    for _ in range(times):
+        yield middle
+    yield end
+
+
+def numbered(start, pattern, count, end):
+    yield start
+    for first in range(0, count, 1000):
+        yield b"".join(pattern.replace(b"#", b"%d" % n) for n in range(first, first + 1000))
+    yield end
+
+
+# Each has a name, its chunks and its count of elements. These have to run in flat memory.
+LONG = [
+    ("a feed", repeated(b"<a>", ENTRY * 1000, 1500, b"</a>"), 6_000_001),
+    ("one text", repeated(b"<a>", b"abc &lt;" * 8192, 2000, b"</a>"), 1),
+    ("one CDATA section", repeated(b"<a><![CDATA[", b"ab]]" * 16384, 2000, b"]]></a>"), 1),
+    ("one comment", repeated(b"<!--", b"abc-" * 16384, 2000, b" --><a/>"), 1),
+    ("one instruction", repeated(b"<?p ", b"abc?" * 16384, 2000, b"?><a/>"), 1),
+    ("ever new prefixes", numbered(b"<a>", b"<p#:b xmlns:p#='u#'/>", 2_000_000, b"</a>"), 2_000_001),
+]
+
+# These need memory, but would take minutes if any work were quadratic.
+LONG_URIS = b"<a xmlns:p='%s1' xmlns:q='%s2'>" % (b"u" * 4 * MB, b"u" * 4 * MB)
+AWKWARD = [
+    ("a huge value", repeated(b"<a b='", b">" * 65536, 1000, b"'/>"), 1),
+    ("many attributes", numbered(b"<a", b" xmlns:p#='u#' p#:x=''", 500_000, b"/>"), 1),
+    ("deep nesting", numbered(b"", b"<a xmlns:p#='u'>", 1_000_000, b"</a>" * 1_000_000), 1_000_000),
+    ("long namespaces", repeated(LONG_URIS, b"<p:b p:x='' q:x=''/>" * 1000, 1000, b"</a>"), 1_000_001),
+]
+
+
+def peak_memory(pid):
+    with open(f"/proc/{pid}/status") as status:
+        return next(int(line.split()[1]) * 1024 for line in status if line.startswith("VmHWM"))
+
+
+def run(program, name, chunks, element_count):
+    """Returns the most memory that the program had used before its input ended."""
+    started = time.monotonic()
+    with subprocess.Popen([program], stdin=subprocess.PIPE, stdout=subprocess.PIPE) as child:
+        size = sum(child.stdin.write(chunk) for chunk in chunks)
+        child.stdin.flush()
+        peak = peak_memory(child.pid)
+        output, _ = child.communicate()
+
+    seconds = time.monotonic() - started
+    print(f"{name}: {size // MB} MB in {seconds:.1f} s")
+    assert (child.returncode, output) == (0, b"%d\n" % element_count), name
+    assert seconds < 30, f"{name} took too long"
+    return peak
+
+
+with tempfile.TemporaryDirectory() as folder:
+    program = os.path.join(folder, "count_elements")
+    subprocess.run(["stet", "build", "tests/count_elements.stet", "-o", program], check=True)
+    for case in LONG:
+        peak = run(program, *case)
+        print(f"  with {peak // 1024} KB of memory")
+        assert peak < 20 * MB, f"{case[0]} used too much memory"
+    for case in AWKWARD:
+        run(program, *case)

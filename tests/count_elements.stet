@@ -1,0 +1,21 @@
+// For test/large.py. Counts the elements on standard input, with no limits set.
+import io
+import xmlpull { Parser }
+
+fn main() {
+  var parser = Parser.new(), count = 0
+  loop {
+    match parser.next() {
+      :start(_) => count += 1
+      :text(_) | :end(_) => {}
+      :need_input => if io.read_stdin_chunk() is some(chunk) {
+        parser.push(chunk)
+      } else {
+        parser.finish()
+      }
+      :done => break
+    }
+  }
+
+  Console.print("{count}")
+}
