@@ -17,26 +17,53 @@ pub type Scope {
   innermost: Map<Text, Size> = Map(),  // For each prefix, the position of its last binding.
   uri_numbers: Map<Text, Size> = Map(),
 }
+  // Neither Map is ever out of step with the stack.
+  claim every prefix: Text {
+    is_nearest(@bindings, @bindings.size, prefix, @innermost.get(prefix))
+  }
+  claim every at, binding in @bindings { is_nearest(@bindings, at, binding.prefix, binding.hides) }
+  claim every at, binding in @bindings {
+    binding.uri_number <= at and @uri_numbers.get(binding.uri.value) == binding.uri_number
+  }
+  claim every uri, number in @uri_numbers {
+    number < @bindings.size and @bindings[number].uri.value == uri
+  }
 
-pub fn Scope.new() -> Scope { Scope {} }
+pub fn Scope.new() -> Scope {
+  claim result.bindings.is_empty()
+
+  Scope {}
+}
 
 // Returns the position of the binding that's in force for a prefix.
-pub fn Scope.find(self, prefix: Str) -> Size? { @innermost.get(prefix) }
+pub fn Scope.find(self, prefix: Str) -> Size? {
+  claim is_nearest(@bindings, @bindings.size, prefix, result)
+
+  @innermost.get(prefix)
+}
 
 pub fn Scope.bind(edit self, prefix: Str, uri: Str) {
+  claim @bindings.size == old @bindings.size + 1
+  claim @bindings[..old @bindings.size] == old @bindings
+  claim @bindings.last() is some(added) and added.prefix == prefix and added.uri.value == uri
+
   position = @bindings.size
+  hides = @find(prefix)
   uri_number = @uri_numbers.get_or_insert(uri, position)
-  @bindings.push(Binding { prefix, uri: Frozen.of(copy uri), hides: @find(prefix), uri_number })
+  @bindings.push(Binding { prefix, uri: Frozen.of(copy uri), hides, uri_number })
   @innermost[prefix] = position
 }
 
 // Undoes the latest bindings, until only `size` are left.
 pub fn Scope.truncate(edit self, size: Size) {
+  claim @bindings == (old @bindings).first_items(size)
+
   while @bindings.size > size { @unbind() }
 }
 
 fn Scope.unbind(edit self) {
   require not @bindings.is_empty()
+  claim @bindings == (old @bindings)[..old @bindings.size - 1]
 
   binding = @bindings.pop() else never
   match binding.hides {
@@ -45,4 +72,17 @@ fn Scope.unbind(edit self) {
   }
 
   if binding.uri_number == @bindings.size { @uri_numbers.swap_remove(binding.uri.value) }
+}
+
+// Whether `found` is the position of the prefix's last binding before `end`, or none if it has
+// none.
+pub spec fn is_nearest(bindings: [Binding], end: Int, prefix: Str, found: Size?) -> Bool {
+  require end <= bindings.size
+
+  match found {
+    some(at) => at < end
+      and bindings[at].prefix == prefix
+      and every later in at + 1..end { bindings[later].prefix != prefix }
+    none => every at in 0..end { bindings[at].prefix != prefix }
+  }
 }
