@@ -2,7 +2,7 @@
 
 import ./errors { Flaw, Problem }
 import ./names { Element, Name }
-import ./namespaces { outermost_scope, resolve }
+import ./namespaces { has_base, outermost_scope, resolve }
 import ./scope { Scope }
 import ./tags { EndTag, StartTag }
 
@@ -17,6 +17,8 @@ pub type Elements {
   has_root: Bool = false,
   max_depth: Size,
 }
+  claim has_base(@scope.bindings)
+  claim every element in @open { element.outer_bindings > 0 }
 
 pub fn Elements.new(max_depth: Size) -> Elements { Elements { max_depth } }
 

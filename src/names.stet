@@ -47,3 +47,12 @@ pub fn Element.attribute(self, namespace: Str, local: Str) -> Str? {
 
   none
 }
+
+pub spec fn are_distinct(attributes: [Attribute]) -> Bool {
+  every later in 0..attributes.size {
+    every earlier in 0..later {
+      attributes[earlier].name.local != attributes[later].name.local
+        or attributes[earlier].name.namespace() != attributes[later].name.namespace()
+    }
+  }
+}

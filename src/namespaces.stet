@@ -2,8 +2,8 @@
 
 import ./cursor { QualifiedName }
 import ./errors { Flaw, Problem }
-import ./names { Attribute, Element, name_in }
-import ./scope { Scope }
+import ./names { Attribute, Element, are_distinct, name_in }
+import ./scope { Binding, Scope, is_nearest }
 import ./tags { StartTag, WrittenAttribute }
 
 pub const xml_namespace = "http://www.w3.org/XML/1998/namespace"
@@ -17,6 +17,8 @@ const few_attributes = 8
 
 // Returns the bindings that every document starts with.
 pub fn outermost_scope() -> Scope {
+  claim has_base(result.bindings)
+
   var scope = Scope.new()
   scope.bind("", "")
   scope.bind("xml", xml_namespace)
@@ -26,6 +28,16 @@ pub fn outermost_scope() -> Scope {
 // Adds a tag's declarations to the scope, and then resolves its names, since a declaration also
 // covers the names that come before it in the same tag.
 pub fn resolve(edit scope: Scope, take tag: StartTag) -> Element {
+  proved require has_base(scope.bindings)
+  claim scope.bindings.starts_with(old scope.bindings)
+  claim if succeeds {
+    are_distinct(result.attributes) and is_resolved(result, scope.bindings)
+  }
+
+  claim if succeeds {
+    result.name.prefix == old tag.name.prefix and result.name.local == old tag.name.local
+  }
+
   declare(edit scope, tag.attributes)
   tag.attributes.retain(attribute => declared_prefix(attribute.name) is none)
   binding = scope.bindings[find_binding(scope, tag.name.prefix, tag.at)]
@@ -36,6 +48,8 @@ pub fn resolve(edit scope: Scope, take tag: StartTag) -> Element {
 }
 
 fn declare(edit scope: Scope, attributes: [WrittenAttribute]) {
+  claim scope.bindings.starts_with(old scope.bindings)
+
   outer_count = scope.bindings.size
   for attribute in attributes {
     prefix = declared_prefix(attribute.name) else continue
@@ -62,11 +76,25 @@ fn refusal(prefix: Str, uri: Str) -> Problem? {
 }
 
 fn resolve_attributes(scope: Scope, take written: List<WrittenAttribute>) -> List<Attribute> {
+  proved require has_base(scope.bindings)
+  claim if succeeds { are_distinct(result) }
+  claim if succeeds {
+    every attribute in result { is_attribute_resolved(attribute, scope.bindings) }
+  }
+
   if find_duplicate(scope, written) is some(index) { fail duplicate(written[index]) }
 
   var attributes = List<Attribute>()
   attributes.reserve(written.size)
-  for attribute in take written {
+  for index, attribute in take written {
+    invariant attributes.size == index
+    invariant every at in 0..index {
+      attributes[at].name.local == (old written)[at].name.local
+        and attributes[at].name.prefix == (old written)[at].name.prefix
+        and binding_for(scope, (old written)[at]) is some(position)
+        and attributes[at].name.namespace() == scope.bindings[position].uri.value
+    }
+
     uri = scope.bindings[attribute_binding(scope, attribute)].uri
     attributes.push(Attribute {
       name: name_in(uri, take attribute.name),
@@ -79,9 +107,28 @@ fn resolve_attributes(scope: Scope, take written: List<WrittenAttribute>) -> Lis
 
 // Returns the first attribute that resolves to the same name as an earlier one.
 fn find_duplicate(scope: Scope, attributes: [WrittenAttribute]) -> Size? {
+  proved require has_base(scope.bindings)
+  claim if succeeds and result is some(later) {
+    later < attributes.size
+      and any earlier in 0..later { clash(scope, attributes[earlier], attributes[later]) }
+  }
+
+  claim if succeeds and result is none {
+    every later in 0..attributes.size {
+      every earlier in 0..later { not clash(scope, attributes[earlier], attributes[later]) }
+    }
+  }
+
   if attributes.size < 2 { return none }
   var keys = List<(Size, Str)>()
-  for attribute in attributes {
+  for index, attribute in attributes {
+    invariant keys.size == index
+    invariant every at in 0..index {
+      keys[at].1 == attributes[at].name.local
+        and binding_for(scope, attributes[at]) is some(position)
+        and keys[at].0 == scope.bindings[position].uri_number
+    }
+
     binding = scope.bindings[attribute_binding(scope, attribute)]
     keys.push((binding.uri_number, attribute.name.local))
   }
@@ -90,6 +137,13 @@ fn find_duplicate(scope: Scope, attributes: [WrittenAttribute]) -> Size? {
 }
 
 fn find_repeat(keys: [(Size, Str)]) -> Size? {
+  claim if result is some(later) { later < keys.size and keys[..later].has(keys[later]) }
+  claim if result is none {
+    every later in 0..keys.size {
+      every earlier in 0..later { keys[earlier] != keys[later] }
+    }
+  }
+
   if keys.size <= few_attributes {
     for index, key in keys {
       if keys[..index].has(key) { return index }
@@ -115,4 +169,39 @@ fn find_binding(scope: Scope, prefix: Str, at: Size) -> Size {
 
 fn duplicate(attribute: WrittenAttribute) -> Flaw {
   Flaw { problem: :duplicate_attribute("{attribute.name}"), at: attribute.at }
+}
+
+// The terms that the claims use.
+
+pub spec fn has_base(bindings: [Binding]) -> Bool {
+  bindings.size > no_namespace and bindings[no_namespace].uri.value == ""
+}
+
+// Whether each of an element's names has the namespace of its prefix's nearest binding.
+pub spec fn is_resolved(element: Element, bindings: [Binding]) -> Bool {
+  has_nearest_namespace(element.name, bindings)
+    and every attribute in element.attributes { is_attribute_resolved(attribute, bindings) }
+}
+
+spec fn is_attribute_resolved(attribute: Attribute, bindings: [Binding]) -> Bool {
+  if attribute.name.prefix == "" { return attribute.name.namespace() == "" }
+  has_nearest_namespace(attribute.name, bindings)
+}
+
+spec fn has_nearest_namespace(name: names.Name, bindings: [Binding]) -> Bool {
+  any at in 0..bindings.size {
+    is_nearest(bindings, bindings.size, name.prefix, Size(at))
+      and bindings[at].uri.value == name.namespace()
+  }
+}
+
+spec fn binding_for(scope: Scope, attribute: WrittenAttribute) -> Size? {
+  if attribute.name.prefix == "" { no_namespace } else { scope.find(attribute.name.prefix) }
+}
+
+spec fn clash(scope: Scope, a: WrittenAttribute, b: WrittenAttribute) -> Bool {
+  a.name.local == b.name.local
+    and binding_for(scope, a) is some(first)
+    and binding_for(scope, b) is some(second)
+    and scope.bindings.get(first)?.uri == scope.bindings.get(second)?.uri
 }
