@@ -9,7 +9,7 @@ pub module
 import ./src/elements { Elements }
 import ./src/errors { Flaw }
 import ./src/limits
-import ./src/names
+import ./src/names { are_distinct }
 import ./src/namespaces
 import ./src/scanner { Scanner }
 
@@ -41,37 +41,56 @@ pub Error is Shown {
 }
 
 pub type Parser {
-  scanner: Scanner,
-  elements: Elements,
-  is_self_closing: Bool = false,  // Whether the innermost element's end is the next event.
-  skipped_depth: Size? = none,    // The depth of the element that's being skipped.
+  reader: Reader,
+  skipped_depth: Size? = none,  // The depth of the element that's being skipped.
   error: Error? = none,
   pub readonly is_finished: Bool = false,
 }
+  claim if @skipped_depth is some(depth) { 1 <= depth <= @reader.elements.open.size }
+
+  // No call can clear an error.
+  claim every pub method {
+    if (old self).has_failed() { @has_failed() }
+  }
 
 pub fn Parser.new(limits: Limits = Limits {}) -> Parser {
-  Parser { scanner: Scanner.new(limits.max_tag_bytes), elements: Elements.new(limits.max_depth) }
+  claim result.unclosed().is_empty()
+
+  Parser { reader: Reader.new(limits) }
 }
 
 // Adds the document's next bytes. A chunk can be any size, and can end anywhere.
 pub fn Parser.push(edit self, chunk: [u8]) {
   require not @is_finished
+  claim @unclosed() == (old self).unclosed() and @is_skipping() == (old self).is_skipping()
 
   // Nothing after an error will be read, so it isn't kept.
-  if @error is none { @scanner.push(chunk) }
+  if @error is none { @reader.scanner.push(chunk) }
 }
 
 // Says that there are no more chunks.
 pub fn Parser.finish(edit self) {
+  claim @unclosed() == (old self).unclosed() and @is_skipping() == (old self).is_skipping()
+
   @is_finished = true
-  @scanner.finish()
+  @reader.scanner.finish()
 }
 
 // Returns the next event. Once it has failed, it always fails with the same error.
 pub fn Parser.next(edit self) -> Event fails Error {
+  claim if succeeds { nests(result, (old self).unclosed(), @unclosed()) }
+  claim if fails { @unclosed() == (old self).unclosed() }
+  claim if succeeds and result is :start(element) { are_distinct(element.attributes) }
+  claim if succeeds and (old self).is_skipping() {
+    if @is_skipping() { result is :need_input } else { result is :end(_) }
+  }
+
+  claim fails == @has_failed()
+  claim if (old self).has_failed() { fails }
+
   if @error is some(error) { fail error }
   @read_unskipped_event() catch flaw {
-    error = Error { problem: flaw.problem, position: @scanner.position_of(flaw.at) }
+    error = Error { problem: flaw.problem, position: @reader.scanner.position_of(flaw.at) }
     @error = error
     fail error
   }
@@ -81,34 +100,59 @@ pub fn Parser.next(edit self) -> Event fails Error {
 // for more input first, and still fails if what's skipped isn't well formed.
 pub fn Parser.skip(edit self) {
   require @depth() > 0
+  claim @is_skipping() and @unclosed() == (old self).unclosed()
 
   @skipped_depth = @depth()
 }
 
 // Returns how many start events haven't had their end event.
-pub fn Parser.depth(self) -> Size { @skipped_depth else @elements.open.size }
+pub fn Parser.depth(self) -> Size {
+  claim result == @unclosed().size
+
+  @skipped_depth else @reader.elements.open.size
+}
 
 // Returns what a prefix means in the innermost open element, for a value such as xsi:type="p:T".
 // The prefix "" gives the default namespace, which is "" if there isn't one.
 pub fn Parser.namespace_of(self, prefix: Str) -> Str? {
   from self
 
-  @elements.namespace_of(prefix, @depth())
+  @reader.elements.namespace_of(prefix, @depth())
 }
 
 fn Parser.read_unskipped_event(edit self) -> Event {
-  depth = @skipped_depth else return @read_event()
+  depth = @skipped_depth else return @reader.next()
   loop {
-    event = @read_event()
+    invariant @skipped_depth == depth and depth <= @reader.elements.open.size
+    invariant @unclosed() == (old self).unclosed()
+
+    event = @reader.next()
     if event is :need_input { return event }
-    if @elements.open.size < depth {
+    if @reader.elements.open.size < depth {
       @skipped_depth = none
       return event
     }
   }
 }
 
-fn Parser.read_event(edit self) -> Event {
+// Turns tokens into events. It reads every element, whether or not the caller is skipping it.
+type Reader {
+  scanner: Scanner,
+  elements: Elements,
+  is_self_closing: Bool = false,  // Whether the innermost element's end is the next event.
+}
+  claim if @is_self_closing { not @elements.open.is_empty() and @scanner.mode is :content }
+  claim if @scanner.mode is :inside(:cdata) { not @elements.open.is_empty() }
+
+fn Reader.new(limits: Limits) -> Reader {
+  Reader { scanner: Scanner.new(limits.max_tag_bytes), elements: Elements.new(limits.max_depth) }
+}
+
+fn Reader.next(edit self) -> Event {
+  claim if succeeds { nests(result, old @elements.names(), @elements.names()) }
+  claim if fails { @elements.names() == old @elements.names() }
+  claim if succeeds and result is :start(element) { are_distinct(element.attributes) }
+
   if @is_self_closing {
     @is_self_closing = false
     return :end(@elements.end())
@@ -131,5 +175,28 @@ fn Parser.read_event(edit self) -> Event {
       if @elements.problem_at_end() is some(problem) { fail Flaw { problem, at } }
       :done
     }
+  }
+}
+
+// The terms that the claims use. These are never compiled.
+
+// The names of the start events that haven't had their end event, with the latest last.
+pub spec fn Parser.unclosed(self) -> [Name] {
+  open = @reader.elements.names()
+  open[..@skipped_depth else open.size]
+}
+
+pub spec fn Parser.is_skipping(self) -> Bool { @skipped_depth is not none }
+
+pub spec fn Parser.has_failed(self) -> Bool { @error is not none }
+
+// Whether an event fits the names that were unclosed before it, and leaves the right ones after it.
+pub spec fn nests(event: Event, before: [Name], after: [Name]) -> Bool {
+  match event {
+    :start(element) => after == before + [element.name]
+    :end(name) => before == after + [name]
+    :text(_) => after == before and not before.is_empty()
+    :need_input => after == before
+    :done => after == before and before.is_empty()
   }
 }

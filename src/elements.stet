@@ -1,8 +1,8 @@
 // The elements that are open, and the namespaces that they've declared.
 
 import ./errors { Flaw, Problem }
-import ./names { Element, Name }
-import ./namespaces { has_base, outermost_scope, resolve }
+import ./names { Element, Name, are_distinct }
+import ./namespaces { has_base, is_resolved, outermost_scope, resolve }
 import ./scope { Scope }
 import ./tags { EndTag, StartTag }
 
@@ -23,6 +23,11 @@ pub type Elements {
 pub fn Elements.new(max_depth: Size) -> Elements { Elements { max_depth } }
 
 pub fn Elements.start(edit self, take tag: StartTag) -> Element {
+  claim @names() == if succeeds { old @names() + [result.name] } else { old @names() }
+  claim if succeeds {
+    are_distinct(result.attributes) and is_resolved(result, @scope.bindings)
+  }
+
   if @open.is_empty() and @has_root { fail Flaw { problem: :second_root, at: tag.at } }
   if @open.size >= @max_depth { fail Flaw { problem: :too_deep(@max_depth), at: tag.at } }
 
@@ -35,6 +40,11 @@ pub fn Elements.start(edit self, take tag: StartTag) -> Element {
 
 // An end tag has to be spelled like its start tag. Another prefix for the same namespace won't do.
 pub fn Elements.check_end_tag(self, tag: EndTag) {
+  claim succeeds
+    == (@names().last() is some(name)
+      and name.prefix == tag.name.prefix
+      and name.local == tag.name.local)
+
   innermost = @open.last() else fail Flaw { problem: :end_tag_outside_root, at: tag.at }
   if innermost.name.local != tag.name.local or innermost.name.prefix != tag.name.prefix {
     fail Flaw { problem: :mismatched_end_tag("{innermost.name}"), at: tag.at }
@@ -44,6 +54,7 @@ pub fn Elements.check_end_tag(self, tag: EndTag) {
 // Ends the innermost element, along with its declarations.
 pub fn Elements.end(edit self) -> Name {
   require not @open.is_empty()
+  claim old @names() == @names() + [result]
 
   innermost = @open.pop() else never
   @scope.truncate(innermost.outer_bindings)
@@ -66,3 +77,5 @@ pub fn Elements.namespace_of(self, prefix: Str, depth: Size) -> Str? {
   while position >= visible { position = try @scope.bindings[position].hides }
   @scope.bindings[position].uri.value
 }
+
+pub spec fn Elements.names(self) -> [Name] { @open.map(element => element.name) }

@@ -11,7 +11,7 @@ import ./lookout { Lookout, watch }
 pub type Scanner {
   max_step_size: TagSize,
   input: Input = Input.new(),
-  mode: Mode = :content,
+  pub readonly mode: Mode = :content,
   is_at_start: Bool = true,
   lookout: Lookout? = none,  // It's there while a long step waits for the rest of its text.
 }
@@ -28,6 +28,12 @@ pub fn Scanner.finish(edit self) { @input.finish() }
 pub fn Scanner.position_of(self, at: Size) -> Position { @input.position_of(at) }
 
 pub fn Scanner.next(edit self, is_in_root: Bool) -> Scanned {
+  proved require is_in_root or @mode is not :inside(:cdata)
+  claim is_in_root or @mode is not :inside(:cdata)
+  claim if succeeds and result is :token(token) {
+    if token is :text(_) { is_in_root } else { @mode is :content }
+  }
+
   var is_stopped = false
   loop {
     // When the input stops, an unfinished step gets a last try, since it may hold an earlier error.
