@@ -6,6 +6,9 @@
 
 pub module
 
+// Documents come from outside, so no index, slice or sum may depend on one being well formed.
+must only panic explicitly
+
 import ./src/elements { Elements }
 import ./src/errors { Flaw }
 import ./src/limits

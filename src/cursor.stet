@@ -10,6 +10,7 @@ const spaces = ascii_set(" \t\n")  // A CR has already become an LF.
 pub const ascii_name_chars = ascii_set_where(byte => is_name_char(Char(byte)))
 
 pub type Cursor { pub readonly text: Str, pub readonly at: Size }
+  claim @at <= @text.size and @text.is_boundary(@at)
 
 // A name as it's written. The prefix is empty if there's no colon.
 pub data QualifiedName { prefix: Text, local: Text }
@@ -20,15 +21,20 @@ QualifiedName is Shown {
   }
 }
 
-pub fn Cursor.new(text: Str, at: Size = 0) -> Cursor { Cursor { text, at } }
+pub fn Cursor.new(text: Str, at: Size = 0) -> Cursor {
+  require at <= text.size, text.is_boundary(at)
+
+  Cursor { text, at }
+}
 
 pub fn Cursor.is_at_end(self) -> Bool { @at == @text.size }
 
 pub fn Cursor.peek(self, ahead: Size = 0) -> u8 { @text.get(@at + ahead) else fail @cut_short() }
 
 pub fn Cursor.read_char(edit self) -> Char {
-  (c, size) = @text.bytes.decode_char(@at) else fail @cut_short()
-  @at += size
+  var rest = @text[@at..]
+  c = rest.next_char() else fail @cut_short()
+  @at = @text.size - rest.size
   c
 }
 
@@ -62,10 +68,11 @@ pub inline fn Cursor.run_until(edit self, set: AsciiSet) -> Str {
 
 // Reads up to an ASCII word. If that hasn't come, it reads all that can't be the start of it.
 pub fn Cursor.run_before(edit self, word: Str) -> Str {
-  rest = @text.bytes[@at..]
-  if rest.find_bytes(word) is some(offset) { return @read_to(@at + offset) }
+  rest = @text[@at..]
+  (before, after) = rest.cut_text(word)
+  if after is not none { return @read_to(@at + before.size) }
   for size in reverse 1..word.size {
-    if rest.ends_with(word.bytes[..size]) { return @read_to(@text.size - size) }
+    if rest.strip_suffix(word.first_bytes(size)) is some(run) { return @read_to(@at + run.size) }
   }
 
   @read_to(@text.size)
@@ -80,9 +87,11 @@ pub fn Cursor.name(edit self) -> Str {
   loop {
     end = @text.bytes.skip(end, ascii_name_chars)
     (next, size) = @text.bytes.decode_char(end) else fail @cut_short()
-    if size == 1 or not is_name_char(next) { return @read_to(end) }
+    if size == 1 or not is_name_char(next) { break }
     end += size
   }
+
+  @read_to(end)
 }
 
 pub fn Cursor.qualified_name(edit self) -> QualifiedName {
@@ -104,7 +113,9 @@ pub fn Cursor.expected(self, what: Str) -> Flaw {
 
 fn Cursor.cut_short(self) -> Flaw { Flaw { problem: :unexpected_end, at: @text.size } }
 
-inline fn Cursor.read_to(edit self, end: Size) -> Str {
+fn Cursor.read_to(edit self, end: Size) -> Str {
+  require @at <= end <= @text.size, @text.is_boundary(end)
+
   passed = @text[@at..end]
   @at = end
   passed

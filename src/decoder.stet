@@ -28,6 +28,7 @@ pub type Decoder {
   used: Size = 0,  // How many of the bytes have been decoded.
   pub readonly is_finished: Bool = false,
 }
+  claim @used <= @bytes.size
 
 pub type Block =
   | text(Text)  // It's never empty.

@@ -1,7 +1,7 @@
 // What can be wrong with a document, and where.
 
 // Both count from 1. A column counts characters, and not bytes.
-pub data Position { line: Int = 1, column: Int = 1 }
+pub data Position { line: Size = 1, column: Size = 1 }
 
 // A problem at an offset in the text that's being read. Lines and columns are only worked out for
 // one that reaches the caller.

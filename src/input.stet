@@ -18,6 +18,7 @@ pub type Input {
   // size of the chunks would decide how many events came first.
   pub readonly problem: Problem? = none,
 }
+  claim @at <= @text.size and @text.is_boundary(@at)
 
 // After `:stopped`, no more text will come, either at the document's end or because of `problem`.
 pub type Refill = progressed | need_input | stopped
@@ -39,9 +40,15 @@ pub fn Input.cursor(self, max_size: Size) -> Cursor {
   Cursor.new(@text.first_bytes(@at + max_size), @at)
 }
 
-pub fn Input.advance_to(edit self, at: Size) { @at = at }
+pub fn Input.advance_to(edit self, at: Size) {
+  require at <= @text.size, @text.is_boundary(at)
 
-pub fn Input.position_of(self, at: Size) -> Position { after(@start, @text.bytes[..at]) }
+  @at = at
+}
+
+pub fn Input.position_of(self, at: Size) -> Position {
+  after(@start, @text.bytes.slice(0, at) else panic("an offset is in the text that it came from"))
+}
 
 // Drops the text that has been read, and decodes some more. Offsets into the text change.
 pub fn Input.refill(edit self) -> Refill {
@@ -96,11 +103,15 @@ fn after(start: Position, passed: [u8]) -> Position {
   (before_last_line, last_line) = passed.cut_last('\n')
   match last_line {
     some(line) => Position {
-      line: start.line + 1 + before_last_line.count(byte => byte == '\n'),
+      line: counted(start.line + 1 + before_last_line.count(byte => byte == '\n')),
       column: 1 + char_count(line),
     }
-    none => Position { ..start, column: start.column + char_count(passed) }
+    none => Position { ..start, column: counted(start.column + char_count(passed)) }
   }
 }
 
-fn char_count(utf8: [u8]) -> Int { utf8.count(byte => (byte & 0xc0) != 0x80) }
+fn counted(count: Int) -> Size {
+  Size.of(count) else panic("a document is under 2^56 characters")
+}
+
+fn char_count(utf8: [u8]) -> Size { utf8.count(byte => (byte & 0xc0) != 0x80) }

@@ -13,7 +13,7 @@ const ends_name = ascii_set_where(byte => not ascii_name_chars.has(byte))
 
 type Awaited = name_end | tag_end | quote(u8)
 
-pub type Lookout { awaited: Awaited, searched: Size }
+pub type Lookout { awaited: Awaited, pub readonly searched: Size }
 
 // Returns none if the unfinished text is too short to need one.
 pub fn watch(unfinished: [u8]) -> Lookout? {
@@ -29,6 +29,9 @@ pub fn watch(unfinished: [u8]) -> Lookout? {
 
 // Takes the text that was given to `watch`, and all that has come since.
 pub fn Lookout.sees_end(edit self, text: [u8]) -> Bool {
+  require @searched <= text.size
+  claim @searched <= text.size
+
   while text[@searched..].find_in(if @awaited is :name_end { ends_name } else { special_in_tag })
       is some(offset) {
     byte = text[@searched + offset]

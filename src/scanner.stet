@@ -15,6 +15,7 @@ pub type Scanner {
   is_at_start: Bool = true,
   lookout: Lookout? = none,  // It's there while a long step waits for the rest of its text.
 }
+  claim if @lookout is some(lookout) { lookout.searched <= @input.unread().size }
 
 pub type Scanned = token(Token) | need_input | ended(Size)  // It holds the end's offset.
 
@@ -77,6 +78,8 @@ fn Scanner.read_token(edit self, is_in_root: Bool) -> Token? {
 }
 
 fn Scanner.take_step(edit self, is_in_root: Bool) -> Token? {
+  proved require @lookout is none
+
   if @is_at_start { @read_start() }
   var cursor = @input.cursor(@max_step_size)
   token = step(edit cursor, edit @mode, is_in_root)
@@ -85,6 +88,8 @@ fn Scanner.take_step(edit self, is_in_root: Bool) -> Token? {
 }
 
 fn Scanner.read_start(edit self) {
+  proved require @lookout is none
+
   var cursor = @input.cursor(@max_step_size)
   encoding = read_declaration(edit cursor)
   @input.advance_to(cursor.at)
