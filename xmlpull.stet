@@ -89,6 +89,7 @@ pub fn Parser.next(edit self) -> Event fails Error {
   }
 
   claim fails == @has_failed()
+  claim terminates
   claim if (old self).has_failed() { fails }
 
   if @error is some(error) { fail error }
@@ -128,6 +129,11 @@ fn Parser.read_unskipped_event(edit self) -> Event {
   loop {
     invariant @skipped_depth == depth and depth <= @reader.elements.open.size
     invariant @unclosed() == (old self).unclosed()
+    decreases (
+      @reader.scanner.work_left().0,
+      @reader.scanner.work_left().1,
+      Int(@reader.is_self_closing),
+    )
 
     event = @reader.next()
     if event is :need_input { return event }

@@ -25,6 +25,8 @@ pub table Section | closer: Str {
 
 // Returns none if what it read means nothing to the caller. If it fails, the mode is unchanged.
 pub fn step(edit cursor: Cursor, edit mode: Mode, is_in_root: Bool) -> Token? {
+  claim if succeeds { cursor.at > old cursor.at }
+
   if mode is :inside(section) { return read_section(edit cursor, edit mode, section) }
   if cursor.peek() == '<' { return read_markup(edit cursor, edit mode, is_in_root) }
   if is_in_root { return :text(read_text(edit cursor)) }

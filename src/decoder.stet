@@ -28,7 +28,7 @@ pub type Decoder {
   used: Size = 0,  // How many of the bytes have been decoded.
   pub readonly is_finished: Bool = false,
 }
-  claim @used <= @bytes.size
+  claim @used <= @bytes.size and (@stage is not :unread or @used == 0)
 
 pub type Block =
   | text(Text)  // It's never empty.
@@ -50,6 +50,8 @@ pub fn Decoder.push(edit self, chunk: [u8]) {
 
 pub fn Decoder.finish(edit self) { @is_finished = true }
 
+pub fn Decoder.undecoded(self) -> Size { @bytes.size - @used }
+
 // Settles the encoding, given the name in the XML declaration. Returns the reason if it can't.
 pub fn Decoder.declare(edit self, name: Str) -> Problem? {
   meanings = encodings.named(name)
@@ -70,6 +72,8 @@ pub fn Decoder.keep_encoding(edit self) { @stage = :settled }
 
 // All the text that comes before an invalid byte is returned before `:invalid` is.
 pub fn Decoder.next(edit self) -> Block {
+  claim @undecoded() + Int(result is :text(_)) <= old @undecoded()
+
   if @stage is :unread and not @read_mark() { return :need_input }
 
   var block = @bytes[@used..].first_items(block_size)
@@ -78,9 +82,8 @@ pub fn Decoder.next(edit self) -> Block {
   @used += size
   if not text.is_empty() { return :text(text) }
 
-  left = @bytes.size - @used
-  if left < max_char_size and not @is_finished { return :need_input }
-  if left == 0 { :ended } else { :invalid }
+  if @undecoded() < max_char_size and not @is_finished { return :need_input }
+  if @undecoded() == 0 { :ended } else { :invalid }
 }
 
 // Looks for a mark at the start of the bytes. Returns false if it's too soon to tell.

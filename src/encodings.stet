@@ -23,6 +23,8 @@ pub fn named(name: Str) -> List<Encoding> {
 
 // Stops at the first character that's invalid or cut off.
 pub fn decode(encoding: Encoding, bytes: [u8]) -> Decoded {
+  claim result.size <= bytes.size and (result.size > 0 or result.text.is_empty())
+
   match encoding {
     :utf8 => decode_utf8(bytes.trim_partial_char())
     :ascii => decode_utf8(bytes[..bytes.find_where(byte => byte >= 0x80) else bytes.size])

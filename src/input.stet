@@ -52,6 +52,11 @@ pub fn Input.position_of(self, at: Size) -> Position {
 
 // Drops the text that has been read, and decodes some more. Offsets into the text change.
 pub fn Input.refill(edit self) -> Refill {
+  claim @undecoded() < old @undecoded()
+    or (result is not :progressed
+      and @undecoded() == old @undecoded()
+      and @unread().size == old @unread().size)
+
   if @problem is not none { return :stopped }
   if @at > 0 {
     @start = @position_of(@at)
@@ -115,3 +120,5 @@ fn counted(count: Int) -> Size {
 }
 
 fn char_count(utf8: [u8]) -> Size { utf8.count(byte => (byte & 0xc0) != 0x80) }
+
+pub spec fn Input.undecoded(self) -> Int { @decoder.undecoded() }

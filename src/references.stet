@@ -8,6 +8,8 @@ const hex_digits = ascii_set("0123456789abcdefABCDEF")
 
 // Reads from "&" to ";", and returns the character that this stands for.
 pub fn read_reference(edit cursor: Cursor) -> Char {
+  claim if succeeds { cursor.at > old cursor.at }
+
   start = cursor.at
   cursor.demand("&")
   if cursor.accept("#") {

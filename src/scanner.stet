@@ -35,8 +35,13 @@ pub fn Scanner.next(edit self, is_in_root: Bool) -> Scanned {
     if token is :text(_) { is_in_root } else { @mode is :content }
   }
 
+  claim if succeeds and result is :token(_) { @work_left() < old @work_left() }
+
   var is_stopped = false
   loop {
+    invariant @work_left() <= old @work_left()
+    decreases (@input.undecoded(), Int(not is_stopped))
+
     // When the input stops, an unfinished step gets a last try, since it may hold an earlier error.
     if (is_stopped or @is_worth_trying()) and @read_token(is_in_root) is some(token) {
       return :token(token)
@@ -62,8 +67,13 @@ fn Scanner.is_over_limit(self) -> Bool { @input.unread().size > @max_step_size }
 
 // Returns none if the text runs out first.
 fn Scanner.read_token(edit self, is_in_root: Bool) -> Token? {
+  claim @input.undecoded() == old @input.undecoded()
+  claim @input.unread().size + Int(succeeds and result is not none) <= old @input.unread().size
+
   @lookout = none
   loop {
+    decreases @input.unread().size
+
     token = @take_step(is_in_root) catch Flaw { problem: :unexpected_end, .. } {
       if @is_over_limit() {
         fail Flaw { problem: :tag_too_long(@max_step_size), at: @input.at }
@@ -79,6 +89,8 @@ fn Scanner.read_token(edit self, is_in_root: Bool) -> Token? {
 
 fn Scanner.take_step(edit self, is_in_root: Bool) -> Token? {
   proved require @lookout is none
+  claim @input.undecoded() == old @input.undecoded()
+  claim @input.unread().size + Int(succeeds) <= old @input.unread().size
 
   if @is_at_start { @read_start() }
   var cursor = @input.cursor(@max_step_size)
@@ -105,3 +117,6 @@ fn Scanner.end(self) -> Scanned {
   if @input.at < at or @mode is :inside(_) { fail Flaw { problem: :unexpected_end, at } }
   :ended(at)
 }
+
+// Decoding makes the first number smaller, and reading the second.
+pub spec fn Scanner.work_left(self) -> (Int, Int) { (@input.undecoded(), @input.unread().size) }

@@ -18,11 +18,16 @@ pub data WrittenAttribute { name: QualifiedName, value: Text, at: Size }
 pub data EndTag { name: QualifiedName, at: Size }
 
 pub fn read_start_tag(edit cursor: Cursor) -> StartTag {
+  claim if succeeds { cursor.at > old cursor.at }
+
   at = cursor.at
   cursor.demand("<")
   name = cursor.qualified_name()
   var attributes = List<WrittenAttribute>()
   loop {
+    invariant cursor.at > at
+    decreases cursor.text.size - cursor.at
+
     has_space = cursor.skip_spaces()
     if cursor.peek() is '/' | '>' { break }
     if not has_space { fail cursor.expected("a space or the end of the tag") }
@@ -44,6 +49,8 @@ pub fn read_end_tag(edit cursor: Cursor) -> EndTag {
 }
 
 fn read_attribute(edit cursor: Cursor) -> WrittenAttribute {
+  claim if succeeds { cursor.at > old cursor.at }
+
   at = cursor.at
   name = cursor.qualified_name()
   quote = open_value(edit cursor)
@@ -62,6 +69,8 @@ pub fn open_value(edit cursor: Cursor) -> Str {
 
 // A tab or a line end becomes a space, unless it's written as a reference (XML 1.0, 3.3.3).
 fn read_value(edit cursor: Cursor, quote: Str) -> Text {
+  claim if succeeds { cursor.at >= old cursor.at }
+
   var value = ""
   loop {
     value.add(cursor.run_until(special_in_value))
