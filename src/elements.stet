@@ -28,6 +28,13 @@ pub fn Elements.start(edit self, take tag: StartTag) -> Element {
     are_distinct(result.attributes) and is_resolved(result, @scope.bindings)
   }
 
+  // Between them, this and the claim on `end` say that an element's declarations end with it.
+  claim if succeeds {
+    @open.starts_with(old @open)
+      and @scope.bindings.starts_with(old @scope.bindings)
+      and @open.last()?.outer_bindings == old @scope.bindings.size
+  }
+
   if @open.is_empty() and @has_root { fail Flaw { problem: :second_root, at: tag.at } }
   if @open.size >= @max_depth { fail Flaw { problem: :too_deep(@max_depth), at: tag.at } }
 
@@ -55,6 +62,8 @@ pub fn Elements.check_end_tag(self, tag: EndTag) {
 pub fn Elements.end(edit self) -> Name {
   require not @open.is_empty()
   claim old @names() == @names() + [result]
+  claim @open == (old @open)[..@open.size]
+  claim @scope.bindings == (old @scope.bindings).first_items((old @open)[@open.size].outer_bindings)
 
   innermost = @open.pop() else never
   @scope.truncate(innermost.outer_bindings)
