@@ -4,6 +4,7 @@
 - Does a skipped element still get its end event? Here it does. Otherwise its start event would stay unclosed, and the next end event wouldn't match it.
 - Is a skipped element still checked? Here it is, so skipping never changes whether a document is accepted.
 - Should comments and processing instructions be events? SPEC.md doesn't list them, so they're checked and dropped.
+- Which encodings are needed? It reads the two that XML requires, and ISO-8859-1 and US-ASCII. A document that declares another, such as windows-1252, is refused rather than guessed at.
 
 ## Rules that must always hold
 1. Every end event matches the latest start event that's still unclosed.
@@ -11,7 +12,21 @@
 3. Once I join adjacent text, I get the same events and the same error however I cut the input.
 4. A prefix means what the nearest enclosing declaration says.
 5. I'm only told that a document is done if all of it was well formed, even the parts that I skipped. One with a document type declaration is refused, and I'm told where.
-6. No input crashes or hangs my program, and a longer document doesn't need more memory.
+6. No input crashes or hangs my program, and memory depends on my longest tag and deepest nesting, not on the document's length.
 
 ## Other rules
 - "Well formed" means XML 1.0 (fifth edition) with Namespaces in XML 1.0.
+- A document that says it's version 1.1, or any other 1.x, is read as 1.0.
+- The only entities are `lt`, `gt`, `amp`, `quot` and `apos`. Any other, such as `&nbsp;`, is an error.
+- CR and CR LF become LF. In an attribute's value, a tab or a line end becomes a space. A character that's written as a reference is kept as it is.
+- White space inside the root is text. Outside it, it isn't reported.
+- A self-closing tag gives a start event and an end event.
+- An end tag has to use the same prefix as its start tag, even if another means the same.
+- Namespace declarations aren't listed among an element's attributes. Namespaces are compared exactly, and aren't checked for being URIs.
+- `==` on names compares their prefixes too.
+- An event is available as soon as its last byte has been pushed. Only a `]` or `]]` at the end of text waits, since it may start `]]>`.
+- The events before an error, including text, are delivered before it.
+- Lines and columns count from 1. A column counts characters, and a byte order mark isn't one.
+- An error about an attribute's name is located at that attribute, and one about an element at its `<`. A document that ends too soon has its error at its end.
+- `<!doctype` in lower case is also reported as a document type, since that's how an error page starts.
+- A document without a byte order mark or a declared encoding is UTF-8, unless it starts with a `<` in UTF-16. A declaration that contradicts the first bytes is an error.
