@@ -16,12 +16,11 @@ import ./src/names { are_distinct }
 import ./src/namespaces
 import ./src/scanner { Scanner }
 
-pub type TagSize = limits.TagSize
-
 pub type Name = names.Name
 pub type Attribute = names.Attribute
 pub type Element = names.Element
 pub type Limits = limits.Limits
+pub type TagSize = limits.TagSize
 pub type Position = errors.Position
 pub type Problem = errors.Problem
 
@@ -84,6 +83,7 @@ pub fn Parser.next(edit self) -> Event fails Error {
   claim if succeeds { nests(result, (old self).unclosed(), @unclosed()) }
   claim if fails { @unclosed() == (old self).unclosed() }
   claim if succeeds and result is :start(element) { are_distinct(element.attributes) }
+  claim if succeeds and result is :start(element) { @reader.elements.resolves(element) }
   claim if succeeds and (old self).is_skipping() {
     if @is_skipping() { result is :need_input } else { result is :end(_) }
   }
@@ -161,6 +161,7 @@ fn Reader.next(edit self) -> Event {
   claim if succeeds { nests(result, old @elements.names(), @elements.names()) }
   claim if fails { @elements.names() == old @elements.names() }
   claim if succeeds and result is :start(element) { are_distinct(element.attributes) }
+  claim if succeeds and result is :start(element) { @elements.resolves(element) }
 
   if @is_self_closing {
     @is_self_closing = false

@@ -24,9 +24,7 @@ pub fn Elements.new(max_depth: Size) -> Elements { Elements { max_depth } }
 
 pub fn Elements.start(edit self, take tag: StartTag) -> Element {
   claim @names() == if succeeds { old @names() + [result.name] } else { old @names() }
-  claim if succeeds {
-    are_distinct(result.attributes) and is_resolved(result, @scope.bindings)
-  }
+  claim if succeeds { are_distinct(result.attributes) and @resolves(result) }
 
   // Between them, this and the claim on `end` say that an element's declarations end with it.
   claim if succeeds {
@@ -88,3 +86,8 @@ pub fn Elements.namespace_of(self, prefix: Str, depth: Size) -> Str? {
 }
 
 pub spec fn Elements.names(self) -> [Name] { @open.map(element => element.name) }
+
+// Whether each of an element's names has the namespace that its prefix means now.
+pub spec fn Elements.resolves(self, element: Element) -> Bool {
+  is_resolved(element, @scope.bindings)
+}
