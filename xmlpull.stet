@@ -50,9 +50,9 @@ pub type Parser {
 }
   claim if @skipped_depth is some(depth) { 1 <= depth <= @reader.elements.open.size }
 
-  // No call can clear an error.
+  // No call can clear an error, or change it.
   claim every pub method {
-    if (old self).has_failed() { @has_failed() }
+    if (old self).failure() is some(error) { @failure() == error }
   }
 
 pub fn Parser.new(limits: Limits = Limits {}) -> Parser {
@@ -88,9 +88,9 @@ pub fn Parser.next(edit self) -> Event fails Error {
     if @is_skipping() { result is :need_input } else { result is :end(_) }
   }
 
-  claim fails == @has_failed()
+  claim if fails error { @failure() == error } else { @failure() is none }
+  claim if (old self).failure() is some(first) { fails error and error == first }
   claim terminates
-  claim if (old self).has_failed() { fails }
 
   if @error is some(error) { fail error }
   @read_unskipped_event() catch flaw {
@@ -198,7 +198,8 @@ pub spec fn Parser.unclosed(self) -> [Name] {
 
 pub spec fn Parser.is_skipping(self) -> Bool { @skipped_depth is not none }
 
-pub spec fn Parser.has_failed(self) -> Bool { @error is not none }
+// The error that `next` has failed with, if it has.
+pub spec fn Parser.failure(self) -> Error? { @error }
 
 // Whether an event fits the names that were unclosed before it, and leaves the right ones after it.
 pub spec fn nests(event: Event, before: [Name], after: [Name]) -> Bool {

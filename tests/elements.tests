@@ -57,6 +57,20 @@ test "nothing is read after an error" {
   }
 }
 
+test "an error is repeated exactly, whatever is called after it" {
+  var parser = Parser.new()
+  parser.push("<a>\n é</b>")
+  for _ in 0..2 { _ = parser.next() }
+  error = Error { problem: :mismatched_end_tag("a"), position: Position { line: 2, column: 3 } }
+  expect parser.next() fails error
+  parser.push("\n</a>")
+  expect parser.next() fails error
+  parser.skip()
+  expect parser.next() fails error
+  parser.finish()
+  expect parser.next() fails error
+}
+
 test "a prefix in a value can be looked up" {
   var parser = Parser.new()
   parser.push("<a xmlns:p='u'><b xmlns:p='v' xmlns='w'/>")
