@@ -17,8 +17,15 @@ pub type Input {
   // What's wrong just after the text. It isn't reported until the reader gets there, or else the
   // size of the chunks would decide how many events came first.
   pub readonly problem: Problem? = none,
+
+  // The document's text before `text`. Only proofs have it, so it takes no memory.
+  pub readonly dropped: ProofOnly<List<u8>> = proof_only([]),
 }
   claim @at <= @text.size and @text.is_boundary(@at)
+  claim is_position_after(@start, @dropped)
+
+  // Text is only ever added at the end.
+  claim every pub method { (old self).so_far().is_prefix_of(@so_far()) }
 
 // After `:stopped`, no more text will come, either at the document's end or because of `problem`.
 pub type Refill = progressed | need_input | stopped
@@ -47,6 +54,9 @@ pub fn Input.advance_to(edit self, at: Size) {
 }
 
 pub fn Input.position_of(self, at: Size) -> Position {
+  claim at <= @text.size and is_position_after(result, @dropped + @text.bytes[..at])
+
+  proof if at <= @text.size { columns_join(1, @dropped, @text.bytes[..at]) }
   after(@start, @text.bytes.slice(0, at) else panic("an offset is in the text that it came from"))
 }
 
@@ -60,6 +70,7 @@ pub fn Input.refill(edit self) -> Refill {
   if @problem is not none { return :stopped }
   if @at > 0 {
     @start = @position_of(@at)
+    @dropped = proof_only(@dropped + @text.bytes[..@at])
     @text.replace_range(0, @at, "")
     @at = 0
   }
@@ -83,6 +94,8 @@ pub fn Input.refill(edit self) -> Refill {
 // Adds a block with each CR and CR LF changed to LF. It stops at the first character that XML
 // forbids, and returns that.
 fn add_normalized(edit text: Text, block: Str, follows_return: Bool) -> Char? {
+  claim text.bytes.starts_with((old text).bytes)
+
   (before_ffff, after_ffff) = block.cut_text("\u{ffff}")
   (allowed, after_fffe) = before_ffff.cut_text("\u{fffe}")
   var rest = if follows_return { allowed.trim_prefix("\n") } else { allowed }
@@ -105,7 +118,15 @@ fn add_normalized(edit text: Text, block: Str, follows_return: Bool) -> Char? {
 }
 
 fn after(start: Position, passed: [u8]) -> Position {
+  claim result.line == line_after(start.line, passed)
+  claim result.column == column_after(start.column, passed)
+
   (before_last_line, last_line) = passed.cut_last('\n')
+  proof column_in_last_line(
+    start.column,
+    passed,
+    if last_line is none { 0 } else { before_last_line.size + 1 },
+  )
   match last_line {
     some(line) => Position {
       line: counted(start.line + 1 + before_last_line.count(byte => byte == '\n')),
@@ -120,5 +141,34 @@ fn counted(count: Int) -> Size {
 }
 
 fn char_count(utf8: [u8]) -> Size { utf8.count(byte => (byte & 0xc0) != 0x80) }
+
+// The terms that the claims use.
+
+// All of the document's text that has been decoded.
+pub spec fn Input.so_far(self) -> [u8] { @dropped + @text.bytes }
+
+// Whether a position is the one that follows this much of a document.
+pub spec fn is_position_after(position: Position, text: [u8]) -> Bool {
+  position.line == line_after(1, text) and position.column == column_after(1, text)
+}
+
+spec fn line_after(line: Int, text: [u8]) -> Int { line + text.count(byte => byte == '\n') }
+
+// An LF goes back to the first column, and each other character's first byte goes on by one.
+spec fn column_after(column: Int, text: [u8]) -> Int {
+  last = text.last() else return column
+  if last == '\n' { return 1 }
+  column_after(column, text[..text.size - 1]) + Int(not 0x80 <= last <= 0xbf)
+}
+
+proof fn columns_join(column: Int, first: [u8], second: [u8]) {
+  claim column_after(column, first + second) == column_after(column_after(column, first), second)
+}
+
+proof fn column_in_last_line(column: Int, text: [u8], from: Int) {
+  require 0 <= from <= text.size, every at in from..text.size { text[at] != '\n' }
+  claim column_after(column, text)
+    == column_after(column, text[..from]) + text[from..].count(byte => (byte & 0xc0) != 0x80)
+}
 
 pub spec fn Input.undecoded(self) -> Int { @decoder.undecoded() }
