@@ -25,6 +25,7 @@ pub fn Elements.new(max_depth: Size) -> Elements { Elements { max_depth } }
 pub fn Elements.start(edit self, take tag: StartTag) -> Element {
   claim @names() == if succeeds { old @names() + [result.name] } else { old @names() }
   claim if succeeds { are_distinct(result.attributes) and @resolves(result) }
+  claim if fails { @scope.bindings == old @scope.bindings }
 
   // Between them, this and the claim on `end` say that an element's declarations end with it.
   claim if succeeds {
@@ -37,7 +38,11 @@ pub fn Elements.start(edit self, take tag: StartTag) -> Element {
   if @open.size >= @max_depth { fail Flaw { problem: :too_deep(@max_depth), at: tag.at } }
 
   outer_bindings = @scope.bindings.size
-  element = resolve(edit @scope, tag)
+  element = resolve(edit @scope, tag) catch flaw {
+    @scope.truncate(outer_bindings)
+    fail flaw
+  }
+
   @open.push(OpenElement { name: element.name, outer_bindings })
   @has_root = true
   element

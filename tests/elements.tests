@@ -81,3 +81,13 @@ test "a prefix in a value can be looked up" {
   expect parser.namespace_of("p") == "u" and parser.namespace_of("") == ""
   expect parser.namespace_of("q") is none and parser.namespace_of("xml") == xmlpull.xml_namespace
 }
+
+test "a tag that's refused declares nothing" {
+  var parser = Parser.new()
+  parser.push(
+    "<a xmlns:p='u'><b xmlns:p='v' xmlns:q='v' {each("r:x=''", "x='' x=''", "xmlns:r=''")}>"
+  )
+  _ = parser.next()
+  expect parser.next() fails Error { .. }
+  expect parser.namespace_of("p") == "u" and parser.namespace_of("q") is none
+}
