@@ -47,7 +47,11 @@ pub fn Scanner.next(edit self, is_in_root: Bool) -> Scanned {
       return :token(token)
     }
 
-    if is_stopped { return @end() }
+    if is_stopped {
+      if is_in_root and @read_last_brackets() is some(text) { return :token(:text(text)) }
+      return @end()
+    }
+
     match @input.refill() {
       :progressed => {}
       :need_input => return :need_input
@@ -109,6 +113,17 @@ fn Scanner.read_start(edit self) {
 
   name = encoding else return @input.keep_encoding()
   if @input.declare_encoding(name.value) is some(problem) { fail Flaw { problem, at: name.at } }
+}
+
+// A "]" or "]]" waits in case it starts "]]>". Once the input has stopped, it's just text.
+fn Scanner.read_last_brackets(edit self) -> Text? {
+  if @mode is :inside(:comment | :instruction) { return none }
+  unread = @input.text[@input.at..]
+  if unread is not "]" | "]]" { return none }
+  brackets: Text = unread
+  @lookout = none
+  @input.advance_to(@input.text.size)
+  brackets
 }
 
 fn Scanner.end(self) -> Scanned {

@@ -16,6 +16,15 @@ test "text can have any part of the mark that ends CDATA, but not all of it" {
   expect parsed("<a>x]]]></a>") == "<a>[x]]!line 1, column 6: text can't contain ']]>'"
 }
 
+test "brackets just before an error are delivered like any other text" {
+  brackets = each("]", "]]", "]]]")
+  start = "<a>{each("", "<![CDATA[")}x{brackets}"
+  position = "line 1, column {start.size + 1}"
+  expect parsed("{start}\u{1}")
+    == "<a>[x{brackets}]!{position}: XML doesn't allow the character U+0001"
+  expect parsed(start).starts_with("<a>[x{brackets}]!{position}: the document ends ")
+}
+
 test "a document type declaration is refused, with its position" {
   expect parsed("<!-- é -->\r\n  <!DOCTYPE a [<!ENTITY b 'c'>]><a>&b;</a>")
     == "!line 2, column 3: document type declarations are refused"
