@@ -5,6 +5,7 @@
 // same however the input was cut.
 
 import ./errors { Flaw }
+import ./plain/written
 
 const spaces = ascii_set(" \t\n")  // A CR has already become an LF.
 pub const ascii_name_chars = ascii_set_where(byte => is_name_char(Char(byte)))
@@ -134,4 +135,10 @@ fn is_name_start(c: Char) -> Bool {
 
 fn is_name_char(c: Char) -> Bool {
   is_name_start(c) or Int(c) is 0x2d | 0x2e | 0x30..=0x39 | 0xb7 | 0x300..=0x36f | 0x203f..=0x2040
+}
+
+// The terms that the claims use.
+
+pub spec fn QualifiedName.plain(self) -> written.Name {
+  written.Name { prefix: @prefix.bytes, local: @local.bytes }
 }

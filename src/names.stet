@@ -1,6 +1,7 @@
 // Names whose prefixes have been resolved, and the elements and attributes that have them.
 
 import ./cursor { QualifiedName }
+import ./plain/resolved
 
 // To recognize a name, use `matches`, since each document chooses its own prefixes. `==` compares
 // the prefix too.
@@ -33,6 +34,8 @@ pub fn name_in(take uri: Frozen<Text>, take written: QualifiedName) -> Name {
 pub fn Name.namespace(self) -> Str { @uri.value }
 
 pub fn Name.matches(self, namespace: Str, local: Str) -> Bool {
+  claim result == (plain_name(self).namespace == namespace and plain_name(self).local == local)
+
   @local == local and @namespace() == namespace
 }
 
@@ -40,12 +43,34 @@ pub fn Name.matches(self, namespace: Str, local: Str) -> Bool {
 // element's is.
 pub fn Element.attribute(self, namespace: Str, local: Str) -> Str? {
   from self
+  claim result == @attributes.first_where(found => found.name.matches(namespace, local))?.value
 
   for attribute in @attributes {
     if attribute.name.matches(namespace, local) { return attribute.value }
   }
 
   none
+}
+
+// The terms that the claims use.
+
+pub spec fn plain_name(name: Name) -> resolved.Name {
+  resolved.Name {
+    namespace: name.namespace().bytes,
+    prefix: name.prefix.bytes,
+    local: name.local.bytes,
+  }
+}
+
+pub spec fn plain_attribute(attribute: Attribute) -> resolved.Attribute {
+  resolved.Attribute { name: plain_name(attribute.name), value: attribute.value.bytes }
+}
+
+pub spec fn plain_element(element: Element) -> resolved.Element {
+  resolved.Element {
+    name: plain_name(element.name),
+    attributes: element.attributes.map(attribute => plain_attribute(attribute)),
+  }
 }
 
 pub spec fn are_distinct(attributes: [Attribute]) -> Bool {

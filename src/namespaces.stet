@@ -2,9 +2,10 @@
 
 import ./cursor { QualifiedName }
 import ./errors { Flaw, Problem }
-import ./names { Attribute, Element, are_distinct, name_in }
+import ./names { Attribute, Element, are_distinct, name_in, plain_attribute, plain_element }
+import ./plain/resolved
 import ./scope { Binding, Scope, is_nearest }
-import ./tags { StartTag, WrittenAttribute }
+import ./tags { StartTag, WrittenAttribute, plain_attributes }
 
 pub const xml_namespace = "http://www.w3.org/XML/1998/namespace"
 const xmlns_namespace = "http://www.w3.org/2000/xmlns/"
@@ -17,7 +18,7 @@ const few_attributes = 8
 
 // Returns the bindings that every document starts with.
 pub fn outermost_scope() -> Scope {
-  claim has_base(result.bindings)
+  claim has_base(result.bindings) and result.declarations() == resolved.built_in()
 
   var scope = Scope.new()
   scope.bind("", "")
@@ -38,8 +39,16 @@ pub fn resolve(edit scope: Scope, take tag: StartTag) -> Element {
     result.name.prefix == old tag.name.prefix and result.name.local == old tag.name.local
   }
 
+  spec in_force = old scope.declarations() + resolved.declarations((old tag).plain().attributes)
+  claim succeeds == resolved.is_allowed(in_force, (old tag).plain())
+  claim if succeeds {
+    scope.declarations() == in_force
+      and plain_element(result) == resolved.element(in_force, (old tag).plain())
+  }
+
   declare(edit scope, tag.attributes)
   tag.attributes.retain(attribute => declared_prefix(attribute.name) is none)
+  prove plain_attributes(tag.attributes) == resolved.ordinary((old tag).plain().attributes)
   binding = scope.bindings[find_binding(scope, tag.name.prefix, tag.at)]
   Element {
     name: name_in(binding.uri, take tag.name),
@@ -48,10 +57,26 @@ pub fn resolve(edit scope: Scope, take tag: StartTag) -> Element {
 }
 
 fn declare(edit scope: Scope, attributes: [WrittenAttribute]) {
+  spec own = resolved.declarations(plain_attributes(attributes))
   claim scope.bindings.starts_with(old scope.bindings)
+  claim succeeds == resolved.are_declarations_allowed(own)
+  claim if succeeds { scope.declarations() == old scope.declarations() + own }
 
   outer_count = scope.bindings.size
-  for attribute in attributes {
+  for index, attribute in attributes {
+    spec done = resolved.declarations(plain_attributes(attributes)[..index])
+
+    invariant scope.declarations() == old scope.declarations() + done
+    invariant resolved.are_declarations_allowed(done)
+
+    spec added = if resolved.is_declaration(attribute.plain()) {
+      [resolved.declaration(attribute.plain())]
+    } else {
+      []
+    }
+
+    prove resolved.declarations(plain_attributes(attributes)[..index + 1]) == done + added
+    prove (done + added).is_prefix_of(own)
     prefix = declared_prefix(attribute.name) else continue
     if scope.find(prefix) is some(position) and position >= outer_count {
       fail duplicate(attribute)
@@ -82,6 +107,13 @@ fn resolve_attributes(scope: Scope, take written: List<WrittenAttribute>) -> Lis
     every attribute in result { is_attribute_resolved(attribute, scope.bindings) }
   }
 
+  claim succeeds
+    == resolved.are_attributes_allowed(scope.declarations(), plain_attributes(old written))
+  claim if succeeds {
+    result.map(attribute => plain_attribute(attribute))
+      == plain_attributes(old written).map(given => resolved.attribute(scope.declarations(), given))
+  }
+
   if find_duplicate(scope, written) is some(index) { fail duplicate(written[index]) }
 
   var attributes = List<Attribute>()
@@ -91,6 +123,7 @@ fn resolve_attributes(scope: Scope, take written: List<WrittenAttribute>) -> Lis
     invariant every at in 0..index {
       attributes[at].name.local == (old written)[at].name.local
         and attributes[at].name.prefix == (old written)[at].name.prefix
+        and attributes[at].value == (old written)[at].value
         and binding_for(scope, (old written)[at]) is some(position)
         and attributes[at].name.namespace() == scope.bindings[position].uri.value
     }
@@ -117,6 +150,10 @@ fn find_duplicate(scope: Scope, attributes: [WrittenAttribute]) -> Size? {
     every later in 0..attributes.size {
       every earlier in 0..later { not clash(scope, attributes[earlier], attributes[later]) }
     }
+  }
+
+  claim if fails {
+    any attribute in attributes { binding_for(scope, attribute) is none }
   }
 
   if attributes.size < 2 { return none }

@@ -1,6 +1,8 @@
 // The namespace declarations that are in force, as a stack. No lookup searches the stack, so a
 // document can't slow the parser down by declaring many prefixes.
 
+import ./plain/resolved { Declaration, meaning }
+
 // The default namespace has the empty prefix, and "no namespace" is the empty URI.
 pub data Binding {
   prefix: Text,
@@ -38,7 +40,10 @@ pub fn Scope.new() -> Scope {
 // Returns the position of the binding that's in force for a prefix.
 pub fn Scope.find(self, prefix: Str) -> Size? {
   claim is_nearest(@bindings, @bindings.size, prefix, result)
+  claim meaning(@declarations(), prefix)
+    == if result is some(at) { some(@bindings[at].plain().uri) } else { none }
 
+  proof nearest_is_meant(@bindings, @bindings.size, prefix, @innermost.get(prefix))
   @innermost.get(prefix)
 }
 
@@ -46,6 +51,8 @@ pub fn Scope.bind(edit self, prefix: Str, uri: Str) {
   claim @bindings.size == old @bindings.size + 1
   claim @bindings[..old @bindings.size] == old @bindings
   claim @bindings.last() is some(added) and added.prefix == prefix and added.uri.value == uri
+  claim @declarations()
+    == old @declarations() + [Declaration { prefix: prefix.bytes, uri: uri.bytes }]
 
   position = @bindings.size
   hides = @find(prefix)
@@ -74,6 +81,14 @@ fn Scope.unbind(edit self) {
   if binding.uri_number == @bindings.size { @uri_numbers.swap_remove(binding.uri.value) }
 }
 
+// The terms that the claims use.
+
+pub spec fn Scope.declarations(self) -> [Declaration] { @bindings.map(binding => binding.plain()) }
+
+pub spec fn Binding.plain(self) -> Declaration {
+  Declaration { prefix: @prefix.bytes, uri: @uri.value.bytes }
+}
+
 // Whether `found` is the position of the prefix's last binding before `end`, or none if it has
 // none.
 pub spec fn is_nearest(bindings: [Binding], end: Int, prefix: Str, found: Size?) -> Bool {
@@ -84,5 +99,16 @@ pub spec fn is_nearest(bindings: [Binding], end: Int, prefix: Str, found: Size?)
       and bindings[at].prefix == prefix
       and every later in at + 1..end { bindings[later].prefix != prefix }
     none => every at in 0..end { bindings[at].prefix != prefix }
+  }
+}
+
+pub proof fn nearest_is_meant(bindings: [Binding], end: Int, prefix: Str, found: Size?) {
+  require 0 <= end <= bindings.size, is_nearest(bindings, end, prefix, found)
+  decreases end
+  claim meaning(bindings.map(binding => binding.plain())[..end], prefix)
+    == if found is some(at) { some(bindings[at].plain().uri) } else { none }
+
+  if end > 0 and bindings[end - 1].prefix != prefix {
+    nearest_is_meant(bindings, end - 1, prefix, found)
   }
 }

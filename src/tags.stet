@@ -2,6 +2,7 @@
 
 import ./cursor { Cursor, QualifiedName }
 import ./errors { Flaw }
+import ./plain/written
 import ./references { read_reference }
 
 const special_in_value = ascii_set("\"'<&\t\n")
@@ -85,4 +86,22 @@ fn read_value(edit cursor: Cursor, quote: Str) -> Text {
       else => value.push_char(cursor.read_char())
     }
   }
+}
+
+// The terms that the claims use.
+
+pub spec fn StartTag.plain(self) -> written.Tag {
+  written.Tag {
+    name: @name.plain(),
+    attributes: plain_attributes(@attributes),
+    is_self_closing: @is_self_closing,
+  }
+}
+
+pub spec fn plain_attributes(attributes: [WrittenAttribute]) -> [written.Attribute] {
+  attributes.map(attribute => attribute.plain())
+}
+
+pub spec fn WrittenAttribute.plain(self) -> written.Attribute {
+  written.Attribute { name: @name.plain(), value: @value.bytes }
 }

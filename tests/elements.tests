@@ -13,6 +13,16 @@ test "a declaration lasts until its element ends" {
     == "<a><b></b>!line 1, column 20: the prefix p isn't declared"
 }
 
+test "a start event has all of its tag's attributes, in order and with their values" {
+  names = ["id", "class", "href", "type", "p:id", "xml:id", "xmlnsx", "p:xmlns"]
+    + List.filled_by(each(0, 300), n => "x{n}")
+  var parser = Parser.new()
+  parser.push("<a xmlns='v'{names.map(name => " {name}='{name}!'").join("")} xmlns:p='u'>")
+  :start(element) = parser.next() else panic("the document begins with a start tag")
+  expect element.attributes.map(found => ("{found.name}", found.value))
+    == names.map(name => (name, "{name}!"))
+}
+
 test "attributes clash according to the nearest declarations" {
   expect parsed("<a xmlns:p='u' xmlns:q='v'><b p:x='1' q:x='2'/>\n<c xmlns:q='u' p:x='' q:x=''/>")
     == "<a><b u|x=1 v|x=2></b>[\n]"
