@@ -14,6 +14,7 @@ import ./src/errors { Flaw }
 import ./src/limits
 import ./src/names { are_distinct }
 import ./src/namespaces
+import ./src/plain/resolved { meaning }
 import ./src/scanner { Scanner }
 
 pub type Name = names.Name
@@ -120,6 +121,8 @@ pub fn Parser.depth(self) -> Size {
 // The prefix "" gives the default namespace, which is "" if there isn't one.
 pub fn Parser.namespace_of(self, prefix: Str) -> Str? {
   from self
+  spec meant = meaning(@reader.elements.plain().in_force_at(@unclosed().size), prefix)
+  claim if result is some(uri) { meant == uri.bytes } else { meant is none }
 
   @reader.elements.namespace_of(prefix, @depth())
 }

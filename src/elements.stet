@@ -1,8 +1,10 @@
 // The elements that are open, and the namespaces that they've declared.
 
 import ./errors { Flaw, Problem }
-import ./names { Element, Name, are_distinct }
+import ./names { Element, Name, are_distinct, plain_element, plain_name }
 import ./namespaces { has_base, is_resolved, outermost_scope, resolve }
+import ./plain/nesting { Nesting, Open }
+import ./plain/resolved { meaning }
 import ./scope { Scope }
 import ./tags { EndTag, StartTag }
 
@@ -20,12 +22,20 @@ pub type Elements {
   claim has_base(@scope.bindings)
   claim every element in @open { element.outer_bindings > 0 }
 
-pub fn Elements.new(max_depth: Size) -> Elements { Elements { max_depth } }
+pub fn Elements.new(max_depth: Size) -> Elements {
+  claim result.plain() == Nesting { max_depth }
+
+  Elements { max_depth }
+}
 
 pub fn Elements.start(edit self, take tag: StartTag) -> Element {
   claim @names() == if succeeds { old @names() + [result.name] } else { old @names() }
   claim if succeeds { are_distinct(result.attributes) and @resolves(result) }
-  claim if fails { @scope.bindings == old @scope.bindings }
+  claim if succeeds {
+    (old self).plain().start((old tag).plain()) == (@plain(), plain_element(result))
+  } else {
+    (old self).plain().start((old tag).plain()) is none and @plain() == (old self).plain()
+  }
 
   // Between them, this and the claim on `end` say that an element's declarations end with it.
   claim if succeeds {
@@ -54,6 +64,7 @@ pub fn Elements.check_end_tag(self, tag: EndTag) {
     == (@names().last() is some(name)
       and name.prefix == tag.name.prefix
       and name.local == tag.name.local)
+  claim succeeds == @plain().can_end(tag.name.plain())
 
   innermost = @open.last() else fail Flaw { problem: :end_tag_outside_root, at: tag.at }
   if innermost.name.local != tag.name.local or innermost.name.prefix != tag.name.prefix {
@@ -65,6 +76,7 @@ pub fn Elements.check_end_tag(self, tag: EndTag) {
 pub fn Elements.end(edit self) -> Name {
   require not @open.is_empty()
   claim old @names() == @names() + [result]
+  claim (old self).plain().end() == (@plain(), plain_name(result))
   claim @open == (old @open)[..@open.size]
   claim @scope.bindings == (old @scope.bindings).first_items((old @open)[@open.size].outer_bindings)
 
@@ -75,6 +87,8 @@ pub fn Elements.end(edit self) -> Name {
 
 // Returns what's wrong with ending the document here, if anything is.
 pub fn Elements.problem_at_end(self) -> Problem? {
+  claim (result is none) == @plain().is_complete()
+
   if @open.last() is some(innermost) { return :unclosed_element("{innermost.name}") }
   if @has_root { none } else { :no_root }
 }
@@ -83,11 +97,29 @@ pub fn Elements.problem_at_end(self) -> Problem? {
 // their declarations don't count.
 pub fn Elements.namespace_of(self, prefix: Str, depth: Size) -> Str? {
   from self
+  claim if result is some(uri) {
+    meaning(@plain().in_force_at(depth), prefix) == uri.bytes
+  } else {
+    meaning(@plain().in_force_at(depth), prefix) is none
+  }
 
   visible = @open.get(depth)?.outer_bindings else @scope.bindings.size
-  var position = try @scope.find(prefix)
-  while position >= visible { position = try @scope.bindings[position].hides }
+  position = try @scope.find_before(visible, prefix)
   @scope.bindings[position].uri.value
+}
+
+// The terms that the claims use.
+
+pub spec fn Elements.plain(self) -> Nesting {
+  Nesting {
+    max_depth: @max_depth,
+    open: @open.map(element => Open {
+      name: plain_name(element.name),
+      outer_count: element.outer_bindings,
+    }),
+    in_force: @scope.declarations(),
+    has_root: @has_root,
+  }
 }
 
 pub spec fn Elements.names(self) -> [Name] { @open.map(element => element.name) }

@@ -47,6 +47,34 @@ pub fn Scope.find(self, prefix: Str) -> Size? {
   @innermost.get(prefix)
 }
 
+// The same, as if there were only the bindings before `end`.
+pub fn Scope.find_before(self, end: Size, prefix: Str) -> Size? {
+  claim if result is some(at) {
+    at < @bindings.size
+      and meaning(@declarations().first_items(end), prefix) == @bindings[at].plain().uri
+  } else {
+    meaning(@declarations().first_items(end), prefix) is none
+  }
+
+  claim terminates
+
+  var found = @find(prefix)
+  while found is some(at) and at >= end {
+    invariant if found is some(next) and next >= end {
+      next < @bindings.size and @bindings[next].prefix == prefix
+    } else {
+      is_nearest(@bindings, min(end, @bindings.size), prefix, found)
+    }
+
+    decreases (found else -1) + 1
+
+    found = @bindings[at].hides
+  }
+
+  proof nearest_is_meant(@bindings, min(end, @bindings.size), prefix, found)
+  found
+}
+
 pub fn Scope.bind(edit self, prefix: Str, uri: Str) {
   claim @bindings.size == old @bindings.size + 1
   claim @bindings[..old @bindings.size] == old @bindings
@@ -102,7 +130,7 @@ pub spec fn is_nearest(bindings: [Binding], end: Int, prefix: Str, found: Size?)
   }
 }
 
-pub proof fn nearest_is_meant(bindings: [Binding], end: Int, prefix: Str, found: Size?) {
+proof fn nearest_is_meant(bindings: [Binding], end: Int, prefix: Str, found: Size?) {
   require 0 <= end <= bindings.size, is_nearest(bindings, end, prefix, found)
   decreases end
   claim meaning(bindings.map(binding => binding.plain())[..end], prefix)
