@@ -2,16 +2,26 @@
 //
 // A method never guesses. If its answer depends on what follows the text, it fails with
 // `:unexpected_end`, and the caller tries again when there's more. That's what makes the events the
-// same however the input was cut.
+// same however the input was cut. The claims say so by comparing each answer with what the plain
+// grammar finds in the whole document, of which the text is only a part.
 
 import ./errors { Flaw }
+import ./plain/grammar
 import ./plain/written
 
 const spaces = ascii_set(" \t\n")  // A CR has already become an LF.
 pub const ascii_name_chars = ascii_set_where(byte => is_name_char(Char(byte)))
 
-pub type Cursor { pub readonly text: Str, pub readonly at: Size }
+pub type Cursor {
+  pub readonly text: Str,
+  pub readonly at: Size,
+  pub readonly window: ProofOnly<Window>,
+}
   claim @at <= @text.size and @text.is_boundary(@at)
+  claim appears_at(@window.whole, @text, @window.start)
+
+// The whole document's text, and the offset in it where a cursor's text starts.
+pub spec data Window { whole: [u8], start: Int }
 
 // A name as it's written. The prefix is empty if there's no colon.
 pub data QualifiedName { prefix: Text, local: Text }
@@ -22,10 +32,15 @@ QualifiedName is Shown {
   }
 }
 
-pub fn Cursor.new(text: Str, at: Size = 0) -> Cursor {
-  require at <= text.size, text.is_boundary(at)
+pub fn Cursor.new(text: Str) -> Cursor {
+  Cursor.within(proof_only(Window { whole: text.bytes, start: 0 }), text, 0)
+}
 
-  Cursor { text, at }
+pub fn Cursor.within(take window: ProofOnly<Window>, text: Str, at: Size) -> Cursor {
+  require at <= text.size, text.is_boundary(at)
+  proved require appears_at(window.whole, text, window.start)
+
+  Cursor { text, at, window }
 }
 
 pub fn Cursor.is_at_end(self) -> Bool { @at == @text.size }
@@ -41,6 +56,15 @@ pub fn Cursor.read_char(edit self) -> Char {
 
 // Passes over an ASCII word if it comes next, and says whether it did.
 pub inline fn Cursor.accept(edit self, word: Str) -> Bool {
+  spec is_next = appears_at(old @whole(), word, old @place())
+  claim if fails flaw {
+    flaw.problem is :unexpected_end and (not is_next or not @sees_end())
+  }
+
+  claim if succeeds {
+    result == is_next and @at == old @at + if result { word.size } else { 0 }
+  }
+
   rest = @text.bytes[@at..]
   if rest.starts_with(word) {
     @at += word.size
@@ -56,10 +80,18 @@ pub inline fn Cursor.demand(edit self, word: Str) {
 }
 
 // Passes over white space, and says whether there was any.
-pub fn Cursor.skip_spaces(edit self) -> Bool { not @run_of(spaces).is_empty() }
+pub fn Cursor.skip_spaces(edit self) -> Bool {
+  claim @place() == min(grammar.spaces_end(@whole(), old @place()), @window.start + @text.size)
+  claim result == (@at > old @at)
+
+  not @run_of(spaces).is_empty()
+}
 
 // These two stop at the end of the text, so the run may continue in the next chunk.
 pub inline fn Cursor.run_of(edit self, set: AsciiSet) -> Str {
+  claim @place() == min(@whole().skip(old @place(), set), @window.start + @text.size)
+  claim result == @whole()[old @place()..@place()]
+
   @read_to(@text.bytes.skip(@at, set))
 }
 
@@ -81,13 +113,28 @@ pub fn Cursor.run_before(edit self, word: Str) -> Str {
 
 // Reads a name, which may have colons anywhere.
 pub fn Cursor.name(edit self) -> Str {
+  spec plain = grammar.name(old @whole(), old @place())
+  claim if succeeds { plain == (result.bytes, @place()) and not @is_at_end() }
+  claim if fails flaw { plain is none or @must_wait(flaw) }
+
   (first, _) = @text.bytes.decode_char(@at) else fail @cut_short()
+  prove grammar.code_at(@whole(), @place()) == Int(first)
   if not is_name_start(first) { fail @expected("a name") }
 
   var end = @at
   loop {
+    invariant @at <= end <= @text.size
+    invariant grammar.name_chars_end(@whole(), @window.start + end)
+      == grammar.name_chars_end(@whole(), @place())
+
+    proof name_goes_on(
+      @whole(),
+      @window.start + end,
+      @window.start + @text.bytes.skip(end, ascii_name_chars),
+    )
     end = @text.bytes.skip(end, ascii_name_chars)
     (next, size) = @text.bytes.decode_char(end) else fail @cut_short()
+    prove grammar.code_at(@whole(), @window.start + end) == Int(next)
     if size == 1 or not is_name_char(next) { break }
     end += size
   }
@@ -96,6 +143,10 @@ pub fn Cursor.name(edit self) -> Str {
 }
 
 pub fn Cursor.qualified_name(edit self) -> QualifiedName {
+  spec plain = grammar.qualified_name(old @whole(), old @place())
+  claim if succeeds { plain == (result.plain(), @place()) }
+  claim if fails flaw { plain is none or @must_wait(flaw) }
+
   start = @at
   name = @name()
   (prefix, after_colon) = name.cut(':')
@@ -124,6 +175,8 @@ fn Cursor.read_to(edit self, end: Size) -> Str {
 
 // Productions 4 and 4a of XML 1.0.
 fn is_name_start(c: Char) -> Bool {
+  claim result == grammar.is_name_start(Int(c))
+
   match Int(c) {
     0x3a | 0x41..=0x5a | 0x5f | 0x61..=0x7a => true
     0xc0..=0xd6 | 0xd8..=0xf6 | 0xf8..=0x2ff | 0x370..=0x37d | 0x37f..=0x1fff => true
@@ -134,11 +187,34 @@ fn is_name_start(c: Char) -> Bool {
 }
 
 fn is_name_char(c: Char) -> Bool {
+  claim result == grammar.is_name_char(Int(c))
+
   is_name_start(c) or Int(c) is 0x2d | 0x2e | 0x30..=0x39 | 0xb7 | 0x300..=0x36f | 0x203f..=0x2040
 }
 
 // The terms that the claims use.
 
+pub spec fn Cursor.whole(self) -> [u8] { @window.whole }
+
+// Its offset in the whole document.
+pub spec fn Cursor.place(self) -> Int { @window.start + @at }
+
+pub spec fn Cursor.sees_end(self) -> Bool { @window.start + @text.size == @whole().size }
+
+// Whether a failure only means that the rest of the document is needed.
+pub spec fn Cursor.must_wait(self, flaw: Flaw) -> Bool {
+  flaw.problem is :unexpected_end and not @sees_end()
+}
+
 pub spec fn QualifiedName.plain(self) -> written.Name {
   written.Name { prefix: @prefix.bytes, local: @local.bytes }
+}
+
+proof fn name_goes_on(text: [u8], from: Int, to: Int) {
+  require 0 <= from <= to <= text.size
+  require every at in from..to { text[at] < 0x80 and grammar.is_name_char(text[at]) }
+  decreases to - from
+  claim grammar.name_chars_end(text, from) == grammar.name_chars_end(text, to)
+
+  if from < to { name_goes_on(text, from + 1, to) }
 }

@@ -12,6 +12,8 @@ pub data Setting { value: Text, at: Size }
 
 // Reads the declaration if one comes next, and returns its encoding if it gives one.
 pub fn read_declaration(edit cursor: Cursor) -> Setting? {
+  claim cursor.at >= old cursor.at and cursor.text == old cursor.text
+
   var ahead = cursor
   if not (ahead.accept("<?") and ahead.name() == "xml") { return none }
   cursor = ahead

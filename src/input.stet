@@ -1,7 +1,7 @@
 // The part of the document that has been decoded and not yet read. Its line ends are all LF, and it
 // has only characters that XML allows, so the code that reads it needn't think about either.
 
-import ./cursor { Cursor }
+import ./cursor { Cursor, Window }
 import ./decoder { Decoder }
 import ./errors { Position, Problem }
 
@@ -44,7 +44,8 @@ pub fn Input.unread(self) -> [u8] { @text.bytes[@at..] }
 
 // The cursor sees at most `max_size` unread bytes, so a limit acts the same however many have come.
 pub fn Input.cursor(self, max_size: Size) -> Cursor {
-  Cursor.new(@text.first_bytes(@at + max_size), @at)
+  window: ProofOnly<Window> = proof_only(Window { whole: @so_far(), start: @dropped.size })
+  Cursor.within(window, @text.first_bytes(@at + max_size), @at)
 }
 
 pub fn Input.advance_to(edit self, at: Size) {

@@ -2,6 +2,7 @@
 
 import ./cursor { Cursor }
 import ./errors { Flaw }
+import ./plain/grammar
 
 const decimal_digits = ascii_set("0123456789")
 const hex_digits = ascii_set("0123456789abcdefABCDEF")
@@ -9,6 +10,9 @@ const hex_digits = ascii_set("0123456789abcdefABCDEF")
 // Reads from "&" to ";", and returns the character that this stands for.
 pub fn read_reference(edit cursor: Cursor) -> Char {
   claim if succeeds { cursor.at > old cursor.at }
+  spec plain = grammar.reference(old cursor.whole(), old cursor.place())
+  claim if succeeds { plain == (utf8_of(Int(result)), cursor.place()) }
+  claim if fails flaw { plain is none or cursor.must_wait(flaw) }
 
   start = cursor.at
   cursor.demand("&")
@@ -31,6 +35,12 @@ pub fn read_reference(edit cursor: Cursor) -> Char {
 
 // Returns none if the number isn't that of a character that XML allows.
 fn read_number(edit cursor: Cursor) -> Char? {
+  spec plain = grammar.numbered(old cursor.whole(), old cursor.place())
+  claim if fails flaw { plain is none or cursor.must_wait(flaw) }
+  claim if succeeds {
+    if result is some(c) { plain == (utf8_of(Int(c)), cursor.place()) } else { plain is none }
+  }
+
   is_hex = cursor.accept("x")
   digits = cursor.run_of(if is_hex { hex_digits } else { decimal_digits })
   if digits.is_empty() { fail cursor.expected("a digit") }

@@ -105,6 +105,7 @@ fn Scanner.take_step(edit self, is_in_root: Bool) -> Token? {
 
 fn Scanner.read_start(edit self) {
   proved require @lookout is none
+  claim @input.unread().size <= old @input.unread().size
 
   var cursor = @input.cursor(@max_step_size)
   encoding = read_declaration(edit cursor)
