@@ -48,6 +48,11 @@ pub fn Cursor.is_at_end(self) -> Bool { @at == @text.size }
 pub fn Cursor.peek(self, ahead: Size = 0) -> u8 { @text.get(@at + ahead) else fail @cut_short() }
 
 pub fn Cursor.read_char(edit self) -> Char {
+  claim fails == (old self).is_at_end()
+  claim if succeeds and old @text[@at] < 0x80 {
+    Int(result) == old @text[@at] and @at == old @at + 1
+  }
+
   var rest = @text[@at..]
   c = rest.next_char() else fail @cut_short()
   @at = @text.size - rest.size
@@ -96,6 +101,10 @@ pub inline fn Cursor.run_of(edit self, set: AsciiSet) -> Str {
 }
 
 pub inline fn Cursor.run_until(edit self, set: AsciiSet) -> Str {
+  claim old @at <= @at and result == @whole()[old @place()..@place()]
+  claim every at in old @place()..@place() { not set.has(@whole()[at]) }
+  claim @is_at_end() or set.has(@whole()[@place()])
+
   @read_to(@at + @text.bytes[@at..].find_in_or_end(set))
 }
 

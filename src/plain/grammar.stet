@@ -3,7 +3,7 @@
 // Most of these read something at an offset, and return it with the offset of its end. They return
 // none if it's malformed.
 
-import ./written { Name }
+import ./written { Attribute, Name, Tag }
 
 const spaces = ascii_set(" \t\n")
 const decimal_digits = ascii_set("0123456789")
@@ -125,4 +125,76 @@ spec fn predefined(entity: [u8]) -> [u8]? {
   if entity == "amp" { return "&" }
   if entity == "quot" { return "\"" }
   if entity == "apos" { "'" } else { none }
+}
+
+pub spec fn start_tag(text: [u8], at: Int) -> (Tag, Int)? {
+  opaque
+
+  claim if result is some((_, end)) { 0 <= at < end <= text.size }
+
+  (tag_name, name_end) = try qualified_name(text, try word_end(text, at, "<"))
+  (found, attributes_end) = try attributes(text, name_end)
+  is_self_closing = appears_at(text, "/", attributes_end)
+  end = try word_end(text, attributes_end + Int(is_self_closing), ">")
+  (Tag { name: tag_name, attributes: found, is_self_closing }, end)
+}
+
+pub spec fn end_tag(text: [u8], at: Int) -> (Name, Int)? {
+  opaque
+
+  claim if result is some((_, end)) { 0 <= at < end <= text.size }
+
+  (tag_name, name_end) = try qualified_name(text, try word_end(text, at, "</"))
+  (tag_name, try word_end(text, spaces_end(text, name_end), ">"))
+}
+
+// Reads up to the "/" or ">" that ends a start tag. Each attribute needs white space before it.
+pub spec fn attributes(text: [u8], at: Int) -> ([Attribute], Int)? {
+  decreases text.size - at
+  claim if result is some((_, end)) { at <= end }
+
+  start = spaces_end(text, at)
+  if (try text.get(start)) is '/' | '>' { return ([], start) }
+  if start == at { return none }
+  (first, first_end) = try attribute(text, start)
+  prepended([first], attributes(text, first_end))
+}
+
+pub spec fn attribute(text: [u8], at: Int) -> (Attribute, Int)? {
+  opaque
+
+  claim if result is some((_, end)) { 0 <= at < end <= text.size }
+
+  (attribute_name, name_end) = try qualified_name(text, at)
+  (quote, start) = try opening_quote(text, name_end)
+  (found, end) = try value(text, start, quote)
+  (Attribute { name: attribute_name, value: found }, end)
+}
+
+// Reads an equals sign, with any white space around it, and a quote.
+pub spec fn opening_quote(text: [u8], at: Int) -> (u8, Int)? {
+  start = spaces_end(text, try word_end(text, spaces_end(text, at), "="))
+  quote = try text.get(start)
+  if quote is '"' | '\'' { (quote, start + 1) } else { none }
+}
+
+// Reads the rest of an attribute's value, and its closing quote.
+pub spec fn value(text: [u8], at: Int, quote: u8) -> ([u8], Int)? {
+  decreases text.size - at
+  claim if result is some((_, end)) { 0 <= at < end <= text.size }
+
+  byte = try text.get(at)
+  if byte == quote { return ([], at + 1) }
+  if byte == '<' { return none }
+  if byte != '&' {
+    return prepended([if byte is '\t' | '\n' { ' ' } else { byte }], value(text, at + 1, quote))
+  }
+
+  (character, end) = try reference(text, at)
+  prepended(character, value(text, end, quote))
+}
+
+pub spec fn prepended<T: Exact>(first: [T], rest: ([T], Int)?) -> ([T], Int)? {
+  (items, end) = try rest
+  (first + items, end)
 }
