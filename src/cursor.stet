@@ -110,11 +110,31 @@ pub inline fn Cursor.run_until(edit self, set: AsciiSet) -> Str {
 
 // Reads up to an ASCII word. If that hasn't come, it reads all that can't be the start of it.
 pub fn Cursor.run_before(edit self, word: Str) -> Str {
+  proved require word.size > 0, every byte in word.bytes { byte < 0x80 }
+  claim old @at <= @at and result == @whole()[old @place()..@place()]
+  claim every at in old @place()..@place() { not appears_at(@whole(), word, at) }
+  claim @unread().starts_with(word) or word.bytes.starts_with(@unread())
+
   rest = @text[@at..]
   (before, after) = rest.cut_text(word)
+  prove every at in 0..before.size { not appears_at(rest, word, at) } by {
+    utf8_match(rest, word, at)
+  }
+
+  prove every at in @place()..@place() + min(before.size, rest.size - word.size + 1) {
+    not appears_at(@whole(), word, at)
+  } by {
+    prove not appears_at(rest, word, at - @place())
+  }
+
   if after is not none { return @read_to(@at + before.size) }
   for size in reverse 1..word.size {
+    invariant every at in @place()..@place() + rest.size - size + 1 {
+      not appears_at(@whole(), word, at)
+    }
+
     if rest.strip_suffix(word.first_bytes(size)) is some(run) { return @read_to(@at + run.size) }
+    prove size > rest.size or not appears_at(@whole(), word, @place() + rest.size - size)
   }
 
   @read_to(@text.size)
@@ -207,6 +227,8 @@ pub spec fn Cursor.whole(self) -> [u8] { @window.whole }
 
 // Its offset in the whole document.
 pub spec fn Cursor.place(self) -> Int { @window.start + @at }
+
+pub spec fn Cursor.unread(self) -> [u8] { @text.bytes[@at..] }
 
 pub spec fn Cursor.sees_end(self) -> Bool { @window.start + @text.size == @whole().size }
 
