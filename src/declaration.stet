@@ -16,6 +16,7 @@ pub data Setting { value: Text, at: Size }
 pub fn read_declaration(edit cursor: Cursor) -> Setting? {
   claim cursor.at >= old cursor.at and cursor.text == old cursor.text
   claim cursor.window == old cursor.window
+  claim if succeeds { not cursor.text.is_empty() }
   spec plain = prolog.declaration(old cursor.whole(), old cursor.place())
   claim if succeeds { plain == as_optional(result, cursor.place()) }
   claim if fails flaw {

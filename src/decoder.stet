@@ -2,6 +2,7 @@
 
 import ./encodings { Decoded, Encoding, max_char_size }
 import ./errors { Problem }
+import ./plain/decoding { Characters, decode_document, decodings_join, detect, first_char }
 
 // Text is decoded a block at a time, so that a huge chunk isn't held twice.
 const block_size = 64 * 1024
@@ -27,8 +28,14 @@ pub type Decoder {
   bytes: List<u8> = [],
   used: Size = 0,  // How many of the bytes have been decoded.
   pub readonly is_finished: Bool = false,
+
+  // The bytes that are going to be pushed, if a proof has said what they'll be. No code can read
+  // them, so what's proved with them in view holds of a decoder that has never seen them.
+  pub readonly to_come: ProofOnly<List<u8>> = proof_only([]),
 }
   claim @used <= @bytes.size and (@stage is not :unread or @used == 0)
+  claim @stage is :settled or @encoding is :utf8
+  claim if @is_finished { @to_come.is_empty() }
 
 pub type Block =
   | text(Text)  // It's never empty.
@@ -36,9 +43,18 @@ pub type Block =
   | ended
   | invalid
 
-pub fn Decoder.new() -> Decoder { Decoder {} }
+pub fn Decoder.new(take document: ProofOnly<List<u8>>) -> Decoder {
+  claim result.ahead() == decode_document(document) and result.to_come == document
+  claim result.encoding_ahead() == detect(document).0
+
+  Decoder { to_come: document }
+}
 
 pub fn Decoder.push(edit self, chunk: [u8]) {
+  claim if (old @to_come).starts_with(chunk) {
+    old @to_come == chunk + @to_come and @bytes_ahead() == (old self).bytes_ahead()
+  }
+
   // Waiting until half is used keeps the moves linear for a caller who pushes far ahead.
   if @used >= @bytes.size - @used {
     @bytes.remove_range(0, @used)
@@ -46,14 +62,22 @@ pub fn Decoder.push(edit self, chunk: [u8]) {
   }
 
   @bytes.extend(chunk)
+  @to_come = proof_only(@to_come[min(chunk.size, @to_come.size)..])
 }
 
-pub fn Decoder.finish(edit self) { @is_finished = true }
+pub fn Decoder.finish(edit self) {
+  @is_finished = true
+  @to_come = proof_only([])
+}
 
 pub fn Decoder.undecoded(self) -> Size { @bytes.size - @used }
 
 // Settles the encoding, given the name in the XML declaration. Returns the reason if it can't.
 pub fn Decoder.declare(edit self, name: Str) -> Problem? {
+  proved require @has_begun()
+  claim @has_begun()
+  claim if decoding.means(name, old @encoding) { result is none and @encoding == old @encoding }
+
   meanings = encodings.named(name)
   if meanings.is_empty() { return :unsupported_encoding(name) }
   if @stage is :settled {
@@ -68,17 +92,41 @@ pub fn Decoder.declare(edit self, name: Str) -> Problem? {
 }
 
 // Settles the encoding of a document that doesn't name one.
-pub fn Decoder.keep_encoding(edit self) { @stage = :settled }
+pub fn Decoder.keep_encoding(edit self) {
+  proved require @has_begun()
+
+  @stage = :settled
+}
 
 // All the text that comes before an invalid byte is returned before `:invalid` is.
 pub fn Decoder.next(edit self) -> Block {
   claim @undecoded() + Int(result is :text(_)) <= old @undecoded()
+  claim @encoding_ahead() == (old self).encoding_ahead()
+  claim if (old self).has_begun() or result is not :need_input { @has_begun() }
+
+  // Whatever has come so far, it takes the start of what the whole document says.
+  spec before = (old self).ahead()
+  claim match result {
+    :text(text) => before == @ahead().after(text.bytes) and not text.is_empty()
+    :need_input => before == @ahead() and not @is_finished
+    :ended => before == @ahead() and before == Characters { is_complete: true }
+    :invalid => before == @ahead() and before == Characters { is_complete: false }
+  }
 
   if @stage is :unread and not @read_mark() { return :need_input }
 
   var block = @bytes[@used..].first_items(block_size)
   if @stage is :guessed and block.find('>') is some(end) { block = block[..end + 1] }
   Decoded { text, size } = take encodings.decode(@encoding, block)
+  proof {
+    decodings_join(@encoding, block[..size], @bytes_ahead()[size..])
+    prove @bytes_ahead() == block[..size] + @bytes_ahead()[size..]
+    prove if text.is_empty() { size == 0 }
+    prove if text.is_empty() and (@undecoded() >= max_char_size or @is_finished) {
+      first_char(@encoding, @bytes_ahead()) is none
+    }
+  }
+
   @used += size
   if not text.is_empty() { return :text(text) }
 
@@ -88,6 +136,10 @@ pub fn Decoder.next(edit self) -> Block {
 
 // Looks for a mark at the start of the bytes. Returns false if it's too soon to tell.
 fn Decoder.read_mark(edit self) -> Bool {
+  proved require not @has_begun()
+  claim result == @has_begun() and (result or not @is_finished)
+  claim @ahead() == (old self).ahead() and @encoding_ahead() == (old self).encoding_ahead()
+
   for mark in marks {
     if @bytes.starts_with(mark.bytes) {
       @encoding = mark.encoding
@@ -101,4 +153,24 @@ fn Decoder.read_mark(edit self) -> Bool {
 
   @stage = :guessed
   true
+}
+
+// The terms that the claims use.
+
+// Whether it has looked for a mark.
+pub spec fn Decoder.has_begun(self) -> Bool { @stage is not :unread }
+
+pub spec fn Decoder.bytes_ahead(self) -> [u8] { @bytes[@used..] + @to_come }
+
+pub spec fn Decoder.encoding_ahead(self) -> Encoding {
+  if @has_begun() { @encoding } else { detect(@bytes_ahead()).0 }
+}
+
+// What the rest of the document says, including the part that hasn't come.
+pub spec fn Decoder.ahead(self) -> Characters {
+  if @has_begun() {
+    decoding.decode(@encoding, @bytes_ahead())
+  } else {
+    decode_document(@bytes_ahead())
+  }
 }

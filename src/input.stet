@@ -8,7 +8,7 @@ import ./errors { Position, Problem }
 const controls = ascii_set_where(byte => byte < ' ' and byte != '\t' and byte != '\n')
 
 pub type Input {
-  decoder: Decoder = Decoder.new(),
+  decoder: Decoder = Decoder.new(proof_only([])),
   pub readonly text: Text = "",
   pub readonly at: Size = 0,      // How much of the text has been read.
   start: Position = Position {},  // Where the text begins in the document.
@@ -23,6 +23,7 @@ pub type Input {
 }
   claim @at <= @text.size and @text.is_boundary(@at)
   claim is_position_after(@start, @dropped)
+  claim @decoder.has_begun() or @so_far().is_empty()
 
   // Text is only ever added at the end.
   claim every pub method { (old self).so_far().is_prefix_of(@so_far()) }
@@ -36,9 +37,17 @@ pub fn Input.push(edit self, chunk: [u8]) { @decoder.push(chunk) }
 
 pub fn Input.finish(edit self) { @decoder.finish() }
 
-pub fn Input.declare_encoding(edit self, name: Str) -> Problem? { @decoder.declare(name) }
+pub fn Input.declare_encoding(edit self, name: Str) -> Problem? {
+  proved require not @so_far().is_empty()
 
-pub fn Input.keep_encoding(edit self) { @decoder.keep_encoding() }
+  @decoder.declare(name)
+}
+
+pub fn Input.keep_encoding(edit self) {
+  proved require not @so_far().is_empty()
+
+  @decoder.keep_encoding()
+}
 
 pub fn Input.unread(self) -> [u8] { @text.bytes[@at..] }
 
