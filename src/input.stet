@@ -4,11 +4,15 @@
 import ./cursor { Cursor, Window }
 import ./decoder { Decoder }
 import ./errors { Position, Problem }
+import ./plain/decoding { Characters, detect }
+import ./plain/normalizing {
+  normalize, normalized, normalizings_join, ordinary_run_is_kept, text_of,
+}
 
 const controls = ascii_set_where(byte => byte < ' ' and byte != '\t' and byte != '\n')
 
 pub type Input {
-  decoder: Decoder = Decoder.new(proof_only([])),
+  pub readonly decoder: Decoder,
   pub readonly text: Text = "",
   pub readonly at: Size = 0,      // How much of the text has been read.
   start: Position = Position {},  // Where the text begins in the document.
@@ -31,7 +35,15 @@ pub type Input {
 // After `:stopped`, no more text will come, either at the document's end or because of `problem`.
 pub type Refill = progressed | need_input | stopped
 
-pub fn Input.new() -> Input { Input {} }
+pub fn Input.new(take document: ProofOnly<List<u8>> = unforeseen()) -> Input {
+  claim result.whole() == text_of(document) and result.place() == 0
+  claim result.decoder.to_come == document and result.decoder.encoding_ahead() == detect(document).0
+
+  Input { decoder: Decoder.new(document) }
+}
+
+// Stands for the document wherever no proof needs to know it.
+pub fn unforeseen() -> ProofOnly<List<u8>> { proof_only([]) }
 
 pub fn Input.push(edit self, chunk: [u8]) { @decoder.push(chunk) }
 
@@ -53,7 +65,9 @@ pub fn Input.unread(self) -> [u8] { @text.bytes[@at..] }
 
 // The cursor sees at most `max_size` unread bytes, so a limit acts the same however many have come.
 pub fn Input.cursor(self, max_size: Size) -> Cursor {
-  window: ProofOnly<Window> = proof_only(Window { whole: @so_far(), start: @dropped.size })
+  claim result.whole() == @whole().text and result.place() == @place()
+
+  window: ProofOnly<Window> = proof_only(Window { whole: @whole().text, start: @dropped.size })
   Cursor.within(window, @text.first_bytes(@at + max_size), @at)
 }
 
@@ -72,6 +86,10 @@ pub fn Input.position_of(self, at: Size) -> Position {
 
 // Drops the text that has been read, and decodes some more. Offsets into the text change.
 pub fn Input.refill(edit self) -> Refill {
+  claim @whole() == (old self).whole() and @place() == (old self).place()
+  claim @decoder.encoding_ahead() == (old self).decoder.encoding_ahead()
+  claim if result is :stopped { @has_all() }
+  claim if result is :need_input { not @decoder.is_finished }
   claim @undecoded() < old @undecoded()
     or (result is not :progressed
       and @undecoded() == old @undecoded()
@@ -87,6 +105,7 @@ pub fn Input.refill(edit self) -> Refill {
 
   match @decoder.next() {
     :text(block) => {
+      proof normalizings_join(block, @decoder.ahead().text, @follows_return)
       forbidden = add_normalized(edit @text, block, @follows_return)
       @problem = forbidden.map(c => :forbidden_character(c))
       @follows_return = block.ends_with("\r")
@@ -104,13 +123,37 @@ pub fn Input.refill(edit self) -> Refill {
 // Adds a block with each CR and CR LF changed to LF. It stops at the first character that XML
 // forbids, and returns that.
 fn add_normalized(edit text: Text, block: Str, follows_return: Bool) -> Char? {
-  claim text.bytes.starts_with((old text).bytes)
+  spec plain = normalize(block, follows_return)
+  claim text.bytes == (old text).bytes + plain.text and (result is none) == plain.is_complete
 
   (before_ffff, after_ffff) = block.cut_text("\u{ffff}")
   (allowed, after_fffe) = before_ffff.cut_text("\u{fffe}")
+  proof {
+    prove every at in 0..allowed.size {
+      not appears_at(allowed, "\u{fffe}", at) and not appears_at(allowed, "\u{ffff}", at)
+    } by {
+      utf8_match(block, "\u{ffff}", at)
+      utf8_match(before_ffff, "\u{fffe}", at)
+    }
+
+    prove block == allowed + block.bytes[allowed.size..]
+    normalizings_join(allowed, block.bytes[allowed.size..], follows_return)
+  }
+
   var rest = if follows_return { allowed.trim_prefix("\n") } else { allowed }
   loop {
+    invariant text.bytes.starts_with((old text).bytes)
+    invariant rest.size <= allowed.size and rest == allowed.bytes[allowed.size - rest.size..]
+    invariant normalize(allowed, follows_return)
+      == normalize(rest, false).after(text.bytes[(old text).size..])
+
     (run, after_control) = rest.cut_in(controls)
+    prove every at in 0..run.size { not normalizing.is_forbidden_at(rest, at) } by {
+      prove not appears_at(allowed, "\u{fffe}", allowed.size - rest.size + at)
+      prove not appears_at(allowed, "\u{ffff}", allowed.size - rest.size + at)
+    }
+
+    proof ordinary_run_is_kept(rest, run.size)
     text.add(run)
     following = after_control else break
     if rest[run.size] != '\r' { return Char(rest[run.size]) }
@@ -156,6 +199,19 @@ fn char_count(utf8: [u8]) -> Size { utf8.count(byte => (byte & 0xc0) != 0x80) }
 
 // All of the document's text that has been decoded.
 pub spec fn Input.so_far(self) -> [u8] { @dropped + @text.bytes }
+
+// Its offset in the whole document's text.
+pub spec fn Input.place(self) -> Int { @dropped.size + @at }
+
+// The whole document's text: what has been decoded, and what's going to be.
+pub spec fn Input.whole(self) -> Characters {
+  if @problem is not none { return Characters { text: @so_far(), is_complete: false } }
+  normalized(@decoder.ahead(), @follows_return).after(@so_far())
+}
+
+pub spec fn Input.has_all(self) -> Bool {
+  @whole() == Characters { text: @so_far(), is_complete: @problem is none }
+}
 
 // Whether a position is the one that follows this much of a document.
 pub spec fn is_position_after(position: Position, text: [u8]) -> Bool {
