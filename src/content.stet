@@ -28,6 +28,9 @@ pub table Section | closer: Str {
 
 // Returns none if what it read means nothing to the caller. If it fails, the mode is unchanged.
 pub fn step(edit cursor: Cursor, edit mode: Mode, is_in_root: Bool) -> Token? {
+  proved require is_in_root or mode is not :inside(:cdata)
+  claim is_in_root or mode is not :inside(:cdata)
+  claim if succeeds and result is some(token) { fits(token, mode, is_in_root) }
   claim if succeeds { cursor.at > old cursor.at }
 
   // However much of the document it sees, it takes the start of what's ahead and leaves the rest.
@@ -213,6 +216,11 @@ fn read_special(edit cursor: Cursor) -> Char {
 }
 
 // The terms that the claims use.
+
+// Text is never empty or outside the root, and a tag is never inside a section.
+pub spec fn fits(token: Token, mode: Mode, is_in_root: Bool) -> Bool {
+  if token is :text(text) { is_in_root and not text.is_empty() } else { mode is :content }
+}
 
 pub spec fn within(mode: Mode) -> Within {
   match mode {

@@ -66,6 +66,9 @@ pub fn Input.unread(self) -> [u8] { @text.bytes[@at..] }
 // The cursor sees at most `max_size` unread bytes, so a limit acts the same however many have come.
 pub fn Input.cursor(self, max_size: Size) -> Cursor {
   claim result.whole() == @whole().text and result.place() == @place()
+  claim if @has_all() and @unread().size <= max_size {
+    result.sees_end() and result.unread() == @unread()
+  }
 
   window: ProofOnly<Window> = proof_only(Window { whole: @whole().text, start: @dropped.size })
   Cursor.within(window, @text.first_bytes(@at + max_size), @at)

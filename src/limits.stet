@@ -1,6 +1,6 @@
 // Memory goes to the longest tag and to the elements that are open, so limiting both limits it all.
 
-const no_limit = 1 << 56
+pub const no_limit = 1 << 56
 
 // The shortest limit still has room for each of XML's fixed marks, such as "<![CDATA[".
 pub type TagSize = Int where 16 <= it <= no_limit

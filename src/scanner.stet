@@ -1,25 +1,33 @@
 // Runs the grammar over input that arrives in chunks. A step that's cut short changes nothing, and
 // is tried again from its start when more has come.
 
-import ./content { Mode, Token, step }
+import ./content { Mode, Token, fits, is_last_text, malformed, put_back, step, within }
 import ./declaration { read_declaration }
 import ./errors { Flaw, Position }
-import ./input { Input }
-import ./limits { TagSize }
+import ./input { Input, unforeseen }
+import ./limits { TagSize, no_limit }
 import ./lookout { Lookout, watch }
+import ./plain/prolog
+import ./plain/scanning { Scan, scan, scan_from_start }
 
 pub type Scanner {
-  max_step_size: TagSize,
-  input: Input = Input.new(),
+  pub readonly max_step_size: TagSize,
+  pub readonly input: Input,
   pub readonly mode: Mode = :content,
-  is_at_start: Bool = true,
+  pub readonly is_at_start: Bool = true,
   lookout: Lookout? = none,  // It's there while a long step waits for the rest of its text.
 }
   claim if @lookout is some(lookout) { lookout.searched <= @input.unread().size }
+  claim if @is_at_start { @mode is :content }
 
 pub type Scanned = token(Token) | need_input | ended(Size)  // It holds the end's offset.
 
-pub fn Scanner.new(max_step_size: TagSize) -> Scanner { Scanner { max_step_size } }
+pub fn Scanner.new(
+  max_step_size: TagSize,
+  take document: ProofOnly<List<u8>> = unforeseen(),
+) -> Scanner {
+  Scanner { max_step_size, input: Input.new(document) }
+}
 
 pub fn Scanner.push(edit self, chunk: [u8]) { @input.push(chunk) }
 
@@ -31,14 +39,39 @@ pub fn Scanner.position_of(self, at: Size) -> Position { @input.position_of(at) 
 pub fn Scanner.next(edit self, is_in_root: Bool) -> Scanned {
   proved require is_in_root or @mode is not :inside(:cdata)
   claim is_in_root or @mode is not :inside(:cdata)
-  claim if succeeds and result is :token(token) {
-    if token is :text(_) { is_in_root } else { @mode is :content }
-  }
+  claim if succeeds and result is :token(token) { fits(token, @mode, is_in_root) }
 
   claim if succeeds and result is :token(_) { @work_left() < old @work_left() }
+  claim if succeeds and result is :need_input { not @input.decoder.is_finished }
+
+  // However the document has been cut, it takes the start of what's ahead and leaves the rest.
+  spec before = (old self).ahead(is_in_root)
+  claim if (old self).keeps_encoding() { @reads_same_as(old self) }
+  claim if (old self).keeps_encoding() and succeeds {
+    match result {
+      :token(token) =>
+        not @is_at_start and before == put_back(token, @input.place(), @ahead(is_in_root))
+      :need_input => before == @ahead(is_in_root)
+      :ended(_) => before == @ahead(is_in_root)
+        and before == Scan { stop: :ended }
+        and @input.whole().is_complete
+    }
+  }
+
+  claim if (old self).keeps_encoding() and fails {
+    before == malformed()
+      or (before == Scan { stop: :ended } and not @input.whole().is_complete)
+      or @has_limit()
+  }
 
   var is_stopped = false
   loop {
+    invariant if (old self).keeps_encoding() {
+      @reads_same_as(old self) and before == @ahead(is_in_root)
+    }
+
+    invariant if (old self).keeps_encoding() and is_stopped { @input.has_all() }
+    invariant is_in_root or @mode is not :inside(:cdata)
     invariant @work_left() <= old @work_left()
     decreases (@input.undecoded(), Int(not is_stopped))
 
@@ -71,11 +104,28 @@ fn Scanner.is_over_limit(self) -> Bool { @input.unread().size > @max_step_size }
 
 // Returns none if the text runs out first.
 fn Scanner.read_token(edit self, is_in_root: Bool) -> Token? {
+  proved require is_in_root or @mode is not :inside(:cdata)
+  claim is_in_root or @mode is not :inside(:cdata)
+  claim if succeeds and result is some(token) { fits(token, @mode, is_in_root) }
   claim @input.undecoded() == old @input.undecoded()
   claim @input.unread().size + Int(succeeds and result is not none) <= old @input.unread().size
 
+  spec before = (old self).ahead(is_in_root)
+  claim if (old self).keeps_encoding() { @reads_same_as(old self) }
+  claim if (old self).keeps_encoding() and succeeds {
+    before == put_back(result, @input.place(), @ahead(is_in_root))
+      and if result is none { @is_stuck_rightly(is_in_root) } else { not @is_at_start }
+  }
+
+  claim if (old self).keeps_encoding() and fails { before == malformed() or @has_limit() }
+
   @lookout = none
   loop {
+    invariant if (old self).keeps_encoding() {
+      @reads_same_as(old self) and before == @ahead(is_in_root)
+    }
+
+    invariant is_in_root or @mode is not :inside(:cdata)
     decreases @input.unread().size
 
     token = @take_step(is_in_root) catch Flaw { problem: :unexpected_end, .. } {
@@ -92,9 +142,27 @@ fn Scanner.read_token(edit self, is_in_root: Bool) -> Token? {
 }
 
 fn Scanner.take_step(edit self, is_in_root: Bool) -> Token? {
+  proved require is_in_root or @mode is not :inside(:cdata)
+  claim is_in_root or @mode is not :inside(:cdata)
+  claim if succeeds and result is some(token) { fits(token, @mode, is_in_root) }
   proved require @lookout is none
   claim @input.undecoded() == old @input.undecoded()
   claim @input.unread().size + Int(succeeds) <= old @input.unread().size
+
+  spec before = (old self).ahead(is_in_root)
+  claim if (old self).keeps_encoding() { @reads_same_as(old self) }
+  claim if (old self).keeps_encoding() and succeeds {
+    not @is_at_start and before == put_back(result, @input.place(), @ahead(is_in_root))
+  }
+
+  claim if (old self).keeps_encoding() and fails flaw {
+    before == @ahead(is_in_root)
+      and if flaw.problem is :unexpected_end {
+        @input.unread().size > @max_step_size or @is_stuck_rightly(is_in_root)
+      } else {
+        before == malformed()
+      }
+  }
 
   if @is_at_start { @read_start() }
   var cursor = @input.cursor(@max_step_size)
@@ -106,6 +174,22 @@ fn Scanner.take_step(edit self, is_in_root: Bool) -> Token? {
 fn Scanner.read_start(edit self) {
   proved require @lookout is none
   claim @input.unread().size <= old @input.unread().size
+
+  proved require @is_at_start
+  claim if (old self).keeps_encoding() { @reads_same_as(old self) and @is_at_start == fails }
+  claim if (old self).keeps_encoding() {
+    every is_in_root: Bool { @ahead(is_in_root) == (old self).ahead(is_in_root) }
+  }
+
+  claim if (old self).keeps_encoding() and fails flaw {
+    every is_in_root: Bool {
+      if flaw.problem is :unexpected_end {
+        @input.unread().size > @max_step_size or @is_stuck_rightly(is_in_root)
+      } else {
+        @ahead(is_in_root) == malformed()
+      }
+    }
+  }
 
   var cursor = @input.cursor(@max_step_size)
   encoding = read_declaration(edit cursor)
@@ -132,6 +216,38 @@ fn Scanner.end(self) -> Scanned {
   if @input.problem is some(problem) { fail Flaw { problem, at } }
   if @input.at < at or @mode is :inside(_) { fail Flaw { problem: :unexpected_end, at } }
   :ended(at)
+}
+
+// The terms that the claims use.
+
+// What the whole document has from here to the next tag, including the part that hasn't come.
+pub spec fn Scanner.ahead(self, is_in_root: Bool) -> Scan {
+  text = @input.whole().text
+  if @is_at_start { return scan_from_start(text, @input.place(), is_in_root) }
+  scan(text, @input.place(), within(@mode), is_in_root)
+}
+
+// A declaration that changes the encoding changes the text that's ahead, so the claims about that
+// text only start to apply once such a declaration has been read.
+pub spec fn Scanner.keeps_encoding(self) -> Bool {
+  not @is_at_start
+    or prolog.keeps_encoding(@input.whole().text, @input.place(), @input.decoder.encoding_ahead())
+}
+
+pub spec fn Scanner.reads_same_as(self, earlier: Scanner) -> Bool {
+  @keeps_encoding()
+    and @input.whole() == earlier.input.whole()
+    and (@input.has_all() or not earlier.input.has_all())
+}
+
+pub spec fn Scanner.has_limit(self) -> Bool { @max_step_size < no_limit }
+
+// A step that's cut short with the whole document in view has found it malformed, or at its end.
+spec fn Scanner.is_stuck_rightly(self, is_in_root: Bool) -> Bool {
+  not @input.has_all()
+    or @ahead(is_in_root) == malformed()
+    or (is_last_text(@input.text.bytes[@input.at..], @mode, is_in_root)
+      and (not @is_at_start or @input.at == @input.text.size))
 }
 
 // Decoding makes the first number smaller, and reading the second.

@@ -1,5 +1,7 @@
 // The XML declaration, by productions 23 to 26, 32, 80 and 81 of XML 1.0.
 
+import ../encodings { Encoding }
+import ./decoding { means }
 import ./grammar { name, opening_quote, spaces_end, word_end }
 
 const value_chars = ascii_set("abcdefghijklmnopqrstuvwxyzABCDEFGHIJKLMNOPQRSTUVWXYZ0123456789._-")
@@ -26,6 +28,16 @@ pub spec fn declaration(text: [u8], at: Int) -> Optional? {
   Optional {
     value: encoding.value,
     end: try word_end(text, spaces_end(text, standalone.end), "?>"),
+  }
+}
+
+// Whether there's no declaration that names another encoding than the one it was read in.
+pub spec fn keeps_encoding(text: [u8], at: Int, encoding: Encoding) -> Bool {
+  opaque
+  if declaration(text, at) is some(found) and found.value is some(given) {
+    means(given, encoding)
+  } else {
+    true
   }
 }
 

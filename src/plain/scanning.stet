@@ -2,6 +2,7 @@
 // returns text already joined.
 
 import ./grammar { end_tag, name, reference, spaces_end, start_tag }
+import ./prolog { declaration }
 import ./written { Name, Tag }
 
 pub spec type Within = content | comment | cdata | instruction
@@ -73,4 +74,10 @@ pub spec fn instruction(text: [u8], at: Int) -> Move {
   if target.equals_no_case_ascii("xml") or target.has(':') { return :stop(:malformed) }
   if spaces_end(text, end) > end { return :on_to(end, :instruction, []) }
   if appears_at(text, "?>", end) { :on_to(end + 2, :content, []) } else { :stop(:malformed) }
+}
+
+// The same, from the start of a document, where there may be an XML declaration.
+pub spec fn scan_from_start(text: [u8], at: Int, is_in_root: Bool) -> Scan {
+  found = declaration(text, at) else return Scan { stop: :malformed }
+  scan(text, found.end, :content, is_in_root)
 }
