@@ -11,9 +11,11 @@ must only panic explicitly
 
 import ./src/elements { Elements }
 import ./src/errors { Flaw }
+import ./src/input { unforeseen }
 import ./src/limits
-import ./src/names { are_distinct }
+import ./src/names { are_distinct, plain_element, plain_name }
 import ./src/namespaces
+import ./src/plain/events { Item, Outcome, outcome, outcome_of, text_items }
 import ./src/plain/resolved { meaning }
 import ./src/scanner { Scanner }
 
@@ -156,8 +158,14 @@ type Reader {
   claim if @is_self_closing { not @elements.open.is_empty() and @scanner.mode is :content }
   claim if @scanner.mode is :inside(:cdata) { not @elements.open.is_empty() }
 
-fn Reader.new(limits: Limits) -> Reader {
-  Reader { scanner: Scanner.new(limits.max_tag_bytes), elements: Elements.new(limits.max_depth) }
+fn Reader.new(limits: Limits, take document: ProofOnly<List<u8>> = unforeseen()) -> Reader {
+  claim result.ahead() == outcome_of(document, limits.max_depth)
+  claim result.scanner.keeps_encoding() == events.keeps_encoding(document)
+
+  Reader {
+    scanner: Scanner.new(limits.max_tag_bytes, document),
+    elements: Elements.new(limits.max_depth),
+  }
 }
 
 fn Reader.next(edit self) -> Event {
@@ -165,6 +173,14 @@ fn Reader.next(edit self) -> Event {
   claim if fails { @elements.names() == old @elements.names() }
   claim if succeeds and result is :start(element) { are_distinct(element.attributes) }
   claim if succeeds and result is :start(element) { @elements.resolves(element) }
+
+  // However the document has been cut, it takes the start of what's ahead and leaves the rest.
+  spec before = (old self).ahead()
+  claim if (old self).scanner.keeps_encoding() { @scanner.keeps_encoding() }
+  claim if (old self).scanner.keeps_encoding() and succeeds { gives(result, before, @ahead()) }
+  claim if (old self).scanner.keeps_encoding() and fails flaw {
+    before == Outcome { is_well_formed: false } or @scanner.is_limit(flaw.problem)
+  }
 
   if @is_self_closing {
     @is_self_closing = false
@@ -212,5 +228,35 @@ pub spec fn nests(event: Event, before: [Name], after: [Name]) -> Bool {
     :text(_) => after == before and not before.is_empty()
     :need_input => after == before
     :done => after == before and before.is_empty()
+  }
+}
+
+// What the whole document has from here on, including the part that hasn't come.
+spec fn Reader.ahead(self) -> Outcome {
+  (source, nesting) = (@scanner.input.whole(), @elements.plain())
+  if not @is_self_closing {
+    return outcome(source, @scanner.ahead(not nesting.open.is_empty()), nesting)
+  }
+
+  (outside, name) = nesting.end()
+  outcome(source, @scanner.ahead(not outside.open.is_empty()), outside).after([:end(name)])
+}
+
+// Whether an event is the start of what was ahead before it, and leaves the rest.
+spec fn gives(event: Event, before: Outcome, after: Outcome) -> Bool {
+  before == after.after(items_of(event))
+    and if event is :done {
+      after == Outcome { is_well_formed: true }
+    } else {
+      event is :need_input or not items_of(event).is_empty()
+    }
+}
+
+spec fn items_of(event: Event) -> [Item] {
+  match event {
+    :start(element) => [:start(plain_element(element))]
+    :text(text) => text_items(text.bytes)
+    :end(name) => [:end(plain_name(name))]
+    :need_input | :done => []
   }
 }

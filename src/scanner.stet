@@ -3,7 +3,7 @@
 
 import ./content { Mode, Token, fits, is_last_text, malformed, put_back, step, within }
 import ./declaration { read_declaration }
-import ./errors { Flaw, Position }
+import ./errors { Flaw, Position, Problem }
 import ./input { Input, unforeseen }
 import ./limits { TagSize, no_limit }
 import ./lookout { Lookout, watch }
@@ -58,10 +58,10 @@ pub fn Scanner.next(edit self, is_in_root: Bool) -> Scanned {
     }
   }
 
-  claim if (old self).keeps_encoding() and fails {
+  claim if (old self).keeps_encoding() and fails flaw {
     before == malformed()
       or (before == Scan { stop: :ended } and not @input.whole().is_complete)
-      or @has_limit()
+      or @is_limit(flaw.problem)
   }
 
   var is_stopped = false
@@ -117,7 +117,9 @@ fn Scanner.read_token(edit self, is_in_root: Bool) -> Token? {
       and if result is none { @is_stuck_rightly(is_in_root) } else { not @is_at_start }
   }
 
-  claim if (old self).keeps_encoding() and fails { before == malformed() or @has_limit() }
+  claim if (old self).keeps_encoding() and fails flaw {
+    before == malformed() or @is_limit(flaw.problem)
+  }
 
   @lookout = none
   loop {
@@ -240,7 +242,10 @@ pub spec fn Scanner.reads_same_as(self, earlier: Scanner) -> Bool {
     and (@input.has_all() or not earlier.input.has_all())
 }
 
-pub spec fn Scanner.has_limit(self) -> Bool { @max_step_size < no_limit }
+// Whether a problem is that a tag was too long for a limit that the caller set.
+pub spec fn Scanner.is_limit(self, problem: Problem) -> Bool {
+  @max_step_size < no_limit and problem is :tag_too_long(_)
+}
 
 // A step that's cut short with the whole document in view has found it malformed, or at its end.
 spec fn Scanner.is_stuck_rightly(self, is_in_root: Bool) -> Bool {

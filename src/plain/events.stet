@@ -1,0 +1,71 @@
+// What a whole document comes to: its events, and whether it's well formed.
+
+import ./decoding { Characters, detect }
+import ./nesting { Nesting }
+import ./normalizing { text_of }
+import ./prolog
+import ./resolved { Element, Name }
+import ./scanning { Scan, Stop, scan, scan_from_start }
+
+// Text is listed a byte at a time, so it makes no difference what pieces it came in.
+pub spec type Item = start(Element) | text(u8) | end(Name)
+
+// The items stop at the first thing that's wrong, if anything is.
+pub spec data Outcome { items: [Item] = [], is_well_formed: Bool }
+
+pub spec fn Outcome.after(self, items: [Item]) -> Outcome {
+  Outcome { ..self, items: items + @items }
+}
+
+pub spec fn text_items(text: [u8]) -> [Item] { text.map(byte => :text(byte)) }
+
+// It only stands for a document that passes `keeps_encoding`.
+pub spec fn outcome_of(document: [u8], max_depth: Int) -> Outcome {
+  source = text_of(document)
+  outcome(source, scan_from_start(source.text, 0, false), Nesting { max_depth })
+}
+
+// Whether a document either names no encoding, or names the one that its first bytes show.
+pub spec fn keeps_encoding(document: [u8]) -> Bool {
+  prolog.keeps_encoding(text_of(document).text, 0, detect(document).0)
+}
+
+// The rest of a document, given what comes up to its next tag and which elements are open.
+pub spec fn outcome(source: Characters, found: Scan, nesting: Nesting) -> Outcome {
+  decreases if found.stop is :start_tag(_, end) | :end_tag(_, end) {
+    1 + max(source.text.size - end, 0)
+  } else {
+    0
+  }
+
+  text = text_items(found.text)
+  passed = pass(found.stop, nesting) else return Outcome {
+    items: text,
+    is_well_formed: found.stop is :ended and source.is_complete and nesting.is_complete(),
+  }
+
+  next = scan(source.text, passed.end, :content, not passed.nesting.open.is_empty())
+  outcome(source, next, passed.nesting).after(text + passed.items)
+}
+
+pub spec data Passed { items: [Item], nesting: Nesting, end: Int }
+
+// Returns none unless it's a tag that's allowed here.
+pub spec fn pass(stop: Stop, nesting: Nesting) -> Passed? {
+  match stop {
+    :start_tag(tag, end) => {
+      (inside, element) = try nesting.start(tag)
+      if not tag.is_self_closing {
+        return Passed { items: [:start(element)], nesting: inside, end }
+      }
+
+      (outside, name) = inside.end()
+      Passed { items: [:start(element), :end(name)], nesting: outside, end }
+    }
+    :end_tag(written, end) if nesting.can_end(written) => {
+      (outside, name) = nesting.end()
+      Passed { items: [:end(name)], nesting: outside, end }
+    }
+    else => none
+  }
+}
