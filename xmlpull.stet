@@ -15,7 +15,7 @@ import ./src/input { unforeseen }
 import ./src/limits
 import ./src/names { are_distinct, plain_element, plain_name }
 import ./src/namespaces
-import ./src/plain/events { Item, Outcome, outcome, outcome_of, text_items }
+import ./src/plain/events { Item, Outcome, outcome, outcome_of, text_is_skipped, text_items }
 import ./src/plain/resolved { meaning }
 import ./src/scanner { Scanner }
 
@@ -52,6 +52,7 @@ pub type Parser {
   pub readonly is_finished: Bool = false,
 }
   claim if @skipped_depth is some(depth) { 1 <= depth <= @reader.elements.open.size }
+  claim @is_finished == @reader.scanner.input.decoder.is_finished
 
   // No call can clear an error, or change it.
   claim every pub method {
@@ -61,13 +62,25 @@ pub type Parser {
 pub fn Parser.new(limits: Limits = Limits {}) -> Parser {
   claim result.unclosed().is_empty()
 
-  Parser { reader: Reader.new(limits) }
+  Parser.foreseeing(unforeseen(), limits)
+}
+
+// Tells a proof what's going to be pushed. No code can read that, so it's the same parser.
+internal fn Parser.foreseeing(take document: ProofOnly<List<u8>>, limits: Limits) -> Parser {
+  claim result.unclosed().is_empty() and result.to_come() == document
+  claim result.is_foreseen() == events.keeps_encoding(document)
+  claim result.ahead() == outcome_of(document, limits.max_depth)
+
+  Parser { reader: Reader.new(limits, document) }
 }
 
 // Adds the document's next bytes. A chunk can be any size, and can end anywhere.
 pub fn Parser.push(edit self, chunk: [u8]) {
   require not @is_finished
   claim @unclosed() == (old self).unclosed() and @is_skipping() == (old self).is_skipping()
+  claim if (old self).is_foreseen() and (old self).to_come().starts_with(chunk) {
+    @is_foreseen() and @ahead() == (old self).ahead() and (old self).to_come() == chunk + @to_come()
+  }
 
   // Nothing after an error will be read, so it isn't kept.
   if @error is none { @reader.scanner.push(chunk) }
@@ -76,6 +89,9 @@ pub fn Parser.push(edit self, chunk: [u8]) {
 // Says that there are no more chunks.
 pub fn Parser.finish(edit self) {
   claim @unclosed() == (old self).unclosed() and @is_skipping() == (old self).is_skipping()
+  claim if (old self).is_foreseen() and (old self).to_come().is_empty() {
+    @is_foreseen() and @ahead() == (old self).ahead()
+  }
 
   @is_finished = true
   @reader.scanner.finish()
@@ -95,6 +111,19 @@ pub fn Parser.next(edit self) -> Event fails Error {
   claim if (old self).failure() is some(first) { fails error and error == first }
   claim terminates
 
+  // However the document has been cut, it takes the start of what's ahead and leaves the rest.
+  spec before = (old self).ahead()
+  claim if (old self).is_foreseen() and succeeds {
+    @is_foreseen() and gives(result, before, @ahead())
+  }
+
+  claim if (old self).is_foreseen() and fails error {
+    before == Outcome { is_well_formed: false } or @reader.scanner.is_limit(error.problem)
+  }
+
+  claim @to_come() == (old self).to_come()
+  claim if @is_finished and succeeds { result is not :need_input }
+
   if @error is some(error) { fail error }
   @read_unskipped_event() catch flaw {
     error = Error { problem: flaw.problem, position: @reader.scanner.position_of(flaw.at) }
@@ -108,6 +137,8 @@ pub fn Parser.next(edit self) -> Event fails Error {
 pub fn Parser.skip(edit self) {
   require @depth() > 0
   claim @is_skipping() and @unclosed() == (old self).unclosed()
+  claim @ahead()
+    == if (old self).is_skipping() { (old self).ahead() } else { (old self).ahead().skipping(0) }
 
   @skipped_depth = @depth()
 }
@@ -134,6 +165,7 @@ fn Parser.read_unskipped_event(edit self) -> Event {
   loop {
     invariant @skipped_depth == depth and depth <= @reader.elements.open.size
     invariant @unclosed() == (old self).unclosed()
+    invariant if (old self).is_foreseen() { @is_foreseen() and @ahead() == (old self).ahead() }
     decreases (
       @reader.scanner.work_left().0,
       @reader.scanner.work_left().1,
@@ -141,6 +173,10 @@ fn Parser.read_unskipped_event(edit self) -> Event {
     )
 
     event = @reader.next()
+    proof if event is :text(text) {
+      text_is_skipped(text.bytes, @reader.ahead().items, @reader.elements.open.size - depth)
+    }
+
     if event is :need_input { return event }
     if @reader.elements.open.size < depth {
       @skipped_depth = none
@@ -231,7 +267,20 @@ pub spec fn nests(event: Event, before: [Name], after: [Name]) -> Bool {
   }
 }
 
-// What the whole document has from here on, including the part that hasn't come.
+// What the caller is going to get from the whole document, including the part that hasn't come.
+internal spec fn Parser.ahead(self) -> Outcome {
+  depth = @skipped_depth else return @reader.ahead()
+  @reader.ahead().skipping(@reader.elements.open.size - depth)
+}
+
+internal spec fn Parser.to_come(self) -> [u8] { @reader.scanner.input.decoder.to_come }
+
+// Whether `ahead` applies. It doesn't after an error, or before a change of encoding.
+internal spec fn Parser.is_foreseen(self) -> Bool {
+  @error is none and @reader.scanner.keeps_encoding()
+}
+
+// The same as `Parser.ahead`, with nothing skipped.
 spec fn Reader.ahead(self) -> Outcome {
   (source, nesting) = (@scanner.input.whole(), @elements.plain())
   if not @is_self_closing {
@@ -252,7 +301,7 @@ spec fn gives(event: Event, before: Outcome, after: Outcome) -> Bool {
     }
 }
 
-spec fn items_of(event: Event) -> [Item] {
+internal spec fn items_of(event: Event) -> [Item] {
   match event {
     :start(element) => [:start(plain_element(element))]
     :text(text) => text_items(text.bytes)

@@ -69,3 +69,29 @@ pub spec fn pass(stop: Stop, nesting: Nesting) -> Passed? {
     else => none
   }
 }
+
+// What's left once the rest of an element has been skipped. `inner` more are open inside that one.
+pub spec fn Outcome.skipping(self, inner: Int) -> Outcome {
+  Outcome { ..self, items: from_end(@items, inner) }
+}
+
+pub spec fn from_end(items: [Item], inner: Int) -> [Item] {
+  decreases items.size
+
+  match items.first() {
+    some(:start(_)) => from_end(items[1..], inner + 1)
+    some(:text(_)) => from_end(items[1..], inner)
+    some(:end(_)) if inner > 0 => from_end(items[1..], inner - 1)
+    else => items
+  }
+}
+
+pub proof fn text_is_skipped(text: [u8], rest: [Item], inner: Int) {
+  decreases text.size
+  claim from_end(text_items(text) + rest, inner) == from_end(rest, inner)
+
+  if not text.is_empty() {
+    prove (text_items(text) + rest)[1..] == text_items(text[1..]) + rest
+    text_is_skipped(text[1..], rest, inner)
+  }
+}
