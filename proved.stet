@@ -1,11 +1,13 @@
-// This file is only here for its proof, and the package's users can't import it.
-import ./xmlpull { Name, Parser }
+// This file is only here for its proofs, and the package's users can't import it.
+import ./src/limits { no_limit }
+import ./src/plain/events { Item, keeps_encoding, outcome_of }
+import ./xmlpull { Error, Event, Limits, Name, Parser, items_of }
 
 pub type Call = push(List<u8>) | finish | next | skip
 
 // Makes any calls in any order, and follows the events with a stack of its own, as a caller would.
 // Returns whether each end event matched the latest unclosed start, with none left at `:done`.
-pub fn ends_match_starts(limits: xmlpull.Limits, calls: [Call]) -> Bool {
+pub fn ends_match_starts(limits: Limits, calls: [Call]) -> Bool {
   claim result
 
   var parser = Parser.new(limits), unclosed = List<Name>()
@@ -30,3 +32,64 @@ pub fn ends_match_starts(limits: xmlpull.Limits, calls: [Call]) -> Bool {
 
   true
 }
+
+pub data Reading { events: List<Event> = [], error: Error? = none }
+
+// Pushes some chunks, with any other calls between them, and then reads to the end. What it gets
+// depends only on the chunks' bytes once they're joined, so it's the same however they were cut.
+pub fn read(limits: Limits, calls: [Call]) -> Reading {
+  spec document = pushed(calls)
+  proved require keeps_encoding(document)
+  claim terminates
+
+  spec expected = outcome_of(document, limits.max_depth)
+  spec is_too_long =
+    limits.max_tag_bytes < no_limit and result.error?.problem is some(:tag_too_long(_))
+  claim if result.error is none {
+    expected.is_well_formed
+  } else {
+    not expected.is_well_formed or is_too_long
+  }
+
+  claim if not calls.has(:skip) {
+    if is_too_long {
+      joined(result.events).is_prefix_of(expected.items)
+    } else {
+      joined(result.events) == expected.items
+    }
+  }
+
+  var parser = Parser.foreseeing(proof_only(document), limits), events = List<Event>()
+  for at, call in calls {
+    invariant parser.is_foreseen()
+      and not parser.is_finished
+      and parser.to_come() == pushed(calls[at..])
+    invariant parser.ahead().is_well_formed == expected.is_well_formed
+    invariant if not calls.has(:skip) { expected == parser.ahead().after(joined(events)) }
+
+    match call {
+      :push(chunk) => parser.push(chunk)
+      :finish => {}  // That has to wait until all the chunks have been pushed.
+      :skip => if parser.depth() > 0 { parser.skip() }
+      :next => events.push(parser.next() catch error { return Reading { events, error } })
+    }
+  }
+
+  parser.finish()
+  loop {
+    invariant parser.is_foreseen() and parser.is_finished
+    invariant parser.ahead().is_well_formed == expected.is_well_formed
+    invariant if not calls.has(:skip) { expected == parser.ahead().after(joined(events)) }
+    decreases parser.ahead().items.size
+
+    event = parser.next() catch error { return Reading { events, error } }
+    if event is :done { return Reading { events } }
+    events.push(event)
+  }
+}
+
+spec fn pushed(calls: [Call]) -> [u8] {
+  calls.flat_map(call => if call is :push(chunk) { chunk } else { [] })
+}
+
+spec fn joined(events: [Event]) -> [Item] { events.flat_map(event => items_of(event)) }
