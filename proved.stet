@@ -93,3 +93,11 @@ spec fn pushed(calls: [Call]) -> [u8] {
 }
 
 spec fn joined(events: [Event]) -> [Item] { events.flat_map(event => items_of(event)) }
+
+// `read` would prove nothing if no document met its condition, or if none were well formed.
+pub proof fn some_documents_are_covered() {
+  tested claim keeps_encoding("<a/>") and outcome_of("<a/>", 1).is_well_formed
+  tested claim keeps_encoding("<a></b>") and not outcome_of("<a></b>", 1).is_well_formed
+  tested claim keeps_encoding("<?xml version='1.0' encoding='UTF-8'?><a/>")
+  tested claim keeps_encoding([0xff, 0xfe, '<', 0, 'a', 0, '/', 0, '>', 0])
+}
