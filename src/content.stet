@@ -175,7 +175,7 @@ fn read_text(edit cursor: Cursor) -> Text {
 
   var text = ""
   loop {
-    invariant cursor.window == old cursor.window and cursor.text == old cursor.text
+    // The text so far is what has been taken from the start of what was ahead.
     invariant before == ahead_of(cursor, :content, true).after(text.bytes)
     invariant if text.is_empty() { cursor.at == old cursor.at } else { cursor.at > old cursor.at }
 

@@ -117,9 +117,6 @@ pub fn Cursor.run_before(edit self, word: Str) -> Str {
 
   rest = @text[@at..]
   (before, after) = rest.cut_text(word)
-  prove every at in 0..before.size { not appears_at(rest, word, at) } by {
-    utf8_match(rest, word, at)
-  }
 
   prove every at in @place()..@place() + min(before.size, rest.size - word.size + 1) {
     not appears_at(@whole(), word, at)
@@ -134,7 +131,6 @@ pub fn Cursor.run_before(edit self, word: Str) -> Str {
     }
 
     if rest.strip_suffix(word.first_bytes(size)) is some(run) { return @read_to(@at + run.size) }
-    prove size > rest.size or not appears_at(@whole(), word, @place() + rest.size - size)
   }
 
   @read_to(@text.size)

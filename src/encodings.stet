@@ -69,15 +69,15 @@ fn decode_utf16(bytes: [u8], is_big_endian: Bool) -> Decoded {
   var text = "", size = 0
   while utf16_char(bytes[size..], is_big_endian) is some((c, char_size)) {
     invariant 0 <= size <= bytes.size and (size == 0) == text.is_empty()
+
+    // The text so far is exactly what the bytes so far say.
     invariant decoding.decode(encoding, bytes[..size])
       == Characters { text: text.bytes, is_complete: true }
 
     spec added = bytes[size..size + char_size]
-    prove first_char(encoding, added) == (utf8_of(Int(c)), char_size)
     prove decoding.decode(encoding, added)
       == Characters { text: utf8_of(Int(c)), is_complete: true }
     proof decodings_join(encoding, bytes[..size], added)
-    prove bytes[..size] + added == bytes[..size + char_size]
     text.push_char(c)
     size += char_size
   }

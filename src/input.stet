@@ -83,6 +83,7 @@ pub fn Input.advance_to(edit self, at: Size) {
 pub fn Input.position_of(self, at: Size) -> Position {
   claim at <= @text.size and is_position_after(result, @dropped + @text.bytes[..at])
 
+  // Counting on from `start` is the same as counting from the document's beginning.
   proof if at <= @text.size { columns_join(1, @dropped, @text.bytes[..at]) }
   after(@start, @text.bytes.slice(0, at) else panic("an offset is in the text that it came from"))
 }

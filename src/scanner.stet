@@ -123,11 +123,11 @@ fn Scanner.read_token(edit self, is_in_root: Bool) -> Token? {
 
   @lookout = none
   loop {
+    // A step without a token, such as a comment, leaves what's ahead as it was.
     invariant if (old self).keeps_encoding() {
       @reads_same_as(old self) and before == @ahead(is_in_root)
     }
 
-    invariant is_in_root or @mode is not :inside(:cdata)
     decreases @input.unread().size
 
     token = @take_step(is_in_root) catch Flaw { problem: :unexpected_end, .. } {

@@ -81,7 +81,6 @@ pub proof fn decodings_join(encoding: Encoding, first: [u8], second: [u8]) {
 
   if first_char(encoding, first) is some((_, size)) {
     prove first_char(encoding, first + second) == first_char(encoding, first)
-    prove (first + second)[size..] == first[size..] + second
     decodings_join(encoding, first[size..], second)
   }
 }
@@ -92,10 +91,7 @@ pub proof fn utf8_is_kept(encoding: Encoding, bytes: [u8]) {
   decreases bytes.size
   claim decode(encoding, bytes) == Characters { text: bytes, is_complete: true }
 
-  if not bytes.is_empty() {
-    utf8_rest(bytes)
-    utf8_is_kept(encoding, bytes[utf8_width(bytes[0])..])
-  }
+  if not bytes.is_empty() { utf8_is_kept(encoding, bytes[utf8_width(bytes[0])..]) }
 }
 
 pub proof fn latin1_is_bytewise(bytes: [u8]) {

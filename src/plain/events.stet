@@ -90,8 +90,5 @@ pub proof fn text_is_skipped(text: [u8], rest: [Item], inner: Int) {
   decreases text.size
   claim from_end(text_items(text) + rest, inner) == from_end(rest, inner)
 
-  if not text.is_empty() {
-    prove (text_items(text) + rest)[1..] == text_items(text[1..]) + rest
-    text_is_skipped(text[1..], rest, inner)
-  }
+  if not text.is_empty() { text_is_skipped(text[1..], rest, inner) }
 }

@@ -41,7 +41,6 @@ pub proof fn normalizings_join(first: [u8], second: [u8], follows_return: Bool) 
     == if start.is_complete { normalize(second, ends_with_return).after(start.text) } else { start }
 
   if not first.is_empty() {
-    prove (first + second)[1..] == first[1..] + second
     prove is_forbidden_at(first + second, 0) == is_forbidden_at(first, 0)
     normalizings_join(first[1..], second, first[0] == '\r')
   }
@@ -53,11 +52,5 @@ pub proof fn ordinary_run_is_kept(text: [u8], size: Int) {
   decreases size
   claim normalize(text, false) == normalize(text[size..], false).after(text[..size])
 
-  if size > 0 {
-    prove every at in 0..size - 1 {
-      is_forbidden_at(text[1..], at) == is_forbidden_at(text, at + 1)
-    }
-
-    ordinary_run_is_kept(text[1..], size - 1)
-  }
+  if size > 0 { ordinary_run_is_kept(text[1..], size - 1) }
 }
