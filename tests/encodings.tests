@@ -47,6 +47,19 @@ test "the declaration decides what the bytes after it mean" {
     == "<a>!line 2, column 4: these bytes aren't valid in the document's encoding"
 }
 
+// The proofs leave out a change of encoding, so this is all that checks where it happens.
+test "the encoding changes right after the declaration, wherever that's cut" {
+  start = each(
+    declaration("ISO-8859-1"),
+    "<?xml\r\n  version = \"1.0\"\r\n  encoding = \"latin1\" standalone = 'yes'\r\n?>",
+  )
+
+  // Read as UTF-8, the first pair would be one character, and the byte after it invalid.
+  expect parsed(concat([start, "<a b='", [0xc3, 0xa9], "'>", [0xe9], "</a>"])) == "<a b=Ã©>[é]</a>"
+  expect parsed(concat([start, "<", [0xe9], "/>"])) == "<é></é>"
+  expect read_every_way("{declaration("US-ASCII")}<é/>").error?.problem == :invalid_bytes
+}
+
 test "a declaration can't contradict the first bytes" {
   expect parsed("{declaration("UTF-16")}<a/>")
     == "!line 1, column 31: the document says that it's in UTF-16, but it isn't"
