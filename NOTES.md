@@ -26,6 +26,7 @@
 - `==` on names compares their prefixes too.
 - An event is available as soon as its last byte has been pushed. Only a `]` or `]]` at the end of text waits, since it may start `]]>`.
 - The events before an error, including text, are delivered before it.
+- A tag that's refused opens and declares nothing, so `depth` and `namespace_of` answer as they did before the error.
 - Lines and columns count from 1. A column counts characters, and a byte order mark isn't one.
 - An error about an attribute's name is located at that attribute, and one about an element at its `<`. A document that ends too soon has its error at its end.
 - `<!doctype` in lower case is also reported as a document type, since that's how an error page starts.

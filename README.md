@@ -55,16 +55,41 @@ Memory goes to the chunks that you've pushed ahead, the longest tag and the open
 
 ## What's proved
 
-- Every end event has the name of the latest unclosed start event, and none is unclosed at `:done`, in whatever order you push, skip and ask for events (proved.stet).
+src/plain/ says what a whole document means, a byte at a time and with no chunks. It's written only for the proofs, and calls none of the parser's code. `read` in proved.stet proves that the parser agrees with it, so:
+
+- Once adjacent text is joined, you get the same events however the input is cut, and however you mix `push` and `next`. That includes the events before an error.
+- You get `:done` exactly when the document is well formed and within `max_depth`, whatever you skip. So a document type declaration is refused, and so is `<a></b>`.
+- A start event has all of its tag's attributes apart from namespace declarations, in order and with their values. A tag is refused if two of them resolve to the same name.
+- Each `xmlns` attribute declares its prefix until its element ends, and each name has the namespace of the nearest declaration. An attribute without a prefix has none.
+- `skip` drops the rest of the element and nothing else.
+- After `finish`, reading comes to `:done` or an error.
+
+That proof stops in three places.
+
+- It covers UTF-8 and UTF-16. It leaves out a document whose XML declaration names an encoding other than the one that its first bytes show, so ISO-8859-1, US-ASCII and the refusal of a wrong or unknown encoding are only tested.
+- If you set `max_tag_bytes`, it allows a `:tag_too_long` error at any point, after events that are right as far as they go. That it comes at just the tags that are too long is only tested.
+- It says whether there's an error, and after which events, but not which problem is reported or where.
+
+These are proved for every document, in any encoding and with any limits:
+
+- Every end event has the name of the latest unclosed start event, and none is unclosed at `:done`, in whatever order you push, skip and ask for events (`ends_match_starts` in proved.stet).
 - No start event has two attributes with the same namespace and local name.
-- Each name in a start event has the namespace of its prefix's latest binding, apart from an attribute without a prefix, which has none. An element's bindings end with it. Turning `xmlns` attributes into bindings is only tested.
+- `namespace_of` returns what the nearest declaration among the open elements says, leaving out those that are being skipped.
+- `matches` compares just the namespace and the local name, and `attribute` finds the attribute that matches.
 - After `skip`, you get nothing but `:need_input` or an error until the element's end.
-- Once `next` has failed, it always fails.
-- `next` never loops forever, and no document can take an index, a slice or a sum in this package out of range. Two things are checked at run time instead: that an error's offset is inside the text, and that a line or column is under 2^56.
+- Once `next` has failed, it always fails with the same problem and position.
+- Turning a place in the text into a line and a column counts all the text before it, however long ago that was read. Choosing the place for an error is only tested.
+- `next` never loops forever, and no document can take an index, a slice or a sum in this package out of range.
+
+## What's checked at run time
+
+- That you don't `push` after `finish`, or `skip` with no element open.
+- That an error's offset is inside the text, and that a line or column is under 2^56.
 
 ## What's only tested
 
-- That the joined events and the error are the same however the input is cut. Generated and damaged documents are read in chunks of many sizes.
-- That exactly the well-formed documents are accepted, with the right text, names and values. The parser is compared with a plain reader (tests/model.tests), and with expat on 100,000 generated documents (test/expat.py).
-- The refusal of document types, the positions of errors, the encodings and the limits.
+- That src/plain/ says what the XML standards do. The parser is compared with a separate plain reader (tests/model.tests), and with expat on 100,000 generated documents (test/expat.py). The characters that are allowed in names, text and references are checked against the standard's lists (tests/characters.tests).
+- Which problem is reported and where, and that those are the same however the input is cut. Generated and damaged documents are read in chunks of many sizes, and tests/positions.tests has errors far into long ones.
+- The encodings that the proof leaves out, and `max_tag_bytes`. A few examples in proved.stet check that it doesn't leave out ordinary documents.
+- That an event is available as soon as its last byte has been pushed. The proof would let the parser wait until `finish`.
 - That memory stays flat on long documents, and that awkward ones aren't slow (test/large.py).
