@@ -1,10 +1,12 @@
 #!/usr/bin/env python3
 """Runs README.md's example as a user would: in a new program, and on a document of their own."""
 import json
+import random
 import re
 import subprocess
 import tempfile
 from pathlib import Path
+from xml.etree import ElementTree
 
 EXAMPLE = re.search(r"```stet\n(.*?)```", Path("README.md").read_text(), re.DOTALL)[1]
 
@@ -24,10 +26,43 @@ def example_reading(chunks):
     return source
 
 
+def content(rng, depth):
+    if depth == 4 or rng.random() < 0.5:
+        return rng.choice(["\n  ", "Assam", "&amp;", "<![CDATA[<b>]]>", "<!-- -->"])
+    name = rng.choice(["t:item", "item", "ad", "b"])
+    inside = "".join(content(rng, depth + 1) for _ in range(rng.randrange(5)))
+    return f"<{name}>{inside}</{name}>"
+
+
+def text_without_ads(element):
+    if element.tag == "ad":
+        return ""
+    inside = "".join(text_without_ads(child) + (child.tail or "") for child in element)
+    return (element.text or "") + inside
+
+
+def items(element):
+    if element.tag == "{urn:tea}item":
+        yield text_without_ads(element)
+    elif element.tag != "ad":
+        for child in element:
+            yield from items(child)
+
+
+def check_generated_shop(folder):
+    """Whatever is in an item or around it, its line has all of its text and no other."""
+    rng = random.Random(1)
+    shop = f"<shop xmlns:t='urn:tea'>{''.join(content(rng, 0) for _ in range(300))}</shop>"
+    expected = "".join(f"{item}\n" for item in items(ElementTree.fromstring(shop)))
+    chunks = [shop[at : at + 37] for at in range(0, len(shop), 37)]
+    assert run(folder, example_reading(chunks)) == expected, "the items differ from ElementTree's"
+
+
 with tempfile.TemporaryDirectory() as folder:
     stet(folder, "new", ".", "tool", "empty")
     stet(folder, "add", Path.cwd(), "local/xmlpull")
     assert run(folder, EXAMPLE) == "Earl & Grey\n"
+    check_generated_shop(folder)
 
     shop = "<shop xmlns:t='urn:tea'>Hi!<t:item>Assam</t:item><t:item>Earl <b>Grey</b> tea</t:item></shop>"
     printed = run(folder, example_reading([shop]))
