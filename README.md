@@ -9,14 +9,20 @@ import local/xmlpull { Parser }
 
 fn main() {
   chunks = ["<shop xmlns:t='urn:tea'><ad><b>Buy!</b></ad><t:it", "em>Earl &amp; ", "Grey</t:item></shop>"]
-  var parser = Parser.new(), pushed = 0, text = ""
+  var parser = Parser.new(), pushed = 0, open_items = 0, text = ""
   loop {
     match parser.next() {
-      :start(element) => if element.name.matches("", "ad") { parser.skip() }
-      :text(piece) => text.add(piece)  // Text can come in any number of pieces.
-      :end(name) => {
-        if name.matches("urn:tea", "item") { Console.print(text) }  // Earl & Grey
-        text.clear()
+      :start(element) => {
+        if element.name.matches("", "ad") { parser.skip() }
+        if element.name.matches("urn:tea", "item") { open_items += 1 }
+      }
+      :text(piece) => if open_items > 0 { text.add(piece) }  // It can come in any number of pieces.
+      :end(name) => if name.matches("urn:tea", "item") {
+        open_items -= 1
+        if open_items == 0 {
+          Console.print(text)  // Earl & Grey
+          text.clear()
+        }
       }
       :need_input => {
         if chunks.get(pushed) is some(chunk) { parser.push(chunk) } else { parser.finish() }
