@@ -43,7 +43,18 @@ def nest(program, tag, depth):
         return child.communicate()[1].decode()
 
 
+def check_largest_allowed(demo):
+    """Memory is small for tags that are as long and as deeply nested as README.md's limits allow."""
+    readme = Path("README.md").read_text()
+    limits = re.search(r"Limits \{ max_tag_bytes: 1 << (\d+), max_depth: (\d+) \}", readme)
+    assert limits[0] in Path("demo/main.stet").read_text(), "the demo uses the recommended limits"
+    size, depth = 1 << int(limits[1]), int(limits[2])
+    for pattern in [" xmlns:#='#'", " xmlns:#='u'", " #=''", "#" * 10]:
+        assert "the document ends before" in nest(demo, filled_tag(pattern, size), depth), pattern
+
+
 with tempfile.TemporaryDirectory() as folder:
     demo = os.path.join(folder, "titles")
     subprocess.run(["stet", "build", "demo/main.stet", "-o", demo], check=True)
+    check_largest_allowed(demo)
     assert "longer than max_tag_bytes" in nest(demo, filled_tag(" xmlns:#='u'", MB), 1000)
