@@ -57,7 +57,9 @@ An error can come after many events, so don't commit to what you've read until `
 
 It reads UTF-8, UTF-16, ISO-8859-1 and US-ASCII. CDATA sections are text, and comments and processing instructions are dropped.
 
-Memory goes to the chunks that you've pushed ahead, the longest tag and the open elements. By default there's no limit on those, so for documents from strangers, pass something like `Limits { max_tag_bytes: 1 << 20, max_depth: 1000 }`. On one core, a 230 MB feed took 2 seconds and under 1 MB of memory.
+On one core, a 230 MB feed took 2 seconds and under 1 MB of memory. Memory goes to the chunks that you've pushed ahead, the longest tag, and each open element's name and namespace declarations.
+
+By default there's no limit on those, so for documents from strangers, pass something like `Limits { max_tag_bytes: 1 << 16, max_depth: 100 }`. The two limits multiply: a hostile document can take about ten times their product, which is some 60 MB for those. Neither limits the text that you join.
 
 ## What's proved
 

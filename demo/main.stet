@@ -5,7 +5,7 @@ import xmlpull { Event, Limits, Parser }
 const atom = "http://www.w3.org/2005/Atom"
 
 fn main() {
-  var parser = Parser.new(Limits { max_tag_bytes: 1 << 20, max_depth: 1000 })
+  var parser = Parser.new(Limits { max_tag_bytes: 1 << 16, max_depth: 100 })
   loop {
     match next_event(edit parser) {
       :start(element) => match parser.depth() {

@@ -1,4 +1,5 @@
 // Memory goes to the longest tag and to the elements that are open, so limiting both limits it all.
+// An open element keeps its declarations, so that can be about ten times the two limits' product.
 
 pub const no_limit = 1 << 56
 
