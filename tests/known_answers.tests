@@ -1,0 +1,91 @@
+// Documents that are built from pieces whose events are known, in every encoding. They check what
+// the proofs leave out: which tags are too long, and how soon each event comes.
+import sim
+import xmlpull { Error, Limits, Parser, Position }
+import ./helpers { read_in_chunks, show }
+
+table Encoding | label: Str {
+  utf8         | "UTF-8"
+  utf16        | "UTF-16"
+  latin1       | "ISO-8859-1"
+  ascii        | "US-ASCII"
+}
+
+data Piece {
+  written: Text,
+  events: Text = "",
+  held_size: Size = 0,  // How much of it counts toward `max_tag_bytes`.
+}
+
+fn held(written: Str, events: Str = "") -> Piece {
+  Piece { written, events, held_size: written.size }
+}
+
+fn any_number_of(text: Str) -> Text { text.repeat(Sim.below(40)) }
+
+fn any_content(letter: Str) -> List<Piece> {
+  name = "b{any_number_of(letter)}"
+  spaces = any_number_of(" ")
+  match Sim.below(7) {
+    0 => [held("<{name}{spaces}>", "<{name}>"), held("</{name}{spaces}>", "</{name}>")]
+    1 => [held("<b c='\">{name}' d=\"'>{spaces}\"/>", "<b c=\">{name} d='>{spaces}></b>")]
+    2 => [held("&#{any_number_of("00")}65;", "[A]")]
+    3 => [held("<?{name}?>")]
+    4 => [held("<?{name} "), Piece { written: "{spaces}'{name}?>" }]
+    5 => [Piece { written: "<!--{spaces}'{name}-->" }]
+    else => [Piece { written: letter, events: "[{letter}]" }]
+  }
+}
+
+// It's all on one line.
+fn any_document(encoding: Encoding) -> List<Piece> {
+  var pieces: List<Piece> = [
+    held("<?xml version='1.0' encoding='{encoding.label}'?>"),
+    held("<a>", "<a>"),
+  ]
+  for _ in 0..8 {
+    pieces.append(any_content(if encoding is :ascii { "e" } else { "é" }))
+  }
+
+  pieces + [held("</a>", "</a>")]
+}
+
+fn encoded(text: Str, encoding: Encoding) -> List<u8> {
+  match encoding {
+    :utf8 => text.bytes
+    :utf16 => text.to_utf16().flat_map(unit => copy unit.be_bytes()[..])
+    else => text.to_utf16().map(unit => u8(unit))
+  }
+}
+
+test "an event comes with its last byte" (encoding: Encoding) {
+  var parser = Parser.new()
+  for piece in any_document(encoding) {
+    var events = ""
+    for byte in encoded(piece.written, encoding) {
+      parser.push([byte])
+      loop {
+        event = parser.next()
+        if event is :need_input { break }
+        events.add(show(event))
+      }
+    }
+
+    expect (piece.written, events) == (piece.written, piece.events)
+  }
+}
+
+test "max_tag_bytes refuses the first markup that's longer, and nothing else" (encoding: Encoding) {
+  pieces = any_document(encoding)
+  limit = max(16, pieces[Sim.below(pieces.size)].held_size - Sim.below(2))
+  too_long = pieces.find_where(piece => piece.held_size > limit)
+  accepted = pieces[..too_long else pieces.size]
+
+  document = encoded(pieces.map(piece => piece.written).join(""), encoding)
+  outcome = read_in_chunks(document, [1 + Sim.below(200)], limits: Limits { max_tag_bytes: limit })
+  expect outcome.events.map(show).join("")
+    == accepted.map(piece => piece.events).join("").replace("][", "")
+
+  position = Position { column: 1 + accepted.sum(piece => piece.written.char_count()) }
+  expect outcome.error == too_long.map(_ => Error { problem: :tag_too_long(limit), position })
+}
