@@ -62,6 +62,9 @@ pub type Parser {
 pub fn Parser.new(limits: Limits = Limits {}) -> Parser {
   claim result.unclosed().is_empty()
 
+  // `read` in proved.stet starts from `foreseeing`, so this makes it hold of a caller's parser too.
+  claim identical(result, Parser.foreseeing(unforeseen(), limits))
+
   Parser.foreseeing(unforeseen(), limits)
 }
 
@@ -83,6 +86,8 @@ pub fn Parser.push(edit self, chunk: [u8]) {
   }
 
   // Nothing after an error will be read, so it isn't kept.
+  claim if (old self).failure() is not none { identical(self, old self) }
+
   if @error is none { @reader.scanner.push(chunk) }
 }
 
