@@ -63,7 +63,7 @@ By default there's no limit on those, so for documents from strangers, pass some
 
 ## What's proved
 
-src/plain/ says what a whole document means, a byte at a time and with no chunks. It's written only for the proofs, and calls none of the parser's code. `read` in proved.stet proves that the parser agrees with it, so:
+src/plain/ says what a whole document means, a byte at a time and with no chunks. It's written only for the proofs, and calls none of the parser's code. `read` in proved.stet and the claims on `next` and `skip` prove that the parser agrees with it, so:
 
 - Once adjacent text is joined, you get the same events however the input is cut, and however you mix `push` and `next`. That includes the events before an error.
 - You get `:done` exactly when the document is well formed and within `max_depth`, whatever you skip. So a document type declaration is refused, and so is `<a></b>`.
@@ -85,7 +85,7 @@ These are proved for every document, in any encoding and with any limits:
 - `namespace_of` returns what the nearest declaration among the open elements says, leaving out those that are being skipped.
 - `matches` compares just the namespace and the local name, and `attribute` finds the attribute that matches.
 - After `skip`, you get nothing but `:need_input` or an error until the element's end.
-- Once `next` has failed, it always fails with the same problem and position.
+- Once `next` has failed, it always fails with the same problem and position, and what you push isn't kept.
 - Turning a place in the text into a line and a column counts all the text before it, however long ago that was read. Choosing the place for an error is only tested.
 - `next` never loops forever, and no document can take an index, a slice or a sum in this package out of range.
 
@@ -98,6 +98,8 @@ These are proved for every document, in any encoding and with any limits:
 
 - That src/plain/ says what the XML standards do. The parser is compared with a separate plain reader (tests/model.tests), and with expat on 100,000 generated documents (test/expat.py). The characters that are allowed in names, text and references are checked against the standard's lists (tests/characters.tests).
 - Which problem is reported and where, and that those are the same however the input is cut. Generated and damaged documents are read in chunks of many sizes, and tests/positions.tests has errors far into long ones.
-- The encodings that the proof leaves out, and `max_tag_bytes`. A few examples in proved.stet check that it doesn't leave out ordinary documents.
+- The encodings that the proof leaves out. A few examples in proved.stet check that it doesn't leave out ordinary documents.
+- That `max_tag_bytes` refuses every tag that's longer, and no other (tests/known_answers.tests). The proof would let the parser ignore it.
 - That an event is available as soon as its last byte has been pushed. The proof would let the parser wait until `finish`.
 - That memory stays flat on long documents, and that awkward ones aren't slow (test/large.py).
+- That the limits recommended above keep memory small (test/strangers.py), and that the example at the top is right (test/readme.py).
