@@ -1,11 +1,6 @@
 # Notes
 
 ## Open questions about the spec
-- Does a skipped element still get its end event? Here it does. Otherwise its start event would stay unclosed, and the next end event wouldn't match it.
-- Is a skipped element still checked? Here it is, so skipping never changes whether a document is accepted.
-- Should comments and processing instructions be events? SPEC.md doesn't list them, so they're checked and dropped.
-- Which encodings are needed? It reads the two that XML requires, and ISO-8859-1 and US-ASCII. A document that declares another, such as windows-1252, is refused rather than guessed at.
-- Should there be limits by default? Here there are none, so that no valid document is refused. But a caller who forgets them can be run out of memory by one endless tag.
 - Should one limit cover all that the open elements hold? Here `max_tag_bytes` and `max_depth` multiply, so a caller can't allow both long tags and deep nesting and still keep memory small.
 - Should the demo refuse a document that isn't an Atom feed? Here it prints nothing and succeeds, so an RSS feed looks like an empty one.
 
@@ -24,14 +19,18 @@
 - CR and CR LF become LF. In an attribute's value, a tab or a line end becomes a space. A character that's written as a reference is kept as it is.
 - White space inside the root is text. Outside it, it isn't reported.
 - A self-closing tag gives a start event and an end event.
+- A skipped element keeps its end event, and is still checked.
+- Comments and processing instructions are checked and dropped.
 - An end tag has to use the same prefix as its start tag, even if another means the same.
 - Namespace declarations aren't listed among an element's attributes. Namespaces are compared exactly, and aren't checked for being URIs.
 - `==` on names compares their prefixes too.
 - An event is available as soon as its last byte has been pushed. Only a `]` or `]]` at the end of text waits, since it may start `]]>`.
 - The events before an error, including text, are delivered before it. An error inside a long tag may not be reported until the tag or the input ends.
+- There are no limits by default.
 - `max_tag_bytes` is at least 16, and counts bytes of UTF-8 whatever the encoding, with CR LF as one. It also limits a reference, the XML declaration and the start of a processing instruction.
 - A tag that's refused opens and declares nothing, so `depth` and `namespace_of` answer as they did before the error.
 - Lines and columns count from 1. A column counts characters, and a byte order mark isn't one.
 - An error about an attribute's name is located at that attribute, and one about an element at its `<`. A document that ends too soon has its error at its end.
 - `<!doctype` in lower case is also reported as a document type, since that's how an error page starts.
+- The encodings are UTF-8, UTF-16, ISO-8859-1 and US-ASCII. A document that declares any other, such as windows-1252, is refused.
 - A document without a byte order mark or a declared encoding is UTF-8, unless it starts with a `<` in UTF-16. A declaration that contradicts the first bytes is an error.
