@@ -17,3 +17,10 @@ test "a feed that's cut off is an error, and half a title isn't printed" {
   end = feed.find_bytes(" this week") else panic("the feed has this title")
   expect run(feed[..end]) == (1, "Fish & chips at the café\n")
 }
+
+test "an entry can embed a picture" {
+  picture = "<img src='{"data:image/png;base64,".pad_end(200_000, 'A')}'/>"
+  first = "<entry><title>One</title><content>{picture}</content></entry>"
+  second = "<entry><title>Two</title></entry>"
+  expect run("<feed xmlns='{atom}'>{first}{second}</feed>") == (0, "One\nTwo\n")
+}
