@@ -24,3 +24,17 @@ test "an entry can embed a picture" {
   second = "<entry><title>Two</title></entry>"
   expect run("<feed xmlns='{atom}'>{first}{second}</feed>") == (0, "One\nTwo\n")
 }
+
+type TagBytes = Int where 16 <= it <= 1 << 20
+type Depth = Int where 3 <= it <= 1000
+
+// Lower limits would be an easy way to pass test/strangers.py, but they'd refuse honest feeds.
+test "a feed is read with any tag up to 1 MiB, at any depth up to 1000" (
+  size: TagBytes,
+  depth: Depth,
+) {
+  tag = "{"<img src='".pad_end(size - 3, 'A')}'/>"
+  content = "{"<div xmlns='urn:x'>".repeat(depth - 3)}{tag}{"</div>".repeat(depth - 3)}"
+  expect run("<feed xmlns='{atom}'><entry>{content}<title>One</title></entry></feed>")
+    == (0, "One\n")
+}
