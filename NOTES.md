@@ -1,16 +1,16 @@
 # Notes
 
 ## Open questions about the spec
-- Should one limit cover all that the open elements hold? Here `max_tag_bytes` and `max_depth` multiply, so a caller can't allow both long tags and deep nesting and still keep memory small.
 - Should the demo refuse a document that isn't an Atom feed? Here it prints nothing and succeeds, so an RSS feed looks like an empty one.
 
 ## Rules that must always hold
 1. Every end event matches the latest start event that's still unclosed.
 2. No element has two attributes with the same namespace and local name, whatever their prefixes.
-3. Once I join adjacent text, I get the same events and the same error however I cut the input.
+3. With any limits, once I join adjacent text, I get the same events and the same error however I cut the input. Skipping never changes the error.
 4. A prefix means what the nearest enclosing declaration says.
 5. I'm only told that a document is done if all of it was well formed, even the parts that I skipped. One with a document type declaration is refused, and I'm told where.
 6. No input crashes or hangs my program, and memory depends on my longest tag and deepest nesting, not on the document's length.
+7. The open elements never hold more than my `max_open_bytes`, and it refuses no document that stays within it.
 
 ## Other rules
 - "Well formed" means XML 1.0 (fifth edition) with Namespaces in XML 1.0.
@@ -28,6 +28,10 @@
 - The events before an error, including text, are delivered before it. An error inside a long tag may not be reported until the tag or the input ends.
 - There are no limits by default.
 - `max_tag_bytes` is at least 16, and counts bytes of UTF-8 whatever the encoding, with CR LF as one. It also limits a reference, the XML declaration and the start of a processing instruction.
+- `max_open_bytes` is any number from 0 up, and the total may equal it. It counts bytes of UTF-8 whatever the encoding.
+- An open element counts its name as written, with any prefix and colon. Each namespace declaration in its tag adds its name as written (`xmlns` or `xmlns:p`) and its value once references are resolved, even if it repeats an outer one or an inner one hides it. Ordinary attributes, text and the built-in prefixes count nothing, but an `xmlns:xml` that's written out is a declaration like any other.
+- An element counts from its start to its end, also when it's self-closing or skipped.
+- A start tag that would go over `max_open_bytes` is refused with `:too_much_open`, shown as "the open elements hold more than max_open_bytes, which is N". If the tag is also wrong in another way, or breaks another limit, it gets that error instead.
 - A tag that's refused opens and declares nothing, so `depth` and `namespace_of` answer as they did before the error.
 - Lines and columns count from 1. A column counts characters, and a byte order mark isn't one.
 - An error about an attribute's name is located at that attribute, and one about an element at its `<`. A document that ends too soon has its error at its end.

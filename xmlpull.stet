@@ -24,6 +24,7 @@ pub type Attribute = names.Attribute
 pub type Element = names.Element
 pub type Limits = limits.Limits
 pub type TagSize = limits.TagSize
+pub type ByteCount = limits.ByteCount
 pub type Position = errors.Position
 pub type Problem = errors.Problem
 
@@ -205,7 +206,7 @@ fn Reader.new(limits: Limits, take document: ProofOnly<List<u8>> = unforeseen())
 
   Reader {
     scanner: Scanner.new(limits.max_tag_bytes, document),
-    elements: Elements.new(limits.max_depth),
+    elements: Elements.new(limits.max_depth, limits.max_open_bytes),
   }
 }
 

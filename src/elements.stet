@@ -1,16 +1,18 @@
 // The elements that are open, and the namespaces that they've declared.
 
 import ./errors { Flaw, Problem }
+import ./limits { ByteCount }
 import ./names { Element, Name, are_distinct, plain_element, plain_name }
 import ./namespaces { has_base, is_resolved, outermost_scope, resolve }
 import ./plain/nesting { Nesting, Open }
 import ./plain/resolved { meaning }
-import ./scope { Scope }
+import ./scope { Binding, Scope }
 import ./tags { EndTag, StartTag }
 
 pub data OpenElement {
   name: Name,
   outer_bindings: Size,  // How many bindings there were before its own.
+  room: ByteCount?,      // What's left of `max_open_bytes` inside it, if that's set.
 }
 
 pub type Elements {
@@ -18,14 +20,15 @@ pub type Elements {
   scope: Scope = outermost_scope(),
   has_root: Bool = false,
   max_depth: Size,
+  max_open_bytes: ByteCount?,
 }
   claim has_base(@scope.bindings)
   claim every element in @open { element.outer_bindings > 0 }
 
-pub fn Elements.new(max_depth: Size) -> Elements {
+pub fn Elements.new(max_depth: Size, max_open_bytes: ByteCount?) -> Elements {
   claim result.plain() == Nesting { max_depth }
 
-  Elements { max_depth }
+  Elements { max_depth, max_open_bytes }
 }
 
 pub fn Elements.start(edit self, take tag: StartTag) -> Element {
@@ -47,15 +50,42 @@ pub fn Elements.start(edit self, take tag: StartTag) -> Element {
   if @open.is_empty() and @has_root { fail Flaw { problem: :second_root, at: tag.at } }
   if @open.size >= @max_depth { fail Flaw { problem: :too_deep(@max_depth), at: tag.at } }
 
+  at = tag.at
   outer_bindings = @scope.bindings.size
   element = resolve(edit @scope, tag) catch flaw {
     @scope.truncate(outer_bindings)
     fail flaw
   }
 
-  @open.push(OpenElement { name: element.name, outer_bindings })
+  // This comes last, so that a tag that's also wrong in another way gets that error.
+  var room: ByteCount? = none
+  if @max_open_bytes is some(limit) {
+    outer_room = @open.last()?.room else limit
+    room = room_inside(outer_room, element.name, @scope.bindings[outer_bindings..])
+    if room is none {
+      @scope.truncate(outer_bindings)
+      fail Flaw { problem: :too_much_open(limit), at }
+    }
+  }
+
+  @open.push(OpenElement { name: element.name, outer_bindings, room })
   @has_root = true
   element
+}
+
+// Returns the room that an element and its own declarations leave, or none if they don't fit.
+fn room_inside(outer_room: ByteCount, name: Name, own: [Binding]) -> ByteCount? {
+  var room = try ByteCount.of(outer_room - size_with_colon(name.prefix) - name.local.size)
+  for binding in own {
+    size = "xmlns".size + size_with_colon(binding.prefix) + binding.uri.value.size
+    room = try ByteCount.of(room - size)
+  }
+
+  room
+}
+
+fn size_with_colon(prefix: Str) -> Size {
+  if prefix.is_empty() { 0 } else { prefix.size + 1 }
 }
 
 // An end tag has to be spelled like its start tag. Another prefix for the same namespace won't do.

@@ -34,6 +34,7 @@ pub type Problem =
   | wrong_encoding(Text)        // The same.
   | tag_too_long(Int)           // The limit.
   | too_deep(Int)               // The limit.
+  | too_much_open(Int)          // The limit.
 
 Problem is Shown {
   fn text(self) -> Text {
@@ -64,6 +65,7 @@ Problem is Shown {
       :wrong_encoding(name) => "the document says that it's in {name}, but it isn't"
       :tag_too_long(limit) => "this markup is longer than max_tag_bytes, which is {limit}"
       :too_deep(limit) => "this element is nested deeper than max_depth, which is {limit}"
+      :too_much_open(limit) => "the open elements hold more than max_open_bytes, which is {limit}"
     }
   }
 }

@@ -1,10 +1,12 @@
 // Memory goes to the longest tag and to the elements that are open, so limiting both limits it all.
-// An open element keeps its declarations, so that can be about ten times the two limits' product.
+// An open element keeps its declarations, so without `max_open_bytes` the other two multiply.
 
 pub const no_limit = 1 << 56
 
 // The shortest limit still has room for each of XML's fixed marks, such as "<![CDATA[".
 pub type TagSize = Int where 16 <= it <= no_limit
+
+pub type ByteCount = Int where it >= 0
 
 // There are no limits unless you set them, which you should for documents from strangers.
 pub data Limits {
@@ -14,4 +16,8 @@ pub data Limits {
 
   // How many elements can be open at once, including any that are being skipped.
   max_depth: Size = no_limit,
+
+  // How much those elements can hold between them, in bytes of UTF-8. Each counts its name as it's
+  // written, and the name and the value of each namespace declaration in its tag.
+  max_open_bytes: ByteCount? = none,
 }
