@@ -11,6 +11,7 @@
 5. I'm only told that a document is done if all of it was well formed, even the parts that I skipped. One with a document type declaration is refused, and I'm told where.
 6. No input crashes or hangs my program, and memory depends on my longest tag and deepest nesting, not on the document's length.
 7. The open elements never hold more than my `max_open_bytes`, and it refuses no document that stays within it.
+8. With the limits that README.md recommends, and chunks pushed only when asked for, no document makes the parser take more than 128 MB.
 
 ## Other rules
 - "Well formed" means XML 1.0 (fifth edition) with Namespaces in XML 1.0.

@@ -59,7 +59,9 @@ It reads UTF-8, UTF-16, ISO-8859-1 and US-ASCII. CDATA sections are text, and co
 
 On one core, a 230 MB feed took 2 seconds and under 1 MB of memory. Memory goes to the chunks that you've pushed ahead, the longest tag, and each open element's name and namespace declarations.
 
-By default there's no limit on those, so for documents from strangers, pass something like `Limits { max_tag_bytes: 1 << 16, max_depth: 100 }`. The two limits multiply: a hostile document can take about ten times their product, which is some 60 MB for those. Neither limits the text that you join.
+By default there's no limit on those, so for documents from strangers, pass something like `Limits { max_tag_bytes: 1 << 20, max_depth: 1000, max_open_bytes: 1 << 20 }`, and push a chunk only when you're asked for one. Under those limits, the worst hostile document that we measured took 95 MB. None of them limits the text that you join.
+
+`max_open_bytes` counts the open elements' names, and the names and values of their namespace declarations, so `<a xmlns:p='urn:x'>` holds 13 bytes. Without it the other two limits multiply, and a hostile document can take about ten times their product.
 
 ## What's proved
 

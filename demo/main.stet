@@ -3,9 +3,10 @@ import io
 import xmlpull { Event, Limits, Parser }
 
 const atom = "http://www.w3.org/2005/Atom"
+const limits = Limits { max_tag_bytes: 1 << 20, max_depth: 1000, max_open_bytes: 1 << 20 }
 
 fn main() {
-  var parser = Parser.new(Limits { max_tag_bytes: 1 << 16, max_depth: 100 })
+  var parser = Parser.new(limits)
   loop {
     match next_event(edit parser) {
       :start(element) => match parser.depth() {

@@ -7,54 +7,82 @@ import tempfile
 from contextlib import suppress
 from itertools import product
 from pathlib import Path
-from string import ascii_letters
+from string import ascii_letters, digits
 
-MB = 1 << 20
+MB = 1_000_000
 MAX_MEMORY = 128 * MB
+FEED = b"<feed xmlns='http://www.w3.org/2005/Atom'>"
+CUT_OFF = "the document ends before"
+TOO_MUCH_OPEN = "the open elements hold more than max_open_bytes"
 
 
-def filled_tag(pattern, size):
+def new_names():
+    names = map("".join, product(ascii_letters, ascii_letters, ascii_letters + digits))
+    return (name for name in names if name != "xml")
+
+
+def filled_tag(pattern, size, names=None, end=b">"):
     """Returns a start tag of this size, which repeats the pattern with a new name for each #."""
     tag = bytearray(b"<a")
-    for letters in product(ascii_letters, repeat=3):
-        part = pattern.replace("#", "".join(letters)).encode()
-        if len(tag) + len(part) >= size:
+    for name in names or new_names():
+        part = pattern.replace("#", name).encode()
+        if len(tag) + len(part) + len(end) > size:
             break
-        if letters != tuple("xml"):
-            tag += part
-    return tag.ljust(size - 1) + b">"
+        tag += part
+    return tag.ljust(size - len(end)) + end
 
 
-def peak_memory(pid):
+def check(demo, title, tags, error):
+    """A feed with these tags gets this error, and takes little memory on the way."""
+    pipe = subprocess.PIPE
+    with subprocess.Popen([demo], bufsize=0, stdin=pipe, stderr=pipe) as child:
+        with suppress(BrokenPipeError), child.stdin:
+            for tag in [FEED, *tags]:
+                child.stdin.write(tag)
+                assert peak_so_far(child.pid) < MAX_MEMORY, title  # Stop before it takes gigabytes.
+        message = child.stderr.read().decode()
+        _, status, usage = os.wait4(child.pid, 0)
+
+    peak = usage.ru_maxrss * 1024  # This includes the last tag, which takes memory even if refused.
+    print(f"{title}: {peak // MB} MB")
+    assert os.waitstatus_to_exitcode(status) == 1 and error in message, f"{title}: {message[:200]}"
+    assert peak < MAX_MEMORY, title
+
+
+def peak_so_far(pid):
     """A process that has ended has none to report."""
     found = re.search(r"VmHWM:\s*(\d+)", Path(f"/proc/{pid}/status").read_text())
     return int(found[1]) * 1024 if found else 0
 
 
-def nest(program, tag, depth):
-    """Opens this many elements, and returns the error. It stops as soon as memory is too high."""
-    pipe = subprocess.PIPE
-    with subprocess.Popen([program], bufsize=0, stdin=pipe, stderr=pipe) as child:
-        with suppress(BrokenPipeError):
-            for count in range(1, depth + 1):
-                child.stdin.write(tag)
-                peak = peak_memory(child.pid)
-                assert peak < MAX_MEMORY, f"{peak // MB} MB for {count} of {tag[:30].decode()}..."
-        return child.communicate()[1].decode()
-
-
 def check_largest_allowed(demo):
     """Memory is small for tags that are as long and as deeply nested as README.md's limits allow."""
-    readme = Path("README.md").read_text()
-    limits = re.search(r"Limits \{ max_tag_bytes: 1 << (\d+), max_depth: (\d+) \}", readme)
+    limits = re.search(
+        r"Limits \{ max_tag_bytes: 1 << (\d+), max_depth: (\d+), max_open_bytes: 1 << (\d+) \}",
+        Path("README.md").read_text(),
+    )
     assert limits[0] in Path("demo/main.stet").read_text(), "the demo uses the recommended limits"
-    size, depth = 1 << int(limits[1]), int(limits[2])
-    for pattern in [" xmlns:#='#'", " xmlns:#='u'", " #=''", "#" * 10]:
-        assert "the document ends before" in nest(demo, filled_tag(pattern, size), depth), pattern
+    size, depth, open_bytes = 1 << int(limits[1]), int(limits[2]), 1 << int(limits[3])
+
+    for pattern in [" xmlns:#='#'", " xmlns:#='u'", "#" * 10]:
+        check(demo, pattern, [filled_tag(pattern, size)] * depth, TOO_MUCH_OPEN)
+
+    # Attributes don't count, so no open element may keep them. Many short ones are slow to read.
+    check(demo, "long values", [filled_tag(f" #='{'v' * 1000}'", size)] * (depth - 1), CUT_OFF)
+    check(demo, "attributes", [b"<a>"] * (depth - 101) + [filled_tag(" #=''", size)] * 100, CUT_OFF)
+    check(demo, "a longer tag", [filled_tag(" xmlns:#='u'", size + 1)], "longer than max_tag_bytes")
+
+    # The worst kind that's known has full tags inside elements that have nearly used up the limit.
+    # Each of these declarations counts 12 of its 16 bytes.
+    names = new_names()
+    tags = [filled_tag(" #=''", size, end=b"/>")]
+    tags += [filled_tag(" xmlns:#='#'", open_bytes * 2 // 3 - 100, names) for _ in range(2)]
+    tags += [filled_tag(pattern, size, end=b"/>") for pattern in [" aaa:#='v'", " #='v'"]]
+    check(demo, "nearly full", tags, CUT_OFF)
+    check(demo, "overfull", tags + [filled_tag(" xmlns:#='#'", size, names)], TOO_MUCH_OPEN)
 
 
 with tempfile.TemporaryDirectory() as folder:
     demo = os.path.join(folder, "titles")
     subprocess.run(["stet", "build", "demo/main.stet", "-o", demo], check=True)
     check_largest_allowed(demo)
-    assert "longer than max_tag_bytes" in nest(demo, filled_tag(" xmlns:#='u'", MB), 1000)
