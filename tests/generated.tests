@@ -2,7 +2,7 @@
 import sim
 import xmlpull { Limits }
 import ./helpers { read_in_chunks, show }
-import ./model { plain_events }
+import ./model { peak_open_bytes, plain_events }
 
 // There are few of each, so that prefixes often hide one another and attributes often clash.
 const prefixes: List<Text> = ["", "", "p:", "q:"]
@@ -106,6 +106,15 @@ fn document() -> Text {
   "{before}{pick(damage)}{after}"
 }
 
+// Each limit is either left out, or low enough that documents often break it.
+fn any_limits() -> Limits {
+  var limits = Limits {}
+  if Sim.below(2) == 1 { limits.max_tag_bytes = 16 + Sim.below(40) }
+  if Sim.below(2) == 1 { limits.max_depth = Sim.below(5) }
+  if Sim.below(2) == 1 { limits.max_open_bytes = Sim.below(50) }
+  limits
+}
+
 // Each run tries many documents, since one takes so little time.
 const documents_per_run = 40
 
@@ -119,11 +128,33 @@ test "the parser agrees with a plain reader" (is_skipping: Bool) {
   }
 }
 
+test "max_open_bytes refuses a document just when a plain reader counts more" (is_skipping: Bool) {
+  skipped = if is_skipping { "s" } else { "" }
+  for _ in 0..documents_per_run {
+    text = document()
+    peak = peak_open_bytes(text) else continue
+    sizes = [1 + Sim.below(50)]
+    within = read_in_chunks(text, sizes, skipped, Limits { max_open_bytes: peak })
+    expect (text, within) == (text, read_in_chunks(text, sizes, skipped))
+    over = read_in_chunks(text, sizes, skipped, Limits { max_open_bytes: peak - 1 })
+    expect (text, over.error?.problem) == (text, some(:too_much_open(peak - 1)))
+  }
+}
+
+test "skipping never changes the error" (is_limited: Bool) {
+  for _ in 0..documents_per_run {
+    text = document()
+    limits = if is_limited { any_limits() } else { Limits {} }
+    skipping = read_in_chunks(text, [1 + Sim.below(50)], pick(locals), limits)
+    expect (text, skipping.error) == (text, read_in_chunks(text, [text.size], "", limits).error)
+  }
+}
+
 test "the events and the error don't depend on the chunks" (is_skipping: Bool, is_limited: Bool) {
   skipped = if is_skipping { "s" } else { "" }
   for _ in 0..documents_per_run {
     text = document()
-    limits = if is_limited { Limits { max_tag_bytes: 16 + Sim.below(40) } } else { Limits {} }
+    limits = if is_limited { any_limits() } else { Limits {} }
     whole = read_in_chunks(text, [text.size], skipped, limits)
     for sizes in [[1, 1, 1], [Sim.below(4), Sim.below(40), 1 + Sim.below(9)]] {
       expect (text, read_in_chunks(text, sizes, skipped, limits)) == (text, whole)

@@ -1,5 +1,5 @@
 // Documents that are built from pieces whose events are known, in every encoding. They check what
-// the proofs leave out: which tags are too long, and how soon each event comes.
+// the proofs leave out: where each limit refuses, and how soon each event comes.
 import sim
 import xmlpull { Error, Limits, Parser, Position }
 import ./helpers { read_in_chunks, show }
@@ -88,4 +88,22 @@ test "max_tag_bytes refuses the first markup that's longer, and nothing else" (e
 
   position = Position { column: 1 + accepted.sum(piece => piece.written.char_count()) }
   expect outcome.error == too_long.map(_ => Error { problem: :tag_too_long(limit), position })
+}
+
+test "max_open_bytes refuses the first tag that doesn't fit" (encoding: Encoding) {
+  letter = if encoding is :ascii { "e" } else { "é" }
+  limit = Sim.below(600)
+  var text = "<?xml version='1.0' encoding='{encoding.label}'?>", total = 0, column = 0, count = 0
+  while total <= limit {
+    (prefix, value) = ("p{any_number_of(letter)}", any_number_of(letter))
+    column = 1 + text.char_count()
+    text.add("<{prefix}:b c='{value}' xmlns:{prefix} = '&#x20AC;{value}'>{letter}")
+    total += "{prefix}:b".size + "xmlns:{prefix}".size + "€{value}".size
+    count += 1
+  }
+
+  limits = Limits { max_open_bytes: limit }
+  outcome = read_in_chunks(encoded(text, encoding), [1 + Sim.below(200)], limits: limits)
+  expect outcome.events.count(event => event is :start(_)) == count - 1
+  expect outcome.error == Error { problem: :too_much_open(limit), position: Position { column } }
 }

@@ -2,8 +2,9 @@
 // shares no code with the parser. It knows only ASCII names, and no XML declaration.
 
 data Malformed {}
+data Reading { events: Text, peak_open_bytes: Int }
 
-type Model { rest: Str, events: Text = "" }
+type Model { rest: Str, events: Text = "", open_bytes: Int = 0, peak_open_bytes: Int = 0 }
 
 // Declarations, as (prefix, URI), with the outermost first.
 type Declared = List<(Text, Text)>
@@ -12,13 +13,18 @@ const xml_uri = "http://www.w3.org/XML/1998/namespace"
 const xmlns_uri = "http://www.w3.org/2000/xmlns/"
 
 // Returns the events in the form that `helpers.parsed` uses, or none if the document is malformed.
-pub fn plain_events(document: Str, skipped: Str) -> Text? {
+pub fn plain_events(document: Str, skipped: Str) -> Text? { read_whole(document, skipped)?.events }
+
+// Returns the most that the open elements ever hold, or none if the document is malformed.
+pub fn peak_open_bytes(document: Str) -> Int? { read_whole(document, "")?.peak_open_bytes }
+
+fn read_whole(document: Str, skipped: Str) -> Reading? {
   normalized = document.replace("\r\n", "\n").replace("\r", "\n")
   if not normalized.char_list().all(c => is_allowed(Int(c))) { return none }
 
   var model = Model { rest: normalized }
   model.document(skipped) catch _ { return none }
-  model.events
+  Reading { events: model.events, peak_open_bytes: model.peak_open_bytes }
 }
 
 fn demand(holds: Bool) {
@@ -43,13 +49,18 @@ fn Model.element(edit self, outer: Declared, skipped: Str) {
   written = @attributes()
   declared = outer + declarations(written)
   attributes = written
-    .filter(((key, _)) => key != "xmlns" and not key.starts_with("xmlns:"))
+    .filter(((key, _)) => not is_declaration(key))
     .map(((key, value)) => (expand(key, if key.has(':') { declared } else { [("", "")] }), value))
 
   demand(written.all(((key, _)) => written.count(other => other.0 == key) == 1))
   demand(attributes.all(((key, _)) => attributes.count(other => other.0 == key) == 1))
   expanded = expand(name, declared)
   @events.add("<{expanded}{attributes.map(((key, value)) => " {key}={value}").join("")}>")
+
+  own = written.filter(((key, _)) => is_declaration(key))
+  own_bytes = name.size + own.sum(((key, value)) => key.size + value.size)
+  @open_bytes += own_bytes
+  @peak_open_bytes = max(@peak_open_bytes, @open_bytes)
 
   if not @eat("/>") {
     demand(@eat(">"))
@@ -61,6 +72,7 @@ fn Model.element(edit self, outer: Declared, skipped: Str) {
     demand(@eat(">"))
   }
 
+  @open_bytes -= own_bytes
   @events.add("</{expanded}>")
 }
 
@@ -142,6 +154,8 @@ fn Model.until(edit self, word: Str) -> Str {
   @rest = after else fail Malformed {}
   before
 }
+
+fn is_declaration(name: Str) -> Bool { name == "xmlns" or name.starts_with("xmlns:") }
 
 fn declarations(attributes: [(Text, Text)]) -> Declared {
   var found = List<(Text, Text)>()
