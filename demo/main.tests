@@ -2,10 +2,12 @@ import system { FakeLog, FakeStdin, FakeStdout }
 
 const feed: [u8] = embed "feed.xml"
 
+with Log = FakeLog.new()
+
 // Returns the exit code and the output.
 fn run(input: [u8]) -> (u8, Text) {
   var stdout = FakeStdout.new()
-  code = with Console = edit stdout, Stdin = FakeStdin.new(input), Log = FakeLog.new() { main() }
+  code = with Console = edit stdout, Stdin = FakeStdin.new(input) { main() }
   (code, stdout.out.utf8_lossy())
 }
 
@@ -37,4 +39,19 @@ test "a feed is read with any tag up to 1 MiB, at any depth up to 1000" (
   content = "{"<div xmlns='urn:x'>".repeat(depth - 3)}{tag}{"</div>".repeat(depth - 3)}"
   expect run("<feed xmlns='{atom}'><entry>{content}<title>One</title></entry></feed>")
     == (0, "One\n")
+}
+
+test "RSS is refused, and so is a feed without a namespace" {
+  (root, document) = each(
+    ("rss", `<rss version="2.0"><channel><item><title>One</title></item></channel></rss>`),
+    ("feed", "<feed><entry><title>One</title></entry></feed>"),
+  )
+
+  expect run(document) == (1, "")
+  expect Log.lines == ["error: this isn't an Atom feed: its root is {root}, which has no namespace"]
+}
+
+test "an empty Atom feed is read" {
+  expect run("<a:feed xmlns:a='http://www.w3.org/2005/Atom'/>") == (0, "")
+  expect Log.lines.is_empty()
 }
