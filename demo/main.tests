@@ -55,3 +55,23 @@ test "an empty Atom feed is read" {
   expect run("<a:feed xmlns:a='http://www.w3.org/2005/Atom'/>") == (0, "")
   expect Log.lines.is_empty()
 }
+
+test "whatever the root is, an entry is either printed or refused with the reason" {
+  local = each("feed", "Feed", "feeds", "entry", "rss")
+  namespace = each(atom, "{atom}/", atom.lower_ascii(), "http://purl.org/atom/ns#", "")
+  (name, declarations) = each(
+    (local, "xmlns='{namespace}' xmlns:p='{atom}'"),
+    ("p:{local}", "xmlns='{atom}' xmlns:p='{namespace}'"),
+  )
+
+  if name != local and namespace.is_empty() { return }  // A prefix has to have a namespace.
+  outcome = run("<{name} {declarations}><entry xmlns='{atom}'><title>One</title></entry></{name}>")
+  if local == "feed" and namespace == atom {
+    expect outcome == (0, "One\n")
+  } else {
+    expect outcome == (1, "")
+    reason = Log.lines.join("\n")
+    expect reason.contains("this isn't an Atom feed: its root is {name},")
+    expect reason.contains(if namespace.is_empty() { "no namespace" } else { namespace })
+  }
+}
