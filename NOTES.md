@@ -1,7 +1,7 @@
 # Notes
 
 ## Open questions about the spec
-- Should the demo refuse a document that isn't an Atom feed? Here it prints nothing and succeeds, so an RSS feed looks like an empty one.
+None.
 
 ## Rules that must always hold
 1. Every end event matches the latest start event that's still unclosed.
@@ -39,3 +39,4 @@
 - `<!doctype` in lower case is also reported as a document type, since that's how an error page starts.
 - The encodings are UTF-8, UTF-16, ISO-8859-1 and US-ASCII. A document that declares any other, such as windows-1252, is refused.
 - A document without a byte order mark or a declared encoding is UTF-8, unless it starts with a `<` in UTF-16. A declaration that contradicts the first bytes is an error.
+- If the root isn't `feed` in Atom's namespace, the demo prints nothing on standard output and exits with 1. Standard error says that this isn't an Atom feed, and gives the root's name as written and its namespace, or says that it has none.

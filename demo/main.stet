@@ -1,9 +1,22 @@
 // Prints the title of each entry in an Atom feed of any size, which it reads from standard input.
 import io
-import xmlpull { Event, Limits, Parser }
+import xmlpull { Event, Limits, Name, Parser }
 
 const atom = "http://www.w3.org/2005/Atom"
 const limits = Limits { max_tag_bytes: 1 << 20, max_depth: 1000, max_open_bytes: 1 << 20 }
+
+type NotAtom { root: Name }
+
+NotAtom is Shown {
+  fn text(self) -> LogLine {
+    (name, namespace) = (@root.text(), @root.namespace())
+    if namespace.is_empty() {
+      "this isn't an Atom feed: its root is {name}, which has no namespace"
+    } else {
+      "this isn't an Atom feed: its root is {name}, in the namespace {namespace}"
+    }
+  }
+}
 
 fn main() {
   var parser = Parser.new(limits)
@@ -11,6 +24,7 @@ fn main() {
     match next_event(edit parser) {
       :start(element) => match parser.depth() {
         1 if element.name.matches(atom, "feed") => {}
+        1 => fail NotAtom { root: element.name }
         2 if element.name.matches(atom, "entry") => {}
         3 if element.name.matches(atom, "title") => Console.print(read_text(edit parser))
         else => parser.skip()
