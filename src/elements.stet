@@ -12,7 +12,6 @@ import ./tags { EndTag, StartTag }
 pub data OpenElement {
   name: Name,
   outer_bindings: Size,  // How many bindings there were before its own.
-  room: ByteCount?,      // What's left of `max_open_bytes` inside it, if that's set.
 }
 
 pub type Elements {
@@ -21,6 +20,7 @@ pub type Elements {
   has_root: Bool = false,
   max_depth: Size,
   max_open_bytes: ByteCount?,
+  open_bytes: i128 = 0,  // It's only counted if there's a limit. No sum of sizes overflows an i128.
 }
   claim has_base(@scope.bindings)
   claim every element in @open { element.outer_bindings > 0 }
@@ -58,30 +58,29 @@ pub fn Elements.start(edit self, take tag: StartTag) -> Element {
   }
 
   // This comes last, so that a tag that's also wrong in another way gets that error.
-  var room: ByteCount? = none
   if @max_open_bytes is some(limit) {
-    outer_room = @open.last()?.room else limit
-    room = room_inside(outer_room, element.name, @scope.bindings[outer_bindings..])
-    if room is none {
+    total = @open_bytes + bytes_held(element.name, @scope.bindings[outer_bindings..])
+    if total > limit {
       @scope.truncate(outer_bindings)
       fail Flaw { problem: :too_much_open(limit), at }
     }
+
+    @open_bytes = total
   }
 
-  @open.push(OpenElement { name: element.name, outer_bindings, room })
+  @open.push(OpenElement { name: element.name, outer_bindings })
   @has_root = true
   element
 }
 
-// Returns the room that an element and its own declarations leave, or none if they don't fit.
-fn room_inside(outer_room: ByteCount, name: Name, own: [Binding]) -> ByteCount? {
-  var room = try ByteCount.of(outer_room - size_with_colon(name.prefix) - name.local.size)
+// Returns what an element with these declarations counts toward `max_open_bytes`.
+fn bytes_held(name: Name, own: [Binding]) -> i128 {
+  var total = i128(size_with_colon(name.prefix) + name.local.size)
   for binding in own {
-    size = "xmlns".size + size_with_colon(binding.prefix) + binding.uri.value.size
-    room = try ByteCount.of(room - size)
+    total += "xmlns".size + size_with_colon(binding.prefix) + binding.uri.value.size
   }
 
-  room
+  total
 }
 
 fn size_with_colon(prefix: Str) -> Size {
@@ -111,6 +110,10 @@ pub fn Elements.end(edit self) -> Name {
   claim @scope.bindings == (old @scope.bindings).first_items((old @open)[@open.size].outer_bindings)
 
   innermost = @open.pop() else never
+  if @max_open_bytes is not none {
+    @open_bytes -= bytes_held(innermost.name, @scope.bindings[innermost.outer_bindings..])
+  }
+
   @scope.truncate(innermost.outer_bindings)
   innermost.name
 }
