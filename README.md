@@ -68,7 +68,7 @@ By default there's no limit on those, so for documents from strangers, pass some
 src/plain/ says what a whole document means, a byte at a time and with no chunks. It's written only for the proofs, and calls none of the parser's code. `read` in proved.stet and the claims on `next` and `skip` prove that the parser agrees with it, so:
 
 - Once adjacent text is joined, you get the same events however the input is cut, and however you mix `push` and `next`. That includes the events before an error.
-- You get `:done` exactly when the document is well formed and within `max_depth`, whatever you skip. So a document type declaration is refused, and so is `<a></b>`.
+- You get `:done` exactly when the document is well formed and within `max_depth` and `max_open_bytes`, whatever you skip. So a document type declaration is refused, and so is `<a></b>`.
 - A start event has all of its tag's attributes apart from namespace declarations, in order and with their values. A tag is refused if two of them resolve to the same name.
 - Each `xmlns` attribute declares its prefix until its element ends, and each name has the namespace of the nearest declaration. An attribute without a prefix has none.
 - `skip` drops the rest of the element and nothing else.
@@ -84,6 +84,7 @@ These are proved for every document, in any encoding and with any limits:
 
 - Every end event has the name of the latest unclosed start event, and none is unclosed at `:done`, in whatever order you push, skip and ask for events (`ends_match_starts` in proved.stet).
 - No start event has two attributes with the same namespace and local name.
+- The open elements, including any that are being skipped, never hold more than `max_open_bytes`.
 - `namespace_of` returns what the nearest declaration among the open elements says, leaving out those that are being skipped.
 - `matches` compares just the namespace and the local name, and `attribute` finds the attribute that matches.
 - After `skip`, you get nothing but `:need_input` or an error until the element's end.
@@ -99,9 +100,11 @@ These are proved for every document, in any encoding and with any limits:
 ## What's only tested
 
 - That src/plain/ says what the XML standards do. The parser is compared with a separate plain reader (tests/model.tests), and with expat on 100,000 generated documents (test/expat.py). The characters that are allowed in names, text and references are checked against the standard's lists (tests/characters.tests).
-- Which problem is reported and where, and that those are the same however the input is cut. Generated and damaged documents are read in chunks of many sizes, and tests/positions.tests has errors far into long ones.
+- Which problem is reported and where, and that those are the same however the input is cut and whatever you skip, with any limits. Generated and damaged documents are read in chunks of many sizes, and tests/positions.tests has errors far into long ones.
 - The encodings that the proof leaves out. A few examples in proved.stet check that it doesn't leave out ordinary documents.
 - That `max_tag_bytes` refuses every tag that's longer, and no other (tests/known_answers.tests). The proof would let the parser ignore it.
+- That a tag which breaks `max_open_bytes` and is also wrong in another way gets the other error (tests/open_bytes.tests).
 - That an event is available as soon as its last byte has been pushed. The proof would let the parser wait until `finish`.
 - That memory stays flat on long documents, and that awkward ones aren't slow (test/large.py).
-- That the limits recommended above keep memory small (test/strangers.py), and that the example at the top is right (test/readme.py).
+- That the limits recommended above keep memory under 128 MB (test/strangers.py), and still let honest feeds through (demo/main.tests).
+- That the demo and the example at the top are right (demo/main.tests and test/readme.py).

@@ -42,7 +42,7 @@ pub fn read(limits: Limits, calls: [Call]) -> Reading {
   proved require keeps_encoding(document)
   claim terminates
 
-  spec expected = outcome_of(document, limits.max_depth)
+  spec expected = outcome_of(document, limits.max_depth, limits.max_open_bytes)
   spec is_too_long =
     limits.max_tag_bytes < no_limit and result.error?.problem is some(:tag_too_long(_))
   claim if result.error is none {
@@ -96,8 +96,10 @@ spec fn joined(events: [Event]) -> [Item] { events.flat_map(event => items_of(ev
 
 // `read` would prove nothing if no document met its condition, or if none were well formed.
 pub proof fn some_documents_are_covered() {
-  tested claim keeps_encoding("<a/>") and outcome_of("<a/>", 1).is_well_formed
-  tested claim keeps_encoding("<a></b>") and not outcome_of("<a></b>", 1).is_well_formed
+  tested claim keeps_encoding("<a/>") and outcome_of("<a/>", 1, none).is_well_formed
+  tested claim keeps_encoding("<a></b>") and not outcome_of("<a></b>", 1, none).is_well_formed
   tested claim keeps_encoding("<?xml version='1.0' encoding='UTF-8'?><a/>")
   tested claim keeps_encoding([0xff, 0xfe, '<', 0, 'a', 0, '/', 0, '>', 0])
+  tested claim outcome_of("<a xmlns:p='urn:x'><p:b c='d'/></a>", 2, 16).is_well_formed
+  tested claim not outcome_of("<a xmlns:p='urn:x'><p:b c='d'/></a>", 2, 15).is_well_formed
 }

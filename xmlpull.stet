@@ -73,7 +73,7 @@ pub fn Parser.new(limits: Limits = Limits {}) -> Parser {
 internal fn Parser.foreseeing(take document: ProofOnly<List<u8>>, limits: Limits) -> Parser {
   claim result.unclosed().is_empty() and result.to_come() == document
   claim result.is_foreseen() == events.keeps_encoding(document)
-  claim result.ahead() == outcome_of(document, limits.max_depth)
+  claim result.ahead() == outcome_of(document, limits.max_depth, limits.max_open_bytes)
 
   Parser { reader: Reader.new(limits, document) }
 }
@@ -201,7 +201,7 @@ type Reader {
   claim if @scanner.mode is :inside(:cdata) { not @elements.open.is_empty() }
 
 fn Reader.new(limits: Limits, take document: ProofOnly<List<u8>> = unforeseen()) -> Reader {
-  claim result.ahead() == outcome_of(document, limits.max_depth)
+  claim result.ahead() == outcome_of(document, limits.max_depth, limits.max_open_bytes)
   claim result.scanner.keeps_encoding() == events.keeps_encoding(document)
 
   Reader {

@@ -4,8 +4,8 @@ import ./errors { Flaw, Problem }
 import ./limits { ByteCount }
 import ./names { Element, Name, are_distinct, plain_element, plain_name }
 import ./namespaces { has_base, is_resolved, outermost_scope, resolve }
-import ./plain/nesting { Nesting, Open }
-import ./plain/resolved { meaning }
+import ./plain/nesting { Nesting, Open, declared_bytes, name_bytes }
+import ./plain/resolved { built_in, meaning }
 import ./scope { Binding, Scope }
 import ./tags { EndTag, StartTag }
 
@@ -23,10 +23,19 @@ pub type Elements {
   open_bytes: i128 = 0,  // It's only counted if there's a limit. No sum of sizes overflows an i128.
 }
   claim has_base(@scope.bindings)
-  claim every element in @open { element.outer_bindings > 0 }
+  claim every element in @open { 0 < element.outer_bindings <= @scope.bindings.size }
+  claim @plain().in_force_at(0) == built_in()
+  claim every inner, element in @open {
+    every outer in 0..inner { @open[outer].outer_bindings <= element.outer_bindings }
+  }
+
+  // The total is never out of step with what's really held, and never over the limit.
+  claim if @max_open_bytes is some(limit) {
+    @open_bytes == @plain().open_bytes() and 0 <= @open_bytes <= limit
+  }
 
 pub fn Elements.new(max_depth: Size, max_open_bytes: ByteCount?) -> Elements {
-  claim result.plain() == Nesting { max_depth }
+  claim result.plain() == Nesting { max_depth, max_open_bytes }
 
   Elements { max_depth, max_open_bytes }
 }
@@ -75,6 +84,9 @@ pub fn Elements.start(edit self, take tag: StartTag) -> Element {
 
 // Returns what an element with these declarations counts toward `max_open_bytes`.
 fn bytes_held(name: Name, own: [Binding]) -> i128 {
+  spec declared = own.map(binding => binding.plain())
+  claim result == name_bytes(plain_name(name)) + declared_bytes(declared)
+
   var total = i128(size_with_colon(name.prefix) + name.local.size)
   for binding in own {
     total += "xmlns".size + size_with_colon(binding.prefix) + binding.uri.value.size
@@ -146,6 +158,7 @@ pub fn Elements.namespace_of(self, prefix: Str, depth: Size) -> Str? {
 pub spec fn Elements.plain(self) -> Nesting {
   Nesting {
     max_depth: @max_depth,
+    max_open_bytes: @max_open_bytes,
     open: @open.map(element => Open {
       name: plain_name(element.name),
       outer_count: element.outer_bindings,

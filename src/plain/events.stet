@@ -20,9 +20,9 @@ pub spec fn Outcome.after(self, items: [Item]) -> Outcome {
 pub spec fn text_items(text: [u8]) -> [Item] { text.map(byte => :text(byte)) }
 
 // It only stands for a document that passes `keeps_encoding`.
-pub spec fn outcome_of(document: [u8], max_depth: Int) -> Outcome {
+pub spec fn outcome_of(document: [u8], max_depth: Int, max_open_bytes: Int?) -> Outcome {
   source = text_of(document)
-  outcome(source, scan_from_start(source.text, 0, false), Nesting { max_depth })
+  outcome(source, scan_from_start(source.text, 0, false), Nesting { max_depth, max_open_bytes })
 }
 
 // Whether a document either names no encoding, or names the one that its first bytes show.

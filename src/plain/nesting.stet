@@ -10,6 +10,7 @@ pub spec data Open {
 
 pub spec data Nesting {
   max_depth: Int,
+  max_open_bytes: Int?,
   open: [Open] = [],  // The root is first.
   in_force: [Declaration] = resolved.built_in(),
   has_root: Bool = false,
@@ -23,7 +24,9 @@ pub spec fn Nesting.start(self, tag: written.Tag) -> (Nesting, Element)? {
 
   element = resolved.element(in_force, tag)
   open = @open + [Open { name: element.name, outer_count: @in_force.size }]
-  (Nesting { ..self, open, in_force, has_root: true }, element)
+  inside = Nesting { ..self, open, in_force, has_root: true }
+  if @max_open_bytes is some(limit) and inside.open_bytes() > limit { return none }
+  (inside, element)
 }
 
 // An end tag has to be spelled like the latest start tag that's still open.
@@ -50,3 +53,28 @@ pub spec fn Nesting.in_force_at(self, depth: Int) -> [Declaration] {
 }
 
 pub spec fn Nesting.is_complete(self) -> Bool { @has_root and @open.is_empty() }
+
+// What `max_open_bytes` counts: the open elements' names, and each declaration that isn't built in.
+pub spec fn Nesting.open_bytes(self) -> Int {
+  @open.sum(element => name_bytes(element.name))
+    + declared_bytes(@in_force)
+    - declared_bytes(resolved.built_in())
+}
+
+pub spec fn name_bytes(name: Name) -> Int {
+  if name.prefix == "" { name.local.size } else { name.prefix.size + ":".size + name.local.size }
+}
+
+pub spec fn declared_bytes(declarations: [Declaration]) -> Int {
+  declarations.sum(declaration => declaration_bytes(declaration))
+}
+
+spec fn declaration_bytes(declaration: Declaration) -> Int {
+  name_size = if declaration.prefix == "" {
+    "xmlns".size
+  } else {
+    "xmlns:".size + declaration.prefix.size
+  }
+
+  name_size + declaration.uri.size
+}
