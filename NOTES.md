@@ -12,6 +12,9 @@ None.
 6. No input crashes or hangs my program, and memory depends on my longest tag and deepest nesting, not on the document's length.
 7. The open elements never hold more than my `max_open_bytes`, and it refuses no document that stays within it.
 8. With the limits that README.md recommends, and chunks pushed only when asked for, no document makes the parser take more than 128 MB.
+9. A record holds exactly what that element's events and positions would have told me, however I cut the input. Gathering never changes the events after it, or the error.
+10. An element that's gathered to its end gives me a record exactly when its size is within my limit.
+11. The memory that gathering takes depends on my limits, not on the element's length. No document makes the demo take more than 128 MB.
 
 ## Other rules
 - "Well formed" means XML 1.0 (fifth edition) with Namespaces in XML 1.0.
@@ -35,8 +38,17 @@ None.
 - A start tag that would go over `max_open_bytes` is refused with `:too_much_open`, shown as "the open elements hold more than max_open_bytes, which is N". If the tag is also wrong in another way, or breaks another limit, it gets that error instead.
 - A tag that's refused opens and declares nothing, so `depth` and `namespace_of` answer as they did before the error.
 - Lines and columns count from 1. A column counts characters, and a byte order mark isn't one.
+- A start or end event has a position until `next` is called again, whatever I push, skip or gather in between. It's that of the tag's `<`, so a self-closing tag's two events share one. At other times, including after an error, there's none.
 - An error about an attribute's name is located at that attribute, and one about an element at its `<`. A document that ends too soon has its error at its end.
 - `<!doctype` in lower case is also reported as a document type, since that's how an error page starts.
 - The encodings are UTF-8, UTF-16, ISO-8859-1 and US-ASCII. A document that declares any other, such as windows-1252, is refused.
 - A document without a byte order mark or a declared encoding is UTF-8, unless it starts with a `<` in UTF-16. A declaration that contradicts the first bytes is an error.
+- `gather` has to follow a start event, with no `next`, `skip` or other `gather` in between, or it panics. `push`, `finish` and the calls that only ask something may come in between.
+- While an element is gathered, the events, `depth` and `namespace_of` are as for a skip. An error or a `skip` before its end leaves no outcome.
+- An outcome can be taken once. It waits from the element's end until it's taken or `gather` is called again.
+- In a record, adjacent text is one child, which is never empty. A prefix means what it meant in that element, counting declarations outside what was gathered.
+- A record's size is in bytes of UTF-8. Each element counts 32 plus its name as written. Each attribute and namespace declaration in those elements' tags counts 32, plus its name as written, plus its resolved value. Text counts the bytes of its events.
+- The limit on that size is any number from 0 up, and the size may equal it. A larger element is still checked to its end, and its outcome has its position and its full size.
+- Gathering every record, or asking for every position, takes time in proportion to the document's length.
+- The demo gathers each title with a limit of 1 MiB. For a larger one it prints nothing on standard output, gives its line, column and size on standard error, goes on, and finally exits with 1.
 - If the root isn't `feed` in Atom's namespace, the demo prints nothing on standard output and exits with 1. Standard error says that this isn't an Atom feed, and gives the root's name as written and its namespace, or says that it has none.
