@@ -48,6 +48,7 @@ demo/main.stet is a program to start from. It prints the titles in an Atom feed 
 | `finish()` | Says that there are no more chunks. |
 | `next()` | Returns `:start(element)`, `:text(piece)`, `:end(name)`, `:need_input` or `:done`. Or it fails with an `Error`, which has a `problem` and a `position`, and prints as `line 2, column 3: document type declarations are refused`. |
 | `skip()` | Skips the rest of the innermost open element, so that the next event is its end. What's skipped is still checked. |
+| `position()` | Returns the `line` and `column` of the tag's `<`, if `next` last returned a start or an end. Otherwise there's none. |
 | `depth()` | Counts the open elements. |
 | `namespace_of(prefix)` | Resolves a prefix that's inside a value, as in `xsi:type="p:T"`. |
 | `name.matches(namespace, local)` | Recognizes a name, whatever its prefix. A name also has `namespace()`, `prefix` and `local`. |

@@ -149,6 +149,9 @@ pub fn Parser.skip(edit self) {
   @skipped_depth = @depth()
 }
 
+// Returns where the tag of the latest event begins, if `next` last returned a start or an end.
+pub fn Parser.position(edit self) -> Position? { @reader.scanner.locate(try @reader.tag_at) }
+
 // Returns how many start events haven't had their end event.
 pub fn Parser.depth(self) -> Size {
   claim result == @unclosed().size
@@ -196,6 +199,7 @@ type Reader {
   scanner: Scanner,
   elements: Elements,
   is_self_closing: Bool = false,  // Whether the innermost element's end is the next event.
+  tag_at: Size? = none,           // The offset of the latest event's tag, if it had one.
 }
   claim if @is_self_closing { not @elements.open.is_empty() and @scanner.mode is :content }
   claim if @scanner.mode is :inside(:cdata) { not @elements.open.is_empty() }
@@ -229,15 +233,18 @@ fn Reader.next(edit self) -> Event {
     return :end(@elements.end())
   }
 
+  @tag_at = none
   match take @scanner.next(is_in_root: not @elements.open.is_empty()) {
     :token(:start_tag(tag)) => {
-      is_self_closing = tag.is_self_closing
+      (at, is_self_closing) = (tag.at, tag.is_self_closing)
       element = @elements.start(tag)
       @is_self_closing = is_self_closing
+      @tag_at = at
       :start(element)
     }
     :token(:end_tag(tag)) => {
       @elements.check_end_tag(tag)
+      @tag_at = tag.at
       :end(@elements.end())
     }
     :token(:text(text)) => :text(text)

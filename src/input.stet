@@ -18,6 +18,10 @@ pub type Input {
   start: Position = Position {},  // Where the text begins in the document.
   follows_return: Bool = false,   // Whether the last character was a CR.
 
+  // The last place that was located. Counting goes on from there, so that locating every tag only
+  // passes over the text once.
+  landmark: Landmark? = none,
+
   // What's wrong just after the text. It isn't reported until the reader gets there, or else the
   // size of the chunks would decide how many events came first.
   pub readonly problem: Problem? = none,
@@ -27,10 +31,16 @@ pub type Input {
 }
   claim @at <= @text.size and @text.is_boundary(@at)
   claim is_position_after(@start, @dropped)
+  claim if @landmark is some(known) {
+    known.at <= @text.size and is_position_after(known.position, @dropped + @text.bytes[..known.at])
+  }
+
   claim @decoder.has_begun() or @so_far().is_empty()
 
   // Text is only ever added at the end.
   claim every pub method { (old self).so_far().is_prefix_of(@so_far()) }
+
+data Landmark { at: Size, position: Position }
 
 // After `:stopped`, no more text will come, either at the document's end or because of `problem`.
 pub type Refill = progressed | need_input | stopped
@@ -83,9 +93,25 @@ pub fn Input.advance_to(edit self, at: Size) {
 pub fn Input.position_of(self, at: Size) -> Position {
   claim at <= @text.size and is_position_after(result, @dropped + @text.bytes[..at])
 
-  // Counting on from `start` is the same as counting from the document's beginning.
-  proof if at <= @text.size { columns_join(1, @dropped, @text.bytes[..at]) }
-  after(@start, @text.bytes.slice(0, at) else panic("an offset is in the text that it came from"))
+  known = match @landmark {
+    some(landmark) if landmark.at <= at => landmark
+    else => Landmark { at: 0, position: @start }
+  }
+
+  passed = @text.bytes.slice(known.at, at) else panic("an offset is in the text that it came from")
+
+  // Counting on from a known place is the same as counting from the document's beginning.
+  proof columns_join(1, @dropped + @text.bytes[..known.at], passed)
+  after(known.position, passed)
+}
+
+// The same as `position_of`, but it makes the next call quicker.
+pub fn Input.locate(edit self, at: Size) -> Position {
+  claim at <= @text.size and is_position_after(result, @dropped + @text.bytes[..at])
+
+  position = @position_of(at)
+  @landmark = Landmark { at, position }
+  position
 }
 
 // Drops the text that has been read, and decodes some more. Offsets into the text change.
@@ -102,6 +128,7 @@ pub fn Input.refill(edit self) -> Refill {
   if @problem is not none { return :stopped }
   if @at > 0 {
     @start = @position_of(@at)
+    @landmark = none
     @dropped = proof_only(@dropped + @text.bytes[..@at])
     @text.replace_range(0, @at, "")
     @at = 0

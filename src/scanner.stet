@@ -36,6 +36,8 @@ pub fn Scanner.finish(edit self) { @input.finish() }
 // An offset in a token or a Flaw is only good until the next call of `next`.
 pub fn Scanner.position_of(self, at: Size) -> Position { @input.position_of(at) }
 
+pub fn Scanner.locate(edit self, at: Size) -> Position { @input.locate(at) }
+
 pub fn Scanner.next(edit self, is_in_root: Bool) -> Scanned {
   proved require is_in_root or @mode is not :inside(:cdata)
   claim is_in_root or @mode is not :inside(:cdata)

@@ -32,6 +32,31 @@ pub fn read_in_chunks(
   }
 }
 
+// A parser with its document, which it's given a chunk at a time.
+pub data Fed { parser: Parser, rest: [u8], chunk_size: Int }
+
+pub fn Fed.new(document: [u8], chunk_size: Int = 1 << 30, limits: Limits = Limits {}) -> Fed {
+  from document
+
+  Fed { parser: Parser.new(limits), rest: document, chunk_size }
+}
+
+// Returns the next event that isn't `:need_input`.
+pub fn Fed.next(edit self) -> Event {
+  loop {
+    event = @parser.next()
+    if event is not :need_input { return event }
+    expect @parser.position() is none
+    chunk = @rest.first_items(@chunk_size)
+    if chunk.is_empty() { @parser.finish() } else { @parser.push(chunk) }
+    @rest = @rest[chunk.size..]
+  }
+}
+
+pub fn in_utf16(text: Str) -> List<u8> {
+  text.to_utf16().flat_map(unit => copy unit.be_bytes()[..])
+}
+
 fn add_joined(edit events: List<Event>, take event: Event) {
   if event is :text(more) {
     expect not more.is_empty()

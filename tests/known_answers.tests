@@ -2,7 +2,7 @@
 // the proofs leave out: where each limit refuses, and how soon each event comes.
 import sim
 import xmlpull { Error, Limits, Parser, Position }
-import ./helpers { read_in_chunks, show }
+import ./helpers { Fed, in_utf16, read_in_chunks, show }
 
 table Encoding | label: Str {
   utf8         | "UTF-8"
@@ -53,7 +53,7 @@ fn any_document(encoding: Encoding) -> List<Piece> {
 fn encoded(text: Str, encoding: Encoding) -> List<u8> {
   match encoding {
     :utf8 => text.bytes
-    :utf16 => text.to_utf16().flat_map(unit => copy unit.be_bytes()[..])
+    :utf16 => in_utf16(text)
     else => text.to_utf16().map(unit => u8(unit))
   }
 }
@@ -72,6 +72,21 @@ test "an event comes with its last byte" (encoding: Encoding) {
     }
 
     expect (piece.written, events) == (piece.written, piece.events)
+  }
+}
+
+test "each start and end is located at its tag" (encoding: Encoding) {
+  pieces = any_document(encoding)
+  document = encoded(pieces.map(piece => piece.written).join(""), encoding)
+  var fed = Fed.new(document, 1 + Sim.below(200)), column = 1
+  for piece in pieces {
+    for _ in 0..piece.events.count("<") {
+      while fed.next() is :text(_) { expect fed.parser.position() is none }
+      if Sim.below(3) == 2 { continue }  // An answer mustn't depend on what was asked before.
+      expect fed.parser.position() == Position { column }
+    }
+
+    column += piece.written.char_count()
   }
 }
 

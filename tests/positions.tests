@@ -1,6 +1,6 @@
 // An export is often one very long line, so these go well past the 64 KB that's decoded at a time.
-import xmlpull { Error, Position }
-import ./helpers { read_in_chunks }
+import xmlpull { Error, Parser, Position }
+import ./helpers { Fed, in_utf16, read_in_chunks, show }
 
 fn chunk_size() -> Int { each(1000, 65_537, 1 << 20) }
 
@@ -34,4 +34,44 @@ test "an error is located inside a long tag, at either end" {
 test "a long document that ends too soon has its error at its end" {
   expect read_in_chunks("<a>{"é".repeat(100_000)}", [chunk_size()]).error?.position
     == Position { line: 1, column: 100_004 }
+}
+
+test "a start or an end has its tag's position, and text has none" {
+  text = "<r>\r\n é<a/>\n<b>é</b></r>"
+  document = each(copy text.bytes, in_utf16(text))
+  way = each("read", "skip")
+  var fed = Fed.new(document, each(1, 2, 3, 100)), seen = ""
+  loop {
+    event = fed.next()
+    if show(event) == "<b>" and way == "skip" { fed.parser.skip() }
+    if fed.parser.position() is some(at) { seen.add("{show(event)}{at.line}:{at.column} ") }
+    if event is :done { break }
+  }
+
+  expect seen == "<r>1:1 <a>2:3 </a>2:3 <b>3:1 </b>3:5 </r>3:9 "
+}
+
+test "a position lasts until the next event is asked for" {
+  var parser = Parser.new()
+  parser.push("\n <a>")
+  expect parser.position() is none
+  _ = parser.next()
+  expect parser.position() == Position { line: 2, column: 2 }
+  parser.push(each("</b>", "<p:b>", "<", ""))
+  parser.finish()
+  expect parser.position() == Position { line: 2, column: 2 }
+  expect parser.next() fails Error { .. }
+  expect parser.position() is none
+}
+
+test "tags are located all through a long document" {
+  document = "<a>\n{"{"é€😀<b/>".repeat(10_000)}\r\n".repeat(3)}</a>"
+  var fed = Fed.new(document, chunk_size())
+  _ = fed.next()
+  for line in 2..=4 {
+    for index in 0..10_000 {
+      while fed.next() is not :start(_) {}
+      expect fed.parser.position() == Position { line, column: 4 + 7 * index }
+    }
+  }
 }
