@@ -48,13 +48,15 @@ demo/main.stet is a program to start from. It prints the titles in an Atom feed 
 | `finish()` | Says that there are no more chunks. |
 | `next()` | Returns `:start(element)`, `:text(piece)`, `:end(name)`, `:need_input` or `:done`. Or it fails with an `Error`, which has a `problem` and a `position`, and prints as `line 2, column 3: document type declarations are refused`. |
 | `skip()` | Skips the rest of the innermost open element, so that the next event is its end. What's skipped is still checked. |
+| `gather(limit)` | Right after a start event, gathers that element. As with a skip, the next event is its end. |
+| `take_gathered()` | After that end, returns `:record(record)`, or `:too_large(large)` with the element's `position` and full `size`. |
 | `position()` | Returns the `line` and `column` of the tag's `<`, if `next` last returned a start or an end. Otherwise there's none. |
 | `depth()` | Counts the open elements. |
 | `namespace_of(prefix)` | Resolves a prefix that's inside a value, as in `xsi:type="p:T"`. |
 | `name.matches(namespace, local)` | Recognizes a name, whatever its prefix. A name also has `namespace()`, `prefix` and `local`. |
 | `element.attribute(namespace, local)` | Finds a value in `element.attributes`. An attribute without a prefix has the namespace `""`. |
 
-An error can come after many events, so don't commit to what you've read until `:done`. Calling `push` after `finish`, or `skip` with no element open, is a bug in the caller and panics.
+An error can come after many events, so don't commit to what you've read until `:done`. Calling `push` after `finish`, `skip` with no element open, or `gather` at any other time than right after a start, is a bug in the caller and panics.
 
 It reads UTF-8, UTF-16, ISO-8859-1 and US-ASCII. CDATA sections are text, and comments and processing instructions are dropped.
 

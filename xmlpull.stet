@@ -9,14 +9,16 @@ pub module
 // Documents come from outside, so no index, slice or sum may depend on one being well formed.
 must only panic explicitly
 
-import ./src/elements { Elements }
+import ./src/elements { Elements, size_of_attributes }
 import ./src/errors { Flaw }
+import ./src/gatherer { Gatherer }
 import ./src/input { unforeseen }
 import ./src/limits
 import ./src/names { are_distinct, plain_element, plain_name }
 import ./src/namespaces
 import ./src/plain/events { Item, Outcome, outcome, outcome_of, text_is_skipped, text_items }
 import ./src/plain/resolved { meaning }
+import ./src/records
 import ./src/scanner { Scanner }
 
 pub type Name = names.Name
@@ -27,6 +29,10 @@ pub type TagSize = limits.TagSize
 pub type ByteCount = limits.ByteCount
 pub type Position = errors.Position
 pub type Problem = errors.Problem
+pub type Record = records.Record
+pub type Child = records.Child
+pub type Gathered = gatherer.Gathered
+pub type TooLarge = gatherer.TooLarge
 
 // The namespace of attributes such as xml:lang.
 pub const xml_namespace: Str = namespaces.xml_namespace
@@ -49,6 +55,8 @@ pub Error is Shown {
 pub type Parser {
   reader: Reader,
   skipped_depth: Size? = none,  // The depth of the element that's being skipped.
+  gathering: Gatherer? = none,  // Gathering is a skip that hands what it passes over to this.
+  gathered: Gathered? = none,
   error: Error? = none,
   pub readonly is_finished: Bool = false,
 }
@@ -134,12 +142,14 @@ pub fn Parser.next(edit self) -> Event fails Error {
   @read_unskipped_event() catch flaw {
     error = Error { problem: flaw.problem, position: @reader.scanner.position_of(flaw.at) }
     @error = error
+    @gathering = none
     fail error
   }
 }
 
 // Skips the rest of the innermost open element, so that the next event is its end. `next` may ask
-// for more input first, and still fails if what's skipped isn't well formed.
+// for more input first, and still fails if what's skipped isn't well formed. If the element was
+// being gathered, it will have no outcome.
 pub fn Parser.skip(edit self) {
   require @depth() > 0
   claim @is_skipping() and @unclosed() == (old self).unclosed()
@@ -147,10 +157,27 @@ pub fn Parser.skip(edit self) {
     == if (old self).is_skipping() { (old self).ahead() } else { (old self).ahead().skipping(0) }
 
   @skipped_depth = @depth()
+  @gathering = none
 }
 
+// Gathers the element that has just started. As with `skip`, the next event is its end, and then
+// `take_gathered` has the outcome. That's a record, unless its size is over the limit.
+pub fn Parser.gather(edit self, limit: ByteCount) {
+  require @can_gather()
+
+  @skipped_depth = @depth()
+  @gathered = none
+  @gathering = @reader.begin_gathering(limit)
+}
+
+// Whether `next` last returned a start, and that element isn't being skipped or gathered yet.
+pub fn Parser.can_gather(self) -> Bool { @skipped_depth is none and @reader.is_after_start() }
+
+// Returns the outcome of the latest `gather`, once. There's none before the element's end event.
+pub fn Parser.take_gathered(edit self) -> Gathered? { @gathered.take() }
+
 // Returns where the tag of the latest event begins, if `next` last returned a start or an end.
-pub fn Parser.position(edit self) -> Position? { @reader.scanner.locate(try @reader.tag_at) }
+pub fn Parser.position(edit self) -> Position? { @reader.scanner.locate((try @reader.latest).at) }
 
 // Returns how many start events haven't had their end event.
 pub fn Parser.depth(self) -> Size {
@@ -189,8 +216,11 @@ fn Parser.read_unskipped_event(edit self) -> Event {
     if event is :need_input { return event }
     if @reader.elements.open.size < depth {
       @skipped_depth = none
+      if @gathering.take() is some(ended) { @gathered = ended.finish() }
       return event
     }
+
+    if edit @gathering is some(gathering) { @reader.gather_event(edit gathering, event) }
   }
 }
 
@@ -199,10 +229,14 @@ type Reader {
   scanner: Scanner,
   elements: Elements,
   is_self_closing: Bool = false,  // Whether the innermost element's end is the next event.
-  tag_at: Size? = none,           // The offset of the latest event's tag, if it had one.
+  latest: LatestTag? = none,      // The latest event's tag, if it had one.
 }
   claim if @is_self_closing { not @elements.open.is_empty() and @scanner.mode is :content }
   claim if @scanner.mode is :inside(:cdata) { not @elements.open.is_empty() }
+
+// The caller takes a start event's attributes, and copying them would slow down those who never
+// gather. So only their size is kept, and `gather` reads the tag again if there's room for them.
+data LatestTag { at: Size, is_start: Bool = false, attributes_size: i128 = 0 }
 
 fn Reader.new(limits: Limits, take document: ProofOnly<List<u8>> = unforeseen()) -> Reader {
   claim result.ahead() == outcome_of(document, limits.max_depth, limits.max_open_bytes)
@@ -230,21 +264,27 @@ fn Reader.next(edit self) -> Event {
 
   if @is_self_closing {
     @is_self_closing = false
+    if edit @latest is some(tag) { tag.is_start = false }
     return :end(@elements.end())
   }
 
-  @tag_at = none
+  @latest = none
   match take @scanner.next(is_in_root: not @elements.open.is_empty()) {
     :token(:start_tag(tag)) => {
       (at, is_self_closing) = (tag.at, tag.is_self_closing)
       element = @elements.start(tag)
       @is_self_closing = is_self_closing
-      @tag_at = at
+      @latest = LatestTag {
+        at,
+        is_start: true,
+        attributes_size: size_of_attributes(element.attributes),
+      }
+
       :start(element)
     }
     :token(:end_tag(tag)) => {
       @elements.check_end_tag(tag)
-      @tag_at = tag.at
+      @latest = LatestTag { at: tag.at }
       :end(@elements.end())
     }
     :token(:text(text)) => :text(text)
@@ -254,6 +294,49 @@ fn Reader.next(edit self) -> Event {
       :done
     }
   }
+}
+
+fn Reader.is_after_start(self) -> Bool { @latest is some(tag) and tag.is_start }
+
+fn Reader.begin_gathering(edit self, limit: ByteCount) -> Gatherer {
+  proved require @is_after_start()
+
+  at = (@latest else never).at
+  var gathering = Gatherer.new(@scanner.locate(at), limit)
+  if gathering.count(@start_size()) {
+    element = @elements.resolve_again(@scanner.read_tag_again(at)) catch _ {
+      panic("a tag that has just been read can be read again")
+    }
+
+    gathering.add_start(@record_of(element))
+  }
+
+  gathering
+}
+
+// Takes the event that `next` has just returned.
+fn Reader.gather_event(edit self, edit gathering: Gatherer, take event: Event) {
+  match take event {
+    :start(element) => if gathering.count(@start_size()) {
+      gathering.add_start(@record_of(element))
+    }
+    :text(piece) => if gathering.count(piece.size) { gathering.add_text(piece) }
+    :end(_) => gathering.add_end()
+    :need_input | :done => {}
+  }
+}
+
+// Returns what the latest tag counts toward a record's size.
+fn Reader.start_size(self) -> i128 {
+  proved require @is_after_start()
+
+  @elements.innermost_size() + (@latest else never).attributes_size
+}
+
+fn Reader.record_of(edit self, take element: Element) -> Record {
+  proved require @is_after_start()
+
+  records.empty_record(element, @scanner.locate((@latest else never).at))
 }
 
 // The terms that the claims use. These are never compiled.

@@ -1,9 +1,9 @@
 // The elements that are open, and the namespaces that they've declared.
 
 import ./errors { Flaw, Problem }
-import ./limits { ByteCount }
-import ./names { Element, Name, are_distinct, plain_element, plain_name }
-import ./namespaces { has_base, is_resolved, outermost_scope, resolve }
+import ./limits { ByteCount, item_overhead }
+import ./names { Attribute, Element, Name, are_distinct, plain_element, plain_name }
+import ./namespaces { has_base, is_resolved, outermost_scope, resolve, resolve_names }
 import ./plain/nesting { Nesting, Open, declared_bytes, name_bytes }
 import ./plain/resolved { built_in, meaning }
 import ./scope { Binding, Scope }
@@ -82,6 +82,9 @@ pub fn Elements.start(edit self, take tag: StartTag) -> Element {
   element
 }
 
+// Takes the innermost element's tag, and returns what `start` did.
+pub fn Elements.resolve_again(self, take tag: StartTag) -> Element { resolve_names(@scope, tag) }
+
 // Returns what an element with these declarations counts toward `max_open_bytes`.
 fn bytes_held(name: Name, own: [Binding]) -> i128 {
   spec declared = own.map(binding => binding.plain())
@@ -90,6 +93,25 @@ fn bytes_held(name: Name, own: [Binding]) -> i128 {
   var total = i128(size_with_colon(name.prefix) + name.local.size)
   for binding in own {
     total += "xmlns".size + size_with_colon(binding.prefix) + binding.uri.value.size
+  }
+
+  total
+}
+
+// Returns what the innermost element's name and declarations count toward a record's size.
+pub fn Elements.innermost_size(self) -> i128 {
+  require not @open.is_empty()
+
+  innermost = @open[@open.size - 1]
+  own = @scope.bindings[innermost.outer_bindings..]
+  bytes_held(innermost.name, own) + item_overhead * (1 + own.size)
+}
+
+// Returns what these attributes count toward a record's size.
+pub fn size_of_attributes(attributes: [Attribute]) -> i128 {
+  var total: i128 = 0
+  for Attribute { name, value } in attributes {
+    total += item_overhead + size_with_colon(name.prefix) + name.local.size + value.size
   }
 
   total

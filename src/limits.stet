@@ -8,6 +8,9 @@ pub type TagSize = Int where 16 <= it <= no_limit
 
 pub type ByteCount = Int where it >= 0
 
+// What each element, attribute and declaration adds to a record's size, besides its own bytes.
+pub const item_overhead = 32
+
 // There are no limits unless you set them, which you should for documents from strangers.
 pub data Limits {
   // The longest tag, in bytes of UTF-8. It also covers a reference, the XML declaration and the

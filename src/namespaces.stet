@@ -47,6 +47,13 @@ pub fn resolve(edit scope: Scope, take tag: StartTag) -> Element {
   }
 
   declare(edit scope, tag.attributes)
+  resolve_names(scope, tag)
+}
+
+// Takes a tag whose declarations are already in the scope.
+pub fn resolve_names(scope: Scope, take tag: StartTag) -> Element {
+  proved require has_base(scope.bindings)
+
   tag.attributes.retain(attribute => declared_prefix(attribute.name) is none)
   prove plain_attributes(tag.attributes) == resolved.ordinary((old tag).plain().attributes)
   binding = scope.bindings[find_binding(scope, tag.name.prefix, tag.at)]

@@ -2,6 +2,7 @@
 // is tried again from its start when more has come.
 
 import ./content { Mode, Token, fits, is_last_text, malformed, put_back, step, within }
+import ./cursor { Cursor }
 import ./declaration { read_declaration }
 import ./errors { Flaw, Position, Problem }
 import ./input { Input, unforeseen }
@@ -9,6 +10,7 @@ import ./limits { TagSize, no_limit }
 import ./lookout { Lookout, watch }
 import ./plain/prolog
 import ./plain/scanning { Scan, scan, scan_from_start }
+import ./tags { StartTag, read_start_tag }
 
 pub type Scanner {
   pub readonly max_step_size: TagSize,
@@ -37,6 +39,12 @@ pub fn Scanner.finish(edit self) { @input.finish() }
 pub fn Scanner.position_of(self, at: Size) -> Position { @input.position_of(at) }
 
 pub fn Scanner.locate(edit self, at: Size) -> Position { @input.locate(at) }
+
+pub fn Scanner.read_tag_again(self, at: Size) -> StartTag {
+  text = @input.text.slice(at, @input.at) else panic("an offset is in the text that it came from")
+  var cursor = Cursor.new(text)
+  read_start_tag(edit cursor)
+}
 
 pub fn Scanner.next(edit self, is_in_root: Bool) -> Scanned {
   proved require is_in_root or @mode is not :inside(:cdata)

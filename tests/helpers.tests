@@ -1,4 +1,4 @@
-import xmlpull { Error, Event, Limits, Name, Parser }
+import xmlpull { Element, Error, Event, Gathered, Limits, Name, Parser, Position, Record }
 
 // The events up to `:done` or the error, with adjacent text joined.
 pub data Outcome { events: List<Event>, error: Error? }
@@ -101,6 +101,26 @@ pub fn show(event: Event) -> Text {
     :need_input => "(need input)"
     :done => "(done)"
   }
+}
+
+pub fn show_position(position: Position) -> Text { "{position.line}:{position.column}" }
+
+// Shows a record as its events, with a position before each start.
+pub fn show_gathered(outcome: Gathered) -> Text {
+  match outcome {
+    :record(record) => show_record(record)
+    :too_large(large) => "{show_position(large.position)} too large: {large.size}"
+  }
+}
+
+fn show_record(record: Record) -> Text {
+  start = show(:start(Element { name: record.name, attributes: record.attributes }))
+  children = record.children.map(child => match child {
+    :text(text) => show(:text(text))
+    :record(inner) => show_record(inner)
+  })
+
+  "{show_position(record.position)}{start}{children.join("")}{show(:end(record.name))}"
 }
 
 fn expanded(name: Name) -> Text {

@@ -39,11 +39,12 @@ test "a long document that ends too soon has its error at its end" {
 test "a start or an end has its tag's position, and text has none" {
   text = "<r>\r\n é<a/>\n<b>é</b></r>"
   document = each(copy text.bytes, in_utf16(text))
-  way = each("read", "skip")
+  way = each("read", "skip", "gather")
   var fed = Fed.new(document, each(1, 2, 3, 100)), seen = ""
   loop {
     event = fed.next()
     if show(event) == "<b>" and way == "skip" { fed.parser.skip() }
+    if show(event) == "<b>" and way == "gather" { fed.parser.gather(35) }
     if fed.parser.position() is some(at) { seen.add("{show(event)}{at.line}:{at.column} ") }
     if event is :done { break }
   }

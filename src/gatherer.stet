@@ -1,0 +1,65 @@
+// Puts an element's events together as a record. Once that's too large, it only counts them.
+
+import ./errors { Position }
+import ./limits { ByteCount }
+import ./records { Record, append_record, append_text }
+
+pub type Gathered = record(Record) | too_large(TooLarge)
+
+// The size is that of the whole element, so it's the lowest limit that would have given a record.
+pub data TooLarge { position: Position, size: ByteCount }
+
+pub type Gatherer {
+  pub readonly position: Position,
+  pub readonly limit: ByteCount,
+  pub readonly size: ByteCount = 0,
+  // The records that haven't ended, with the outermost first.
+  pub readonly open: List<Record> = [],
+}
+  // However long an element is, nothing of it is kept once it's over the limit.
+  claim if @size > @limit { @open.is_empty() }
+
+pub fn Gatherer.new(position: Position, limit: ByteCount) -> Gatherer {
+  Gatherer { position, limit }
+}
+
+// Counts a start tag or some text, and returns whether there's room to add it.
+pub fn Gatherer.count(edit self, bytes: i128) -> Bool {
+  proved require bytes >= 0
+
+  @size = ByteCount.of(@size + bytes) else panic("an element's size is under 2^63")
+  if @size > @limit { @open.clear() }
+  @size <= @limit
+}
+
+pub fn Gatherer.add_start(edit self, take record: Record) {
+  proved require @size <= @limit
+
+  @open.push(record)
+}
+
+pub fn Gatherer.add_text(edit self, take piece: Text) {
+  proved require not @open.is_empty()
+
+  append_text(edit @open[@open.size - 1], piece)
+}
+
+// Ends an element that's inside the gathered one.
+pub fn Gatherer.add_end(edit self) {
+  proved require @size > @limit or @open.size > 1
+
+  if @size > @limit { return }
+  ended = @open.pop() else never
+  append_record(edit @open[@open.size - 1], ended)
+}
+
+// Ends the gathered element.
+pub fn Gatherer.finish(take self) -> Gathered {
+  proved require @size > @limit or @open.size == 1
+
+  if @size > @limit {
+    return :too_large(TooLarge { position: @position, size: @size })
+  }
+
+  :record(@open.pop() else never)
+}
