@@ -55,6 +55,9 @@ demo/main.stet is a program to start from. It prints the titles in an Atom feed 
 | `namespace_of(prefix)` | Resolves a prefix that's inside a value, as in `xsi:type="p:T"`. |
 | `name.matches(namespace, local)` | Recognizes a name, whatever its prefix. A name also has `namespace()`, `prefix` and `local`. |
 | `element.attribute(namespace, local)` | Finds a value in `element.attributes`. An attribute without a prefix has the namespace `""`. |
+| `record.attribute(namespace, local)` | Does the same for a record, which has a `name`, `attributes`, a `position` and `children`. Each child is `:text(text)` or `:record(record)`. |
+| `record.child(namespace, local)` | Finds the first direct child with that name. `children_named` lists them all. |
+| `record.text()` | Joins all the text beneath a record. |
 
 An error can come after many events, so don't commit to what you've read until `:done`. Calling `push` after `finish`, `skip` with no element open, or `gather` at any other time than right after a start, is a bug in the caller and panics.
 

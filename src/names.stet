@@ -45,7 +45,13 @@ pub fn Element.attribute(self, namespace: Str, local: Str) -> Str? {
   from self
   claim result == @attributes.first_where(found => found.name.matches(namespace, local))?.value
 
-  for attribute in @attributes {
+  find_attribute(@attributes, namespace, local)
+}
+
+pub fn find_attribute(attributes: [Attribute], namespace: Str, local: Str) -> Str? {
+  from attributes
+
+  for attribute in attributes {
     if attribute.name.matches(namespace, local) { return attribute.value }
   }
 

@@ -2,7 +2,7 @@
 // no code here may recurse.
 
 import ./errors { Position }
-import ./names { Attribute, Element, Name }
+import ./names { Attribute, Element, Name, find_attribute }
 
 pub type Record {
   pub readonly name: Name,
@@ -14,6 +14,51 @@ pub type Record {
 pub type Child =
   | text(Text)  // It's never empty, or next to another text.
   | record(Record)
+
+// Returns an attribute's value. The namespace of an attribute without a prefix is "".
+pub fn Record.attribute(self, namespace: Str, local: Str) -> Str? {
+  from self
+
+  find_attribute(@attributes, namespace, local)
+}
+
+// Returns the first direct child with this name.
+pub fn Record.child(self, namespace: Str, local: Str) -> read Record? {
+  from self
+
+  for child in @children {
+    if child is :record(record) and record.name.matches(namespace, local) { return record }
+  }
+
+  none
+}
+
+// Returns all the direct children with this name, in order.
+pub fn Record.children_named(self, namespace: Str, local: Str) -> List<read Record> {
+  from self
+
+  var found = List<read Record>()
+  for child in @children {
+    if child is :record(record) and record.name.matches(namespace, local) { found.push(record) }
+  }
+
+  found
+}
+
+// Joins all the text beneath it, at any depth.
+pub fn Record.text(self) -> Text {
+  var text = "", unread: List<[Child]> = [@children]  // The rest of each level, outermost first.
+  while unread.pop() is some(children) {
+    first = children.first() else continue
+    unread.push(children[1..])
+    match first {
+      :text(piece) => text.add(piece)
+      :record(record) => unread.push(record.children)
+    }
+  }
+
+  text
+}
 
 // It isn't a method, so that the package's users can't call it. The same goes for the next two.
 pub fn empty_record(take element: Element, position: Position) -> Record {

@@ -1,7 +1,7 @@
 import sim
 import tasks
-import xmlpull { Error, Gathered, Parser }
-import ./helpers { Fed, in_utf16, show, show_gathered }
+import xmlpull { Error, Parser }
+import ./helpers { Fed, in_utf16, outcome_of, show, show_gathered }
 
 // Shows a document's events and its error. Each element with this local name is gathered, and its
 // outcome is shown after its end.
@@ -18,15 +18,6 @@ fn gathering(document: [u8], local: Str, limit: Int) -> Text {
     if fed.parser.take_gathered() is some(outcome) { seen.add(" {show_gathered(outcome)} ") }
     if event is :done { return seen }
   }
-}
-
-// Gathers the first element with this local name, and only takes the outcome after `:done`.
-fn outcome_of(document: [u8], local: Str, limit: Int) -> Gathered? {
-  var fed = Fed.new(document)
-  while not (fed.next() is :start(element) and element.name.local == local) {}
-  fed.parser.gather(limit)
-  while fed.next() is not :done {}
-  fed.parser.take_gathered()
 }
 
 // Returns a parser that has given this many events.

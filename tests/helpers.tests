@@ -53,6 +53,15 @@ pub fn Fed.next(edit self) -> Event {
   }
 }
 
+// Gathers the first element with this local name, and only takes the outcome after `:done`.
+pub fn outcome_of(document: [u8], local: Str, limit: Int) -> Gathered? {
+  var fed = Fed.new(document)
+  while not (fed.next() is :start(element) and element.name.local == local) {}
+  fed.parser.gather(limit)
+  while fed.next() is not :done {}
+  fed.parser.take_gathered()
+}
+
 pub fn in_utf16(text: Str) -> List<u8> {
   text.to_utf16().flat_map(unit => copy unit.be_bytes()[..])
 }
