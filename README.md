@@ -58,6 +58,7 @@ demo/main.stet is a program to start from. It prints the titles in an Atom feed 
 | `record.attribute(namespace, local)` | Does the same for a record, which has a `name`, `attributes`, a `position` and `children`. Each child is `:text(text)` or `:record(record)`. |
 | `record.child(namespace, local)` | Finds the first direct child with that name. `children_named` lists them all. |
 | `record.text()` | Joins all the text beneath a record. |
+| `record.namespace_of(prefix)` | Returns what a prefix meant there, however far the parser has moved on. It looks once in each enclosing element that has declarations. |
 
 An error can come after many events, so don't commit to what you've read until `:done`. Calling `push` after `finish`, `skip` with no element open, or `gather` at any other time than right after a start, is a bug in the caller and panics.
 

@@ -336,7 +336,8 @@ fn Reader.start_size(self) -> i128 {
 fn Reader.record_of(edit self, take element: Element) -> Record {
   proved require @is_after_start()
 
-  records.empty_record(element, @scanner.locate((@latest else never).at))
+  position = @scanner.locate((@latest else never).at)
+  records.empty_record(element, position, @elements.innermost_prefixes())
 }
 
 // The terms that the claims use. These are never compiled.

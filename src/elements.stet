@@ -6,6 +6,7 @@ import ./names { Attribute, Element, Name, are_distinct, plain_element, plain_na
 import ./namespaces { has_base, is_resolved, outermost_scope, resolve, resolve_names }
 import ./plain/nesting { Nesting, Open, declared_bytes, name_bytes }
 import ./plain/resolved { built_in, meaning }
+import ./prefixes { Prefixes, with_bindings }
 import ./scope { Binding, Scope }
 import ./tags { EndTag, StartTag }
 
@@ -21,6 +22,9 @@ pub type Elements {
   max_depth: Size,
   max_open_bytes: ByteCount?,
   open_bytes: i128 = 0,  // It's only counted if there's a limit. No sum of sizes overflows an i128.
+
+  // One for each open element, as far in as a record has needed them.
+  prefixes: List<Frozen<Prefixes>> = [],
 }
   claim has_base(@scope.bindings)
   claim every element in @open { 0 < element.outer_bindings <= @scope.bindings.size }
@@ -149,6 +153,7 @@ pub fn Elements.end(edit self) -> Name {
   }
 
   @scope.truncate(innermost.outer_bindings)
+  @prefixes.truncate(@open.size)
   innermost.name
 }
 
@@ -173,6 +178,19 @@ pub fn Elements.namespace_of(self, prefix: Str, depth: Size) -> Str? {
   visible = @open.get(depth)?.outer_bindings else @scope.bindings.size
   position = try @scope.find_before(visible, prefix)
   @scope.bindings[position].uri.value
+}
+
+// Returns what the prefixes mean in the innermost element. The result outlasts that element.
+pub fn Elements.innermost_prefixes(edit self) -> Frozen<Prefixes> {
+  require not @open.is_empty()
+
+  for index in @prefixes.size..@open.size {
+    from = if index == 0 { 0 } else { @open[index].outer_bindings }  // The root has the built-ins.
+    to = @open.get(index + 1)?.outer_bindings else @scope.bindings.size
+    @prefixes.push(with_bindings(@prefixes.last(), @scope.bindings[from..to]))
+  }
+
+  @prefixes[@open.size - 1]
 }
 
 // The terms that the claims use.

@@ -3,12 +3,14 @@
 
 import ./errors { Position }
 import ./names { Attribute, Element, Name, find_attribute }
+import ./prefixes { Prefixes }
 
 pub type Record {
   pub readonly name: Name,
   pub readonly attributes: List<Attribute>,
   pub readonly position: Position,  // Where its start tag begins.
   pub readonly children: List<Child> = [],
+  prefixes: Frozen<Prefixes>,
 }
 
 pub type Child =
@@ -60,10 +62,21 @@ pub fn Record.text(self) -> Text {
   text
 }
 
+// Returns what a prefix meant in this element, as `Parser.namespace_of` would have.
+pub fn Record.namespace_of(self, prefix: Str) -> Str? {
+  from self
+
+  @prefixes.namespace_of(prefix)
+}
+
 // It isn't a method, so that the package's users can't call it. The same goes for the next two.
-pub fn empty_record(take element: Element, position: Position) -> Record {
+pub fn empty_record(
+  take element: Element,
+  position: Position,
+  take prefixes: Frozen<Prefixes>,
+) -> Record {
   Element { name, attributes } = take element
-  Record { name, attributes, position }
+  Record { name, attributes, position, prefixes }
 }
 
 pub fn append_text(edit record: Record, take piece: Text) {

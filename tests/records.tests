@@ -1,6 +1,6 @@
 // What a record answers. Each is only asked after its parser has gone.
-import xmlpull { Record }
-import ./helpers { outcome_of }
+import xmlpull { Record, xml_namespace }
+import ./helpers { Fed, outcome_of }
 
 fn record_of(document: Str, local: Str, limit: Int = 1000) -> Record {
   some(:record(record)) = outcome_of(document, local, limit) else panic("it's within the limit")
@@ -31,6 +31,33 @@ test "direct children are found by their namespace, and not their prefix" {
   expect record.child("v", "a")?.position.column == 25
   expect record.child("", "a") is none and record.children_named("", "a").is_empty()
   expect record.child("u", "b") is none
+}
+
+test "a prefix means what it did at that record" {
+  record = record_of(prefixed, "e")
+  expect record.namespace_of("p") == "u" and record.namespace_of("q") is none
+  expect record.namespace_of("") == "" and record.namespace_of("xml") == xml_namespace
+  [_, :record(second), :record(third)] = record.children else panic("it has three children")
+  expect second.namespace_of("p") == "v" and third.namespace_of("p") == "u"
+  expect third.child("u", "a")?.namespace_of("q") == "u"
+}
+
+test "a record has the declarations of its own ancestors, and not an earlier record's" {
+  document = "<r xmlns='t'><g xmlns:p='u'><e/></g><g xmlns:p='v'><e xmlns=''/></g><g><e/></g></r>"
+  var fed = Fed.new(document), records = List<Record>()
+  while fed.next() is not :done {
+    if fed.parser.depth() == 3 { fed.parser.gather(1000) }
+    if fed.parser.take_gathered() is some(:record(record)) { records.push(record) }
+  }
+
+  expect records.map(record => record.namespace_of("p") else "none") == ["u", "v", "none"]
+  expect records.map(record => record.namespace_of("") else "none") == ["t", "", "t"]
+}
+
+test "a record can be inside more declarations than a stack would allow" {
+  document = "<r xmlns:p='u'>{"<a xmlns:q='v'>".repeat(200_000)}<e/>{"</a>".repeat(200_000)}</r>"
+  record = record_of(document, "e")
+  expect record.namespace_of("p") == "u" and record.namespace_of("z") is none
 }
 
 test "a record can be nested far deeper than a stack would allow" {
