@@ -1,8 +1,8 @@
 // Generated documents, most of them well formed or nearly so.
 import sim
-import xmlpull { Limits }
-import ./helpers { read_in_chunks, show }
-import ./model { peak_open_bytes, plain_events }
+import xmlpull { Element, Event, Gathered, Limits, Position, Record }
+import ./helpers { Fed, read_in_chunks, show }
+import ./model { peak_open_bytes, plain_events, record_sizes }
 
 // There are few of each, so that prefixes often hide one another and attributes often clash.
 const prefixes: List<Text> = ["", "", "p:", "q:"]
@@ -167,4 +167,106 @@ test "nor do they when any byte is damaged" (byte: u8) {
   var bytes = concat([start, document()])
   bytes[Sim.below(bytes.size)] = byte
   expect read_in_chunks(bytes, [1 + Sim.below(3)]) == read_in_chunks(bytes, [bytes.size])
+}
+
+// All that a caller learns from a start event, or from a record about its own tag.
+data Start { element: Element, position: Position?, namespaces: List<Text?> }
+type Step = start(Start) | other(Event)
+
+const asked_prefixes: List<Text> = ["", "p", "q", "r", "xml"]
+
+// Reads a document without gathering, and returns the steps of each element in the order that they
+// start. One that doesn't end has none.
+fn steps_of_elements(text: Str, limits: Limits) -> List<List<Step>?> {
+  var fed = Fed.new(text, text.size, limits), steps = List<Step>()
+  var elements = List<List<Step>?>(), unclosed = List<(Int, Int)>()
+  loop {
+    event = fed.next() catch _ { return elements }
+    match event {
+      :start(element) => {
+        unclosed.push((elements.size, steps.size))
+        elements.push(none)
+        namespaces = asked_prefixes.map(prefix => owned(fed.parser.namespace_of(prefix)))
+        steps.push(:start(Start { element, position: fed.parser.position(), namespaces }))
+      }
+      :text(piece) => if edit steps.last() is some(:other(:text(joined))) {
+        joined.add(piece)
+      } else {
+        steps.push(:other(event))
+      }
+      :end(_) => {
+        steps.push(:other(event))
+        (index, first_step) = unclosed.pop() else panic("an end has a start")
+        elements[index] = copy steps[first_step..]
+      }
+      :need_input | :done => return elements
+    }
+  }
+}
+
+fn steps_of(record: Record) -> List<Step> {
+  start = Start {
+    element: Element { name: record.name, attributes: record.attributes },
+    position: record.position,
+    namespaces: asked_prefixes.map(prefix => owned(record.namespace_of(prefix))),
+  }
+
+  var steps: List<Step> = [:start(start)]
+  for child in record.children {
+    match child {
+      :text(text) => steps.push(:other(:text(text)))
+      :record(inner) => steps.append(steps_of(inner))
+    }
+  }
+
+  steps + [:other(:end(record.name))]
+}
+
+fn owned(uri: Str?) -> Text? { copy (try uri) }
+
+// Gathers the element that starts after `index` others, and returns what there is at its end.
+fn gather_at(text: Str, limits: Limits, index: Int, limit: Int) -> Gathered? {
+  var fed = Fed.new(text, 1 + Sim.below(50), limits)
+  for _ in 0..=index {
+    while fed.next() is not :start(_) {}
+  }
+
+  fed.parser.gather(limit)
+  _ = fed.next() catch _ {}
+  fed.parser.take_gathered()
+}
+
+test "a record holds just what its element's events tell" (is_limited: Bool) {
+  for _ in 0..documents_per_run {
+    text = document()
+    limits = if is_limited { any_limits() } else { Limits {} }
+    for index, expected in steps_of_elements(text, limits) {
+      match gather_at(text, limits, index, 1 << 20) {
+        some(:record(record)) => expect (text, some(steps_of(record))) == (text, expected)
+        other => expect other is none and expected is none
+      }
+    }
+  }
+}
+
+test "there's a record just when a plain reader's count is within the limit" (has_room: Bool) {
+  for _ in 0..documents_per_run {
+    text = document()
+    for index, size in record_sizes(text) else [] {
+      limit = if has_room { size } else { max(0, size - 1 - Sim.below(2) * Sim.below(size)) }
+      match try gather_at(text, Limits {}, index, limit) {
+        :record(_) => expect has_room
+        :too_large(large) => expect (text, has_room, large.size) == (text, false, size)
+      }
+    }
+  }
+}
+
+test "gathering gives the same events and error as skipping" (is_limited: Bool) {
+  for _ in 0..documents_per_run {
+    (text, local) = (document(), pick(locals))
+    limits = if is_limited { any_limits() } else { Limits {} }
+    gathering = read_in_chunks(text, [1 + Sim.below(50)], local, limits, Sim.below(500))
+    expect (text, gathering) == (text, read_in_chunks(text, [text.size], local, limits))
+  }
 }

@@ -4,17 +4,21 @@ import xmlpull { Element, Error, Event, Gathered, Limits, Name, Parser, Position
 pub data Outcome { events: List<Event>, error: Error? }
 
 // Reads a document in chunks of the given sizes, which are used in turn and then again. Each
-// element whose local name is `skipped` is skipped.
+// element whose local name is `skipped` is skipped, or gathered if there's a limit for that.
 pub fn read_in_chunks(
   document: [u8],
   sizes: [Int],
   skipped: Str = "",
   limits: Limits = Limits {},
+  gather_limit: Int? = none,
 ) -> Outcome {
   var parser = Parser.new(limits), events = List<Event>(), rest = document, chunk_count = 0
   loop {
     event = parser.next() catch error { return Outcome { events, error } }
-    if event is :start(element) and element.name.local == skipped { parser.skip() }
+    if event is :start(element) and element.name.local == skipped {
+      if gather_limit is some(limit) { parser.gather(limit) } else { parser.skip() }
+    }
+
     match event {
       :done => return Outcome { events, error: none }
       :need_input if rest.is_empty() => {

@@ -2,9 +2,16 @@
 // shares no code with the parser. It knows only ASCII names, and no XML declaration.
 
 data Malformed {}
-data Reading { events: Text, peak_open_bytes: Int }
+data Reading { events: Text, peak_open_bytes: Int, sizes: List<Int> }
 
-type Model { rest: Str, events: Text = "", open_bytes: Int = 0, peak_open_bytes: Int = 0 }
+type Model {
+  rest: Str,
+  events: Text = "",
+  open_bytes: Int = 0,
+  peak_open_bytes: Int = 0,
+  counted: Int = 0,  // What everything so far counts toward a record's size.
+  sizes: List<Int> = [],
+}
 
 // Declarations, as (prefix, URI), with the outermost first.
 type Declared = List<(Text, Text)>
@@ -18,13 +25,16 @@ pub fn plain_events(document: Str, skipped: Str) -> Text? { read_whole(document,
 // Returns the most that the open elements ever hold, or none if the document is malformed.
 pub fn peak_open_bytes(document: Str) -> Int? { read_whole(document, "")?.peak_open_bytes }
 
+// Returns each element's size as a record, in the order that they start.
+pub fn record_sizes(document: Str) -> List<Int>? { read_whole(document, "")?.sizes }
+
 fn read_whole(document: Str, skipped: Str) -> Reading? {
   normalized = document.replace("\r\n", "\n").replace("\r", "\n")
   if not normalized.char_list().all(c => is_allowed(Int(c))) { return none }
 
   var model = Model { rest: normalized }
   model.document(skipped) catch _ { return none }
-  Reading { events: model.events, peak_open_bytes: model.peak_open_bytes }
+  Reading { events: model.events, peak_open_bytes: model.peak_open_bytes, sizes: model.sizes }
 }
 
 fn demand(holds: Bool) {
@@ -62,6 +72,10 @@ fn Model.element(edit self, outer: Declared, skipped: Str) {
   @open_bytes += own_bytes
   @peak_open_bytes = max(@peak_open_bytes, @open_bytes)
 
+  (index, counted_before) = (@sizes.size, @counted)
+  @sizes.push(0)
+  @counted += 32 + name.size + written.sum(((key, value)) => 32 + key.size + value.size)
+
   if not @eat("/>") {
     demand(@eat(">"))
     size_before = @events.size
@@ -73,6 +87,7 @@ fn Model.element(edit self, outer: Declared, skipped: Str) {
   }
 
   @open_bytes -= own_bytes
+  @sizes[index] = @counted - counted_before
   @events.add("</{expanded}>")
 }
 
@@ -105,6 +120,7 @@ fn Model.content(edit self, declared: Declared, skipped: Str) {
       text.add(@until("]]>"))
     } else if not @comment_or_instruction() {
       if not text.is_empty() { @events.add("[{text}]") }
+      @counted += text.size
       text.clear()
       if @eat("</") { return }
       @element(declared, skipped)
