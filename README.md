@@ -34,7 +34,7 @@ fn main() {
 }
 ```
 
-demo/main.stet is a program to start from. It prints the titles in an Atom feed of any size, and refuses any other document:
+demo/main.stet is a program to start from. It prints the titles in an Atom feed of any size, reports any title that's over 1 MiB, and refuses any other document:
 
     stet build demo/main.stet -o tmp/titles
     tmp/titles < demo/feed.xml

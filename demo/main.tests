@@ -20,6 +20,27 @@ test "a feed that's cut off is an error, and half a title isn't printed" {
   expect run(feed[..end]) == (1, "Fish & chips at the café\n")
 }
 
+// A title's tag counts 37.
+fn feed_with_title(size: Int) -> Text {
+  entries =
+    ["One", "x".repeat(size - 37), "Three"].map(text => "<entry><title>{text}</title></entry>")
+  "<feed xmlns='{atom}'>\n{entries.join("\n")}\n</feed>"
+}
+
+test "a title of 1 MiB is printed" {
+  expect run(feed_with_title(1 << 20)) == (0, "One\n{"x".repeat((1 << 20) - 37)}\nThree\n")
+  expect Log.lines.is_empty()
+}
+
+test "a larger title is reported, and the rest are printed" {
+  expect run(feed_with_title((1 << 20) + 1)) == (1, "One\nThree\n")
+  expect Log.lines == ["line 3, column 8: this title's size is 1048577, which is over 1 MiB"]
+}
+
+test "an empty title is an empty line" {
+  expect run("<feed xmlns='{atom}'><entry><title/></entry></feed>") == (0, "\n")
+}
+
 test "an entry can embed a picture" {
   picture = "<img src='{"data:image/png;base64,".pad_end(200_000, 'A')}'/>"
   first = "<entry><title>One</title><content>{picture}</content></entry>"
