@@ -45,16 +45,33 @@ AWKWARD = [
     ("long namespaces", repeated(LONG_URIS, b"<p:b p:x='' q:x=''/>" * 1000, 1000, b"</a>"), 1_000_001),
 ]
 
+# In these, each element named e is gathered with a limit of 8 MiB, and the count is of those.
+LONG_GATHERED = [
+    ("many records", repeated(b"<a>", b"<e>%s</e>" % ENTRY * 1000, 500, b"</a>"), 500_000),
+    ("records in new scopes", numbered(b"<a>", b"<b xmlns:p#='u#'><e/></b>", 2_000_000, b"</a>"), 2_000_000),
+    ("one record of text", repeated(b"<e>", b"abc &lt;" * 8192, 2000, b"</e>"), 1),
+    ("one record of elements", repeated(b"<e>", ENTRY * 1000, 500, b"</e>"), 1),
+]
+
+PREFIXES = b"<a%s>" % b"".join(b" xmlns:p%d='u'" % n for n in range(20_000))
+AWKWARD_GATHERED = [
+    ("under many prefixes", [PREFIXES, b"<e xmlns:z='u'/>" * 1_000_000, b"</a>"], 1_000_000),
+    ("deep down", [b"<a>" * 200_000, b"<e xmlns:z='u'/>" * 1_000_000, b"</a>" * 200_000], 1_000_000),
+    ("in a long namespace", [LONG_URIS, b"<p:e q:x=''/>" * 1_000_000, b"</a>"], 1_000_000),
+    ("a deep record", [b"<e>" * 200_000, b"x", b"</e>" * 200_000], 1),
+    ("text in many pieces", [b"<e>", b"x<!---->" * 4_000_000, b"</e>"], 1),
+]
+
 
 def peak_memory(pid):
     with open(f"/proc/{pid}/status") as status:
         return next(int(line.split()[1]) * 1024 for line in status if line.startswith("VmHWM"))
 
 
-def run(program, name, chunks, element_count):
+def run(command, name, chunks, element_count, max_seconds=30):
     """Returns the most memory that the program had used before its input ended."""
     started = time.monotonic()
-    with subprocess.Popen([program], stdin=subprocess.PIPE, stdout=subprocess.PIPE) as child:
+    with subprocess.Popen(command, stdin=subprocess.PIPE, stdout=subprocess.PIPE) as child:
         size = sum(child.stdin.write(chunk) for chunk in chunks)
         child.stdin.flush()
         peak = peak_memory(child.pid)
@@ -63,16 +80,30 @@ def run(program, name, chunks, element_count):
     seconds = time.monotonic() - started
     print(f"{name}: {size // MB} MB in {seconds:.1f} s")
     assert (child.returncode, output) == (0, b"%d\n" % element_count), name
-    assert seconds < 30, f"{name} took too long"
+    assert seconds < max_seconds, f"{name} took too long"
     return peak
 
 
-with tempfile.TemporaryDirectory() as folder:
-    program = os.path.join(folder, "count_elements")
-    subprocess.run(["stet", "build", "tests/count_elements.stet", "-o", program], check=True)
-    for case in LONG:
-        peak = run(program, *case)
+def check_flat(command, cases, max_memory):
+    for case in cases:
+        peak = run(command, *case)
         print(f"  with {peak // 1024} KB of memory")
-        assert peak < 20 * MB, f"{case[0]} used too much memory"
+        assert peak < max_memory, f"{case[0]} used too much memory"
+
+
+def build(folder, name):
+    program = os.path.join(folder, name)
+    subprocess.run(["stet", "build", f"tests/{name}.stet", "-o", program], check=True)
+    return program
+
+
+with tempfile.TemporaryDirectory() as folder:
+    counter = build(folder, "count_elements")
+    check_flat([counter], LONG, 20 * MB)
     for case in AWKWARD:
-        run(program, *case)
+        run([counter], *case)
+
+    gatherer = build(folder, "gather_records")
+    check_flat([gatherer], LONG_GATHERED, 64 * MB)
+    for case in AWKWARD_GATHERED:
+        run([gatherer, "whole"], *case, max_seconds=10)

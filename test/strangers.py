@@ -11,6 +11,7 @@ from string import ascii_letters, digits
 
 MB = 1_000_000
 MAX_MEMORY = 128 * MB
+MAX_TITLE = 1 << 20
 FEED = b"<feed xmlns='http://www.w3.org/2005/Atom'>"
 CUT_OFF = "the document ends before"
 TOO_MUCH_OPEN = "the open elements hold more than max_open_bytes"
@@ -21,9 +22,9 @@ def new_names():
     return (name for name in names if name != "xml")
 
 
-def filled_tag(pattern, size, names=None, end=b">"):
+def filled_tag(pattern, size, names=None, end=b">", start=b"<a"):
     """Returns a start tag of this size, which repeats the pattern with a new name for each #."""
-    tag = bytearray(b"<a")
+    tag = bytearray(start)
     for name in names or new_names():
         part = pattern.replace("#", name).encode()
         if len(tag) + len(part) + len(end) > size:
@@ -32,12 +33,12 @@ def filled_tag(pattern, size, names=None, end=b">"):
     return tag.ljust(size - len(end)) + end
 
 
-def check(demo, title, tags, error):
-    """A feed with these tags gets this error, and takes little memory on the way."""
-    pipe = subprocess.PIPE
-    with subprocess.Popen([demo], bufsize=0, stdin=pipe, stderr=pipe) as child:
+def check(demo, title, tags, error, root=FEED):
+    """A feed with these tags gets this error, and takes little memory. Returns what's printed."""
+    pipe, output = subprocess.PIPE, tempfile.TemporaryFile()
+    with subprocess.Popen([demo], bufsize=0, stdin=pipe, stdout=output, stderr=pipe) as child:
         with suppress(BrokenPipeError), child.stdin:
-            for tag in [FEED, *tags]:
+            for tag in [root, *tags]:
                 child.stdin.write(tag)
                 assert peak_so_far(child.pid) < MAX_MEMORY, title  # Stop before it takes gigabytes.
         message = child.stderr.read().decode()
@@ -45,8 +46,11 @@ def check(demo, title, tags, error):
 
     peak = usage.ru_maxrss * 1024  # This includes the last tag, which takes memory even if refused.
     print(f"{title}: {peak // MB} MB")
-    assert os.waitstatus_to_exitcode(status) == 1 and error in message, f"{title}: {message[:200]}"
+    assert os.waitstatus_to_exitcode(status) == 1 and error in message, f"{title}: {message[-200:]}"
     assert peak < MAX_MEMORY, title
+    with output:
+        output.seek(0)
+        return output.read()
 
 
 def peak_so_far(pid):
@@ -81,8 +85,31 @@ def check_largest_allowed(demo):
     check(demo, "nearly full", tags, CUT_OFF)
     check(demo, "overfull", tags + [filled_tag(" xmlns:#='#'", size, names)], TOO_MUCH_OPEN)
 
+    # A title's record keeps the declarations around it, and is held while a full tag is read.
+    names = new_names()
+    root, entry = (
+        filled_tag(" xmlns:#='#'", open_bytes * 2 // 3 - 5000, names, start=start)
+        for start in [FEED[:-1], b"<entry"]
+    )
+    tags = [entry]
+    for start, end, counted in [(b"<a>x", b"</a>x", 35), (b"<a xmlns=''>x", b"</a>", 71)]:
+        nest = start * (depth - 10) + end * (depth - 10)
+        for pattern in [" #=''", " aaa:#='v'", " #='v'"]:
+            tags += [b"<title>", nest * (MAX_TITLE // (counted * (depth - 10)))]
+            tags += [filled_tag(pattern, size, end=b"/>"), b"</title>"]
+            tags += [filled_tag(pattern, size, end=b"/>", start=b"<title")]
+    check(demo, "full titles", tags, CUT_OFF, root)
+
+
+def check_huge_title(demo):
+    start, end = b"\n<entry><title>", b"</title></entry>"
+    tags = [start, b"One", end, start, *[b"x" * MB] * 300, end, start, b"Three", end, b"\n</feed>"]
+    printed = check(demo, "a huge title", tags, "line 3, column 8: this title's size is 300000037,")
+    assert printed == b"One\nThree\n"
+
 
 with tempfile.TemporaryDirectory() as folder:
     demo = os.path.join(folder, "titles")
     subprocess.run(["stet", "build", "demo/main.stet", "-o", demo], check=True)
     check_largest_allowed(demo)
+    check_huge_title(demo)
