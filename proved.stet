@@ -1,9 +1,9 @@
 // This file is only here for its proofs, and the package's users can't import it.
 import ./src/limits { no_limit }
 import ./src/plain/events { Item, keeps_encoding, outcome_of }
-import ./xmlpull { Error, Event, Limits, Name, Parser, items_of }
+import ./xmlpull { ByteCount, Error, Event, Limits, Name, Parser, items_of }
 
-pub type Call = push(List<u8>) | finish | next | skip
+pub type Call = push(List<u8>) | finish | next | skip | gather(ByteCount) | take_gathered | position
 
 // Makes any calls in any order, and follows the events with a stack of its own, as a caller would.
 // Returns whether each end event matched the latest unclosed start, with none left at `:done`.
@@ -18,6 +18,9 @@ pub fn ends_match_starts(limits: Limits, calls: [Call]) -> Bool {
       :push(chunk) => if not parser.is_finished { parser.push(chunk) }
       :finish => parser.finish()
       :skip => if not unclosed.is_empty() { parser.skip() }
+      :gather(limit) => if parser.can_gather() { parser.gather(limit) }
+      :take_gathered => _ = parser.take_gathered()
+      :position => _ = parser.position()
       :next => {
         event = parser.next() catch _ { continue }
         match event {
@@ -51,7 +54,8 @@ pub fn read(limits: Limits, calls: [Call]) -> Reading {
     not expected.is_well_formed or is_too_long
   }
 
-  claim if not calls.has(:skip) {
+  spec reads_all = not calls.any(call => call is :skip | :gather(_))
+  claim if reads_all {
     if is_too_long {
       joined(result.events).is_prefix_of(expected.items)
     } else {
@@ -65,12 +69,15 @@ pub fn read(limits: Limits, calls: [Call]) -> Reading {
       and not parser.is_finished
       and parser.to_come() == pushed(calls[at..])
     invariant parser.ahead().is_well_formed == expected.is_well_formed
-    invariant if not calls.has(:skip) { expected == parser.ahead().after(joined(events)) }
+    invariant if reads_all { expected == parser.ahead().after(joined(events)) }
 
     match call {
       :push(chunk) => parser.push(chunk)
       :finish => {}  // That has to wait until all the chunks have been pushed.
       :skip => if parser.depth() > 0 { parser.skip() }
+      :gather(limit) => if parser.can_gather() { parser.gather(limit) }
+      :take_gathered => _ = parser.take_gathered()
+      :position => _ = parser.position()
       :next => events.push(parser.next() catch error { return Reading { events, error } })
     }
   }
@@ -79,7 +86,7 @@ pub fn read(limits: Limits, calls: [Call]) -> Reading {
   loop {
     invariant parser.is_foreseen() and parser.is_finished
     invariant parser.ahead().is_well_formed == expected.is_well_formed
-    invariant if not calls.has(:skip) { expected == parser.ahead().after(joined(events)) }
+    invariant if reads_all { expected == parser.ahead().after(joined(events)) }
     decreases parser.ahead().items.size
 
     event = parser.next() catch error { return Reading { events, error } }

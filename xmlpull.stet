@@ -61,6 +61,10 @@ pub type Parser {
   pub readonly is_finished: Bool = false,
 }
   claim if @skipped_depth is some(depth) { 1 <= depth <= @reader.elements.open.size }
+  claim if @gathering is some(gathering) {
+    @skipped_depth is some(depth) and gathering.is_inside(@reader.elements.open.size - depth)
+  }
+
   claim @is_finished == @reader.scanner.input.decoder.is_finished
 
   // No call can clear an error, or change it.
@@ -164,6 +168,8 @@ pub fn Parser.skip(edit self) {
 // `take_gathered` has the outcome. That's a record, unless its size is over the limit.
 pub fn Parser.gather(edit self, limit: ByteCount) {
   require @can_gather()
+  claim @is_skipping() and @unclosed() == (old self).unclosed()
+  claim @ahead() == (old self).ahead().skipping(0)
 
   @skipped_depth = @depth()
   @gathered = none
@@ -201,6 +207,10 @@ fn Parser.read_unskipped_event(edit self) -> Event {
   loop {
     invariant @skipped_depth == depth and depth <= @reader.elements.open.size
     invariant @unclosed() == (old self).unclosed()
+    invariant if @gathering is some(gathering) {
+      gathering.is_inside(@reader.elements.open.size - depth)
+    }
+
     invariant if (old self).is_foreseen() { @is_foreseen() and @ahead() == (old self).ahead() }
     decreases (
       @reader.scanner.work_left().0,
@@ -233,10 +243,11 @@ type Reader {
 }
   claim if @is_self_closing { not @elements.open.is_empty() and @scanner.mode is :content }
   claim if @scanner.mode is :inside(:cdata) { not @elements.open.is_empty() }
+  claim if @latest is some(tag) and tag.is_start { not @elements.open.is_empty() }
 
 // The caller takes a start event's attributes, and copying them would slow down those who never
 // gather. So only their size is kept, and `gather` reads the tag again if there's room for them.
-data LatestTag { at: Size, is_start: Bool = false, attributes_size: i128 = 0 }
+data LatestTag { at: Size, is_start: Bool = false, attributes_size: Size = 0 }
 
 fn Reader.new(limits: Limits, take document: ProofOnly<List<u8>> = unforeseen()) -> Reader {
   claim result.ahead() == outcome_of(document, limits.max_depth, limits.max_open_bytes)
@@ -253,6 +264,7 @@ fn Reader.next(edit self) -> Event {
   claim if fails { @elements.names() == old @elements.names() }
   claim if succeeds and result is :start(element) { are_distinct(element.attributes) }
   claim if succeeds and result is :start(element) { @elements.resolves(element) }
+  claim @is_after_start() == (succeeds and result is :start(_))
 
   // However the document has been cut, it takes the start of what's ahead and leaves the rest.
   spec before = (old self).ahead()
@@ -300,6 +312,7 @@ fn Reader.is_after_start(self) -> Bool { @latest is some(tag) and tag.is_start }
 
 fn Reader.begin_gathering(edit self, limit: ByteCount) -> Gatherer {
   proved require @is_after_start()
+  claim @reads_same_as(old self) and result.is_inside(0)
 
   at = (@latest else never).at
   var gathering = Gatherer.new(@scanner.locate(at), limit)
@@ -316,6 +329,14 @@ fn Reader.begin_gathering(edit self, limit: ByteCount) -> Gatherer {
 
 // Takes the event that `next` has just returned.
 fn Reader.gather_event(edit self, edit gathering: Gatherer, take event: Event) {
+  proved require if event is :start(_) { @is_after_start() }
+  proved require gathering.is_too_large() or gathering.open.size > Int(event is :end(_))
+  claim @reads_same_as(old self)
+  claim gathering.is_too_large()
+    or (not (old gathering).is_too_large()
+      and gathering.open.size
+        == old gathering.open.size + Int(old event is :start(_)) - Int(old event is :end(_)))
+
   match take event {
     :start(element) => if gathering.count(@start_size()) {
       gathering.add_start(@record_of(element))
@@ -386,6 +407,15 @@ spec fn Reader.ahead(self) -> Outcome {
 
   (outside, name) = nesting.end()
   outcome(source, @scanner.ahead(not outside.open.is_empty()), outside).after([:end(name)])
+}
+
+// Whether they differ only in what they've worked out for positions and records.
+spec fn Reader.reads_same_as(self, earlier: Reader) -> Bool {
+  @ahead() == earlier.ahead()
+    and @elements.names() == earlier.elements.names()
+    and @is_self_closing == earlier.is_self_closing
+    and @scanner.keeps_encoding() == earlier.scanner.keeps_encoding()
+    and @scanner.work_left() == earlier.scanner.work_left()
 }
 
 // Whether an event is the start of what was ahead before it, and leaves the rest.

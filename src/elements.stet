@@ -104,7 +104,7 @@ fn bytes_held(name: Name, own: [Binding]) -> i128 {
 
 // Returns what the innermost element's name and declarations count toward a record's size.
 pub fn Elements.innermost_size(self) -> i128 {
-  require not @open.is_empty()
+  proved require not @open.is_empty()
 
   innermost = @open[@open.size - 1]
   own = @scope.bindings[innermost.outer_bindings..]
@@ -112,13 +112,13 @@ pub fn Elements.innermost_size(self) -> i128 {
 }
 
 // Returns what these attributes count toward a record's size.
-pub fn size_of_attributes(attributes: [Attribute]) -> i128 {
+pub fn size_of_attributes(attributes: [Attribute]) -> Size {
   var total: i128 = 0
   for Attribute { name, value } in attributes {
     total += item_overhead + size_with_colon(name.prefix) + name.local.size + value.size
   }
 
-  total
+  Size.of(total) else panic("a tag's attributes fit in memory")
 }
 
 fn size_with_colon(prefix: Str) -> Size {
@@ -182,7 +182,8 @@ pub fn Elements.namespace_of(self, prefix: Str, depth: Size) -> Str? {
 
 // Returns what the prefixes mean in the innermost element. The result outlasts that element.
 pub fn Elements.innermost_prefixes(edit self) -> Frozen<Prefixes> {
-  require not @open.is_empty()
+  proved require not @open.is_empty()
+  claim identical(self, Elements { ..old self, prefixes: @prefixes })
 
   for index in @prefixes.size..@open.size {
     from = if index == 0 { 0 } else { @open[index].outer_bindings }  // The root has the built-ins.

@@ -63,3 +63,12 @@ pub fn Gatherer.finish(take self) -> Gathered {
 
   :record(@open.pop() else never)
 }
+
+// The terms that the claims use.
+
+pub spec fn Gatherer.is_too_large(self) -> Bool { @size > @limit }
+
+// Whether it's in step with a reader that has this many elements open inside the gathered one.
+pub spec fn Gatherer.is_inside(self, inner: Int) -> Bool {
+  @is_too_large() or @open.size == 1 + inner
+}

@@ -53,6 +53,9 @@ pub fn resolve(edit scope: Scope, take tag: StartTag) -> Element {
 // Takes a tag whose declarations are already in the scope.
 pub fn resolve_names(scope: Scope, take tag: StartTag) -> Element {
   proved require has_base(scope.bindings)
+  claim if succeeds {
+    plain_element(result) == resolved.element(scope.declarations(), (old tag).plain())
+  }
 
   tag.attributes.retain(attribute => declared_prefix(attribute.name) is none)
   prove plain_attributes(tag.attributes) == resolved.ordinary((old tag).plain().attributes)
