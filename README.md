@@ -39,6 +39,54 @@ demo/main.stet is a program to start from. It prints the titles in an Atom feed 
     stet build demo/main.stet -o tmp/titles
     tmp/titles < demo/feed.xml
 
+## Importing records
+
+Right after a start event, `gather` puts that element together as a record, unless it's larger than your limit. Either way, you know where it is and reading goes on.
+
+```stet
+import local/xmlpull { Parser, Record }
+
+data Tea { id: Text, name: Text, grams: Int }
+
+fn tea_of(record: Record) -> Tea? {
+  Tea {
+    id: try record.attribute("", "id"),
+    name: (try record.child("", "name")).text(),
+    grams: try (try record.child("", "grams")).text().trim().to_int(),
+  }
+}
+
+fn main() {
+  chunks = [
+    "<teas>\n<tea id='1'><name>Earl <b>Grey</b></name><grams>125</grams></tea>\n<tea id='2'><na",
+    "me>Assam</name><grams>lots</grams></tea>\n</teas>",
+  ]
+  var parser = Parser.new(), pushed = 0
+  loop {
+    match parser.next() {
+      :start(element) => if element.name.matches("", "tea") { parser.gather(10_000) }
+      :end(_) => match parser.take_gathered() {
+        some(:record(record)) => if tea_of(record) is some(tea) {
+          Console.print("{tea.id}: {tea.name}, {tea.grams} g")  // 1: Earl Grey, 125 g
+        } else {
+          Log.line("line {record.position.line}: a field is missing or wrong")  // line 3: …
+        }
+        some(:too_large(large)) => Log.line("line {large.position.line}: this tea is too large")
+        none => {}
+      }
+      :text(_) => {}
+      :need_input => {
+        if chunks.get(pushed) is some(chunk) { parser.push(chunk) } else { parser.finish() }
+        pushed += 1
+      }
+      :done => break
+    }
+  }
+}
+```
+
+A record's size is in bytes of UTF-8, and may equal the limit. Each element counts 32 plus its name, each attribute or namespace declaration counts 32 plus its name and its value, and text counts its bytes. An error or a `skip` before the element's end leaves no outcome.
+
 ## The calls
 
 | Call | What it does |

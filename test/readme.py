@@ -1,5 +1,5 @@
 #!/usr/bin/env python3
-"""Runs README.md's example as a user would: in a new program, and on a document of their own."""
+"""Runs README.md's examples as a user would: in a new program, and on documents of their own."""
 import json
 import random
 import re
@@ -8,7 +8,7 @@ import tempfile
 from pathlib import Path
 from xml.etree import ElementTree
 
-EXAMPLE = re.search(r"```stet\n(.*?)```", Path("README.md").read_text(), re.DOTALL)[1]
+EXAMPLE, IMPORTER = re.findall(r"```stet\n(.*?)```", Path("README.md").read_text(), re.DOTALL)
 
 
 def stet(folder, *arguments):
@@ -58,11 +58,40 @@ def check_generated_shop(folder):
     assert run(folder, example_reading(chunks)) == expected, "the items differ from ElementTree's"
 
 
+def run_importer(folder, source):
+    """Returns the lines that it prints, and those that it reports."""
+    Path(folder, "src/main.stet").write_text(source)
+    stet(folder, "build", "src/main.stet", "--dev", "-o", "importer")
+    done = subprocess.run([Path(folder, "importer")], capture_output=True, text=True, check=True)
+    return done.stdout.splitlines(), done.stderr.splitlines()
+
+
+def check_importer(folder):
+    bad = "a field is missing or wrong"
+    assert run_importer(folder, IMPORTER) == (["1: Earl Grey, 125 g"], [f"line 3: {bad}"])
+
+    lines = [
+        "<teas>",
+        "<tea><name>No id</name><grams>1</grams></tea>",
+        f"<tea id='2'><name>{'x' * 10_000}</name><grams>1</grams></tea>",
+        "<tea id='3'><grams>1</grams><maker><name>Not the tea's</name></maker></tea>",
+        "<tea id='4'><grams> 50 </grams><name>Lapsang &amp; co</name></tea>",
+        "</teas>",
+    ]
+    chunks = json.dumps(["\n".join(lines)])
+    source = re.sub(r"chunks = \[.*?\]", lambda _: f"chunks = {chunks}", IMPORTER, flags=re.DOTALL)
+    assert run_importer(folder, source) == (
+        ["4: Lapsang & co, 50 g"],
+        [f"line 2: {bad}", "line 3: this tea is too large", f"line 4: {bad}"],
+    )
+
+
 with tempfile.TemporaryDirectory() as folder:
     stet(folder, "new", ".", "tool", "empty")
     stet(folder, "add", Path.cwd(), "local/xmlpull")
     assert run(folder, EXAMPLE) == "Earl & Grey\n"
     check_generated_shop(folder)
+    check_importer(folder)
 
     shop = "<shop xmlns:t='urn:tea'>Hi!<t:item>Assam</t:item><t:item>Earl <b>Grey</b> tea</t:item></shop>"
     printed = run(folder, example_reading([shop]))
