@@ -20,6 +20,7 @@ pub type Child =
 // Returns an attribute's value. The namespace of an attribute without a prefix is "".
 pub fn Record.attribute(self, namespace: Str, local: Str) -> Str? {
   from self
+  claim result == @attributes.first_where(found => found.name.matches(namespace, local))?.value
 
   find_attribute(@attributes, namespace, local)
 }
@@ -27,6 +28,12 @@ pub fn Record.attribute(self, namespace: Str, local: Str) -> Str? {
 // Returns the first direct child with this name.
 pub fn Record.child(self, namespace: Str, local: Str) -> read Record? {
   from self
+  spec all = named(@children, namespace, local)
+  claim if result is some(found) {
+    not all.is_empty() and identical(found, all[0])
+  } else {
+    all.is_empty()
+  }
 
   for child in @children {
     if child is :record(record) and record.name.matches(namespace, local) { return record }
@@ -38,6 +45,8 @@ pub fn Record.child(self, namespace: Str, local: Str) -> read Record? {
 // Returns all the direct children with this name, in order.
 pub fn Record.children_named(self, namespace: Str, local: Str) -> List<read Record> {
   from self
+  spec all = named(@children, namespace, local)
+  claim result.size == all.size and every at, found in result { identical(found, all[at]) }
 
   var found = List<read Record>()
   for child in @children {
@@ -49,8 +58,14 @@ pub fn Record.children_named(self, namespace: Str, local: Str) -> List<read Reco
 
 // Joins all the text beneath it, at any depth.
 pub fn Record.text(self) -> Text {
+  claim result.bytes == text_in(@children)
+  claim terminates
+
   var text = "", unread: List<[Child]> = [@children]  // The rest of each level, outermost first.
   while unread.pop() is some(children) {
+    invariant text_in(@children) == text.bytes + text_left(unread)
+    decreases unread.sum(level => 1 + 2 * count_in(level))
+
     first = children.first() else continue
     unread.push(children[1..])
     match first {
@@ -89,4 +104,31 @@ pub fn append_text(edit record: Record, take piece: Text) {
 
 pub fn append_record(edit record: Record, take child: Record) {
   record.children.push(:record(child))
+}
+
+// The terms that the claims use.
+
+pub spec fn named(children: [Child], namespace: Str, local: Str) -> [Record] {
+  children.flat_map(child => match child {
+    :record(record) if record.name.matches(namespace, local) => [record]
+    else => []
+  })
+}
+
+pub spec fn text_in(children: [Child]) -> [u8] {
+  children.flat_map(child => match child {
+    :text(text) => text.bytes
+    :record(record) => text_in(record.children)
+  })
+}
+
+spec fn text_left(levels: [[Child]]) -> [u8] {
+  innermost = levels.last() else return []
+  text_in(innermost) + text_left(levels[..levels.size - 1])
+}
+
+spec fn count_in(children: [Child]) -> Int {
+  claim result >= 0
+
+  children.sum(child => if child is :record(record) { 1 + count_in(record.children) } else { 1 })
 }
