@@ -356,6 +356,7 @@ fn Reader.start_size(self) -> i128 {
 
 fn Reader.record_of(edit self, take element: Element) -> Record {
   proved require @is_after_start()
+  claim records.declarations_of(result) == @elements.plain().in_force
 
   position = @scanner.locate((@latest else never).at)
   records.empty_record(element, position, @elements.innermost_prefixes())

@@ -33,6 +33,10 @@ pub type Elements {
     every outer in 0..inner { @open[outer].outer_bindings <= element.outer_bindings }
   }
 
+  // What's kept for records is never stale.
+  claim @prefixes.size <= @open.size
+  claim every index, kept in @prefixes { kept.in_force == @plain().in_force_at(index + 1) }
+
   // The total is never out of step with what's really held, and never over the limit.
   claim if @max_open_bytes is some(limit) {
     @open_bytes == @plain().open_bytes() and 0 <= @open_bytes <= limit
@@ -184,6 +188,7 @@ pub fn Elements.namespace_of(self, prefix: Str, depth: Size) -> Str? {
 pub fn Elements.innermost_prefixes(edit self) -> Frozen<Prefixes> {
   proved require not @open.is_empty()
   claim identical(self, Elements { ..old self, prefixes: @prefixes })
+  claim result.in_force == @plain().in_force
 
   for index in @prefixes.size..@open.size {
     from = if index == 0 { 0 } else { @open[index].outer_bindings }  // The root has the built-ins.

@@ -3,6 +3,7 @@
 
 import ./errors { Position }
 import ./names { Attribute, Element, Name, find_attribute }
+import ./plain/resolved { Declaration, meaning }
 import ./prefixes { Prefixes }
 
 pub type Record {
@@ -80,6 +81,8 @@ pub fn Record.text(self) -> Text {
 // Returns what a prefix meant in this element, as `Parser.namespace_of` would have.
 pub fn Record.namespace_of(self, prefix: Str) -> Str? {
   from self
+  spec meant = meaning(declarations_of(self), prefix)
+  claim if result is some(uri) { meant == uri.bytes } else { meant is none }
 
   @prefixes.namespace_of(prefix)
 }
@@ -107,6 +110,9 @@ pub fn append_record(edit record: Record, take child: Record) {
 }
 
 // The terms that the claims use.
+
+// The declarations that a record answers from.
+pub spec fn declarations_of(record: Record) -> [Declaration] { record.prefixes.in_force }
 
 pub spec fn named(children: [Child], namespace: Str, local: Str) -> [Record] {
   children.flat_map(child => match child {
