@@ -1,7 +1,8 @@
 // This file is only here for its proofs, and the package's users can't import it.
 import ./src/limits { no_limit }
 import ./src/plain/events { Item, keeps_encoding, outcome_of }
-import ./xmlpull { ByteCount, Error, Event, Limits, Name, Parser, items_of }
+import ./src/records { items_in }
+import ./xmlpull { ByteCount, Error, Event, Gathered, Limits, Name, Parser, items_of }
 
 pub type Call = push(List<u8>) | finish | next | skip | gather(ByteCount) | take_gathered | position
 
@@ -93,6 +94,34 @@ pub fn read(limits: Limits, calls: [Call]) -> Reading {
     if event is :done { return Reading { events } }
     events.push(event)
   }
+}
+
+// Gathers the element that has just started, with the rest of the document cut into any chunks. A
+// record's children are just the events that would have come before the element's end.
+pub fn gather(edit parser: Parser, limit: ByteCount, chunks: [List<u8>]) -> Gathered? {
+  proved require parser.can_gather() and parser.is_foreseen() and not parser.is_finished
+  proved require parser.to_come() == chunks.flat_map(chunk => chunk)
+
+  spec unread = (old parser).ahead()
+  claim if succeeds { result is not none }
+  claim if succeeds and result is some(:record(record)) {
+    unread.items == items_in(record.children) + unread.skipping(0).items
+  }
+
+  parser.gather(limit)
+  for at, chunk in chunks {
+    invariant parser.is_foreseen() and not parser.is_finished and parser.is_gathering()
+    invariant parser.to_come() == chunks[at..].flat_map(rest => rest)
+    invariant parser.ahead() == unread.skipping(0)
+    invariant if parser.record_ahead() is some(items) { items == unread.items }
+
+    if parser.next() is not :need_input { return parser.take_gathered() }
+    parser.push(chunk)
+  }
+
+  parser.finish()
+  _ = parser.next()
+  parser.take_gathered()
 }
 
 spec fn pushed(calls: [Call]) -> [u8] {

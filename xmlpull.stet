@@ -18,7 +18,7 @@ import ./src/names { are_distinct, plain_element, plain_name }
 import ./src/namespaces
 import ./src/plain/events { Item, Outcome, outcome, outcome_of, text_is_skipped, text_items }
 import ./src/plain/resolved { meaning }
-import ./src/records
+import ./src/records { items_in }
 import ./src/scanner { Scanner }
 
 pub type Name = names.Name
@@ -62,7 +62,7 @@ pub type Parser {
 }
   claim if @skipped_depth is some(depth) { 1 <= depth <= @reader.elements.open.size }
   claim if @gathering is some(gathering) {
-    @skipped_depth is some(depth) and gathering.is_inside(@reader.elements.open.size - depth)
+    @skipped_depth is some(depth) and gathering.is_inside(@reader.elements.names()[depth..])
   }
 
   claim @is_finished == @reader.scanner.input.decoder.is_finished
@@ -139,6 +139,18 @@ pub fn Parser.next(edit self) -> Event fails Error {
     before == Outcome { is_well_formed: false } or @reader.scanner.is_limit(error.problem)
   }
 
+  // A record gets all that's passed over on the way to its element's end, and nothing else.
+  claim if (old self).is_foreseen() and (old self).is_gathering() and succeeds {
+    if result is :need_input {
+      @is_gathering() and @keeps_record(old self)
+    } else {
+      @gathered is some(outcome)
+        and if outcome is :record(record) {
+          (old self).record_ahead() == items_in(record.children) + before.items
+        }
+    }
+  }
+
   claim @to_come() == (old self).to_come()
   claim if @is_finished and succeeds { result is not :need_input }
 
@@ -170,6 +182,7 @@ pub fn Parser.gather(edit self, limit: ByteCount) {
   require @can_gather()
   claim @is_skipping() and @unclosed() == (old self).unclosed()
   claim @ahead() == (old self).ahead().skipping(0)
+  claim @is_gathering() and if @record_ahead() is some(items) { items == (old self).ahead().items }
 
   @skipped_depth = @depth()
   @gathered = none
@@ -208,9 +221,11 @@ fn Parser.read_unskipped_event(edit self) -> Event {
     invariant @skipped_depth == depth and depth <= @reader.elements.open.size
     invariant @unclosed() == (old self).unclosed()
     invariant if @gathering is some(gathering) {
-      gathering.is_inside(@reader.elements.open.size - depth)
+      gathering.is_inside(@reader.elements.names()[depth..])
     }
 
+    invariant @is_gathering() == (old self).is_gathering()
+    invariant if (old self).is_foreseen() { @keeps_record(old self) }
     invariant if (old self).is_foreseen() { @is_foreseen() and @ahead() == (old self).ahead() }
     decreases (
       @reader.scanner.work_left().0,
@@ -264,6 +279,7 @@ fn Reader.next(edit self) -> Event {
   claim if fails { @elements.names() == old @elements.names() }
   claim if succeeds and result is :start(element) { are_distinct(element.attributes) }
   claim if succeeds and result is :start(element) { @elements.resolves(element) }
+  claim if succeeds and result is :text(piece) { not piece.is_empty() }
   claim @is_after_start() == (succeeds and result is :start(_))
 
   // However the document has been cut, it takes the start of what's ahead and leaves the rest.
@@ -312,7 +328,7 @@ fn Reader.is_after_start(self) -> Bool { @latest is some(tag) and tag.is_start }
 
 fn Reader.begin_gathering(edit self, limit: ByteCount) -> Gatherer {
   proved require @is_after_start()
-  claim @reads_same_as(old self) and result.is_inside(0)
+  claim @reads_same_as(old self) and result.is_inside([]) and result.items().is_empty()
 
   at = (@latest else never).at
   var gathering = Gatherer.new(@scanner.locate(at), limit)
@@ -330,12 +346,21 @@ fn Reader.begin_gathering(edit self, limit: ByteCount) -> Gatherer {
 // Takes the event that `next` has just returned.
 fn Reader.gather_event(edit self, edit gathering: Gatherer, take event: Event) {
   proved require if event is :start(_) { @is_after_start() }
+  proved require if event is :text(piece) { not piece.is_empty() }
   proved require gathering.is_too_large() or gathering.open.size > Int(event is :end(_))
+  proved require if event is :end(name) and gathering.open.last() is some(ended) {
+    ended.name == name
+  }
+
   claim @reads_same_as(old self)
+  claim gathering.is_too_large() or not (old gathering).is_too_large()
   claim gathering.is_too_large()
-    or (not (old gathering).is_too_large()
-      and gathering.open.size
-        == old gathering.open.size + Int(old event is :start(_)) - Int(old event is :end(_)))
+    or gathering.items() == (old gathering).items() + items_of(old event)
+  claim gathering.is_too_large() or match old event {
+    :start(element) => gathering.names() == (old gathering).names() + [element.name]
+    :end(name) => gathering.names() + [name] == (old gathering).names()
+    else => gathering.names() == (old gathering).names()
+  }
 
   match take event {
     :start(element) => if gathering.count(@start_size()) {
@@ -390,6 +415,18 @@ pub spec fn nests(event: Event, before: [Name], after: [Name]) -> Bool {
 internal spec fn Parser.ahead(self) -> Outcome {
   depth = @skipped_depth else return @reader.ahead()
   @reader.ahead().skipping(@reader.elements.open.size - depth)
+}
+
+internal spec fn Parser.is_gathering(self) -> Bool { @gathering is not none }
+
+// What has been gathered, followed by the rest of the document. It's none without a record to come.
+internal spec fn Parser.record_ahead(self) -> [Item]? {
+  gathering = try @gathering
+  if gathering.is_too_large() { none } else { gathering.items() + @reader.ahead().items }
+}
+
+spec fn Parser.keeps_record(self, earlier: Parser) -> Bool {
+  @record_ahead() is none or @record_ahead() == earlier.record_ahead()
 }
 
 internal spec fn Parser.to_come(self) -> [u8] { @reader.scanner.input.decoder.to_come }

@@ -2,7 +2,9 @@
 
 import ./errors { Position }
 import ./limits { ByteCount }
-import ./records { Record, append_record, append_text }
+import ./names { Name, plain_name }
+import ./plain/events { Item, text_items }
+import ./records { Record, append_record, append_text, items_in, start_of }
 
 pub type Gathered = record(Record) | too_large(TooLarge)
 
@@ -33,13 +35,15 @@ pub fn Gatherer.count(edit self, bytes: i128) -> Bool {
 }
 
 pub fn Gatherer.add_start(edit self, take record: Record) {
-  proved require @size <= @limit
+  proved require @size <= @limit and record.children.is_empty()
+  claim if not (old @open).is_empty() { @items() == (old self).items() + [start_of(old record)] }
 
   @open.push(record)
 }
 
 pub fn Gatherer.add_text(edit self, take piece: Text) {
-  proved require not @open.is_empty()
+  proved require not @open.is_empty() and not piece.is_empty()
+  claim @items() == (old self).items() + text_items((old piece).bytes)
 
   append_text(edit @open[@open.size - 1], piece)
 }
@@ -47,6 +51,9 @@ pub fn Gatherer.add_text(edit self, take piece: Text) {
 // Ends an element that's inside the gathered one.
 pub fn Gatherer.add_end(edit self) {
   proved require @size > @limit or @open.size > 1
+  claim if (old @open).last() is some(ended) {
+    @items() == (old self).items() + [:end(plain_name(ended.name))]
+  }
 
   if @size > @limit { return }
   ended = @open.pop() else never
@@ -56,6 +63,7 @@ pub fn Gatherer.add_end(edit self) {
 // Ends the gathered element.
 pub fn Gatherer.finish(take self) -> Gathered {
   proved require @size > @limit or @open.size == 1
+  claim if result is :record(record) { items_in(record.children) == (old self).items() }
 
   if @size > @limit {
     return :too_large(TooLarge { position: @position, size: @size })
@@ -68,7 +76,18 @@ pub fn Gatherer.finish(take self) -> Gathered {
 
 pub spec fn Gatherer.is_too_large(self) -> Bool { @size > @limit }
 
-// Whether it's in step with a reader that has this many elements open inside the gathered one.
-pub spec fn Gatherer.is_inside(self, inner: Int) -> Bool {
-  @is_too_large() or @open.size == 1 + inner
+// Whether it's in step with a reader that has these elements open inside the gathered one.
+pub spec fn Gatherer.is_inside(self, inner: [Name]) -> Bool {
+  @is_too_large() or (not @open.is_empty() and @names()[1..] == inner)
+}
+
+pub spec fn Gatherer.names(self) -> [Name] { @open.map(record => record.name) }
+
+// The events that it holds, after the gathered element's own start.
+pub spec fn Gatherer.items(self) -> [Item] { items_so_far(@open) }
+
+spec fn items_so_far(open: [Record]) -> [Item] {
+  innermost = open.last() else return []
+  if open.size == 1 { return items_in(innermost.children) }
+  items_so_far(open[..open.size - 1]) + [start_of(innermost)] + items_in(innermost.children)
 }

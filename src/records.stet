@@ -2,7 +2,10 @@
 // no code here may recurse.
 
 import ./errors { Position }
-import ./names { Attribute, Element, Name, find_attribute }
+import ./names {
+  Attribute, Element, Name, find_attribute, plain_attribute, plain_element, plain_name,
+}
+import ./plain/events { Item, text_items }
 import ./plain/resolved { Declaration, meaning }
 import ./prefixes { Prefixes }
 
@@ -13,6 +16,11 @@ pub type Record {
   pub readonly children: List<Child> = [],
   prefixes: Frozen<Prefixes>,
 }
+  claim every at, child in @children {
+    if child is :text(text) {
+      not text.is_empty() and (at == 0 or @children[at - 1] is :record(_))
+    }
+  }
 
 pub type Child =
   | text(Text)  // It's never empty, or next to another text.
@@ -93,11 +101,17 @@ pub fn empty_record(
   position: Position,
   take prefixes: Frozen<Prefixes>,
 ) -> Record {
+  claim start_of(result) == :start(plain_element(old element))
+
   Element { name, attributes } = take element
   Record { name, attributes, position, prefixes }
 }
 
 pub fn append_text(edit record: Record, take piece: Text) {
+  proved require not piece.is_empty()
+  claim identical(record, Record { ..old record, children: record.children })
+  claim items_in(record.children) == items_in(old record.children) + text_items((old piece).bytes)
+
   if edit record.children.last() is some(:text(text)) {
     text.add(piece)
   } else {
@@ -106,6 +120,9 @@ pub fn append_text(edit record: Record, take piece: Text) {
 }
 
 pub fn append_record(edit record: Record, take child: Record) {
+  claim identical(record, Record { ..old record, children: record.children })
+  claim items_in(record.children) == items_in(old record.children) + items_in([:record(old child)])
+
   record.children.push(:record(child))
 }
 
@@ -113,6 +130,20 @@ pub fn append_record(edit record: Record, take child: Record) {
 
 // The declarations that a record answers from.
 pub spec fn declarations_of(record: Record) -> [Declaration] { record.prefixes.in_force }
+
+// The events that some children stand for.
+pub spec fn items_in(children: [Child]) -> [Item] {
+  children.flat_map(child => match child {
+    :text(text) => text_items(text.bytes)
+    :record(record) =>
+      [start_of(record)] + items_in(record.children) + [:end(plain_name(record.name))]
+  })
+}
+
+pub spec fn start_of(record: Record) -> Item {
+  attributes = record.attributes.map(attribute => plain_attribute(attribute))
+  :start(resolved.Element { name: plain_name(record.name), attributes })
+}
 
 pub spec fn named(children: [Child], namespace: Str, local: Str) -> [Record] {
   children.flat_map(child => match child {
