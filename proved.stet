@@ -2,7 +2,7 @@
 import ./src/limits { no_limit }
 import ./src/plain/events { Item, keeps_encoding, outcome_of }
 import ./src/records { items_in }
-import ./xmlpull { ByteCount, Error, Event, Gathered, Limits, Name, Parser, items_of }
+import ./xmlpull { ByteCount, Error, Event, Gathered, Limits, Name, Parser, items_of, respects }
 
 pub type Call = push(List<u8>) | finish | next | skip | gather(ByteCount) | take_gathered | position
 
@@ -103,14 +103,14 @@ pub fn gather(edit parser: Parser, limit: ByteCount, chunks: [List<u8>]) -> Gath
   proved require parser.to_come() == chunks.flat_map(chunk => chunk)
 
   spec unread = (old parser).ahead()
-  claim if succeeds { result is not none }
+  claim if succeeds { result is some(outcome) and respects(outcome, limit) }
   claim if succeeds and result is some(:record(record)) {
     unread.items == items_in(record.children) + unread.skipping(0).items
   }
 
   parser.gather(limit)
   for at, chunk in chunks {
-    invariant parser.is_foreseen() and not parser.is_finished and parser.is_gathering()
+    invariant parser.is_foreseen() and not parser.is_finished and parser.gathering_limit() == limit
     invariant parser.to_come() == chunks[at..].flat_map(rest => rest)
     invariant parser.ahead() == unread.skipping(0)
     invariant if parser.record_ahead() is some(items) { items == unread.items }

@@ -18,6 +18,7 @@ import ./src/names { are_distinct, plain_element, plain_name }
 import ./src/namespaces
 import ./src/plain/events { Item, Outcome, outcome, outcome_of, text_is_skipped, text_items }
 import ./src/plain/resolved { meaning }
+import ./src/plain/sizes { size_of_declarations, size_of_items }
 import ./src/records { items_in }
 import ./src/scanner { Scanner }
 
@@ -140,11 +141,12 @@ pub fn Parser.next(edit self) -> Event fails Error {
   }
 
   // A record gets all that's passed over on the way to its element's end, and nothing else.
-  claim if (old self).is_foreseen() and (old self).is_gathering() and succeeds {
+  claim if (old self).is_foreseen() and (old self).gathering_limit() is some(limit) and succeeds {
     if result is :need_input {
-      @is_gathering() and @keeps_record(old self)
+      @gathering_limit() == limit and @keeps_record(old self)
     } else {
       @gathered is some(outcome)
+        and respects(outcome, limit)
         and if outcome is :record(record) {
           (old self).record_ahead() == items_in(record.children) + before.items
         }
@@ -182,7 +184,8 @@ pub fn Parser.gather(edit self, limit: ByteCount) {
   require @can_gather()
   claim @is_skipping() and @unclosed() == (old self).unclosed()
   claim @ahead() == (old self).ahead().skipping(0)
-  claim @is_gathering() and if @record_ahead() is some(items) { items == (old self).ahead().items }
+  claim @gathering_limit() == limit
+  claim if @record_ahead() is some(items) { items == (old self).ahead().items }
 
   @skipped_depth = @depth()
   @gathered = none
@@ -224,7 +227,7 @@ fn Parser.read_unskipped_event(edit self) -> Event {
       gathering.is_inside(@reader.elements.names()[depth..])
     }
 
-    invariant @is_gathering() == (old self).is_gathering()
+    invariant @gathering_limit() == (old self).gathering_limit()
     invariant if (old self).is_foreseen() { @keeps_record(old self) }
     invariant if (old self).is_foreseen() { @is_foreseen() and @ahead() == (old self).ahead() }
     decreases (
@@ -280,6 +283,7 @@ fn Reader.next(edit self) -> Event {
   claim if succeeds and result is :start(element) { are_distinct(element.attributes) }
   claim if succeeds and result is :start(element) { @elements.resolves(element) }
   claim if succeeds and result is :text(piece) { not piece.is_empty() }
+  claim if succeeds and result is :start(_) { @has_measured(result) }
   claim @is_after_start() == (succeeds and result is :start(_))
 
   // However the document has been cut, it takes the start of what's ahead and leaves the rest.
@@ -328,7 +332,10 @@ fn Reader.is_after_start(self) -> Bool { @latest is some(tag) and tag.is_start }
 
 fn Reader.begin_gathering(edit self, limit: ByteCount) -> Gatherer {
   proved require @is_after_start()
-  claim @reads_same_as(old self) and result.is_inside([]) and result.items().is_empty()
+  claim @reads_same_as(old self)
+    and result.limit == limit
+    and result.is_inside([])
+    and result.items().is_empty()
 
   at = (@latest else never).at
   var gathering = Gatherer.new(@scanner.locate(at), limit)
@@ -345,7 +352,7 @@ fn Reader.begin_gathering(edit self, limit: ByteCount) -> Gatherer {
 
 // Takes the event that `next` has just returned.
 fn Reader.gather_event(edit self, edit gathering: Gatherer, take event: Event) {
-  proved require if event is :start(_) { @is_after_start() }
+  proved require if event is :start(_) { @has_measured(event) }
   proved require if event is :text(piece) { not piece.is_empty() }
   proved require gathering.is_too_large() or gathering.open.size > Int(event is :end(_))
   proved require if event is :end(name) and gathering.open.last() is some(ended) {
@@ -353,6 +360,9 @@ fn Reader.gather_event(edit self, edit gathering: Gatherer, take event: Event) {
   }
 
   claim @reads_same_as(old self)
+  claim (old self).size_of(old event) >= size_of_items(items_of(old event)) >= 0
+  claim gathering.limit == old gathering.limit
+  claim gathering.size == old gathering.size + (old self).size_of(old event)
   claim gathering.is_too_large() or not (old gathering).is_too_large()
   claim gathering.is_too_large()
     or gathering.items() == (old gathering).items() + items_of(old event)
@@ -417,7 +427,7 @@ internal spec fn Parser.ahead(self) -> Outcome {
   @reader.ahead().skipping(@reader.elements.open.size - depth)
 }
 
-internal spec fn Parser.is_gathering(self) -> Bool { @gathering is not none }
+internal spec fn Parser.gathering_limit(self) -> Int? { @gathering?.limit }
 
 // What has been gathered, followed by the rest of the document. It's none without a record to come.
 internal spec fn Parser.record_ahead(self) -> [Item]? {
@@ -447,6 +457,16 @@ spec fn Reader.ahead(self) -> Outcome {
   outcome(source, @scanner.ahead(not outside.open.is_empty()), outside).after([:end(name)])
 }
 
+// What the event that `next` has just returned counts toward a record's size.
+spec fn Reader.size_of(self, event: Event) -> Int {
+  size_of_items(items_of(event))
+    + if event is :start(_) { size_of_declarations(@elements.plain()) } else { 0 }
+}
+
+spec fn Reader.has_measured(self, start: Event) -> Bool {
+  @is_after_start() and @start_size() == @size_of(start)
+}
+
 // Whether they differ only in what they've worked out for positions and records.
 spec fn Reader.reads_same_as(self, earlier: Reader) -> Bool {
   @ahead() == earlier.ahead()
@@ -464,6 +484,15 @@ spec fn gives(event: Event, before: Outcome, after: Outcome) -> Bool {
     } else {
       event is :need_input or not items_of(event).is_empty()
     }
+}
+
+// A record never holds more than the limit, and the size that's reported for a larger one is over
+// it.
+internal spec fn respects(outcome: Gathered, limit: Int) -> Bool {
+  match outcome {
+    :record(record) => size_of_items(items_in(record.children)) <= limit
+    :too_large(large) => large.size > limit
+  }
 }
 
 internal spec fn items_of(event: Event) -> [Item] {

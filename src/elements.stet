@@ -2,10 +2,13 @@
 
 import ./errors { Flaw, Problem }
 import ./limits { ByteCount, item_overhead }
-import ./names { Attribute, Element, Name, are_distinct, plain_element, plain_name }
+import ./names {
+  Attribute, Element, Name, are_distinct, plain_attribute, plain_element, plain_name,
+}
 import ./namespaces { has_base, is_resolved, outermost_scope, resolve, resolve_names }
 import ./plain/nesting { Nesting, Open, declared_bytes, name_bytes }
 import ./plain/resolved { built_in, meaning }
+import ./plain/sizes
 import ./prefixes { Prefixes, with_bindings }
 import ./scope { Binding, Scope }
 import ./tags { EndTag, StartTag }
@@ -109,6 +112,10 @@ fn bytes_held(name: Name, own: [Binding]) -> i128 {
 // Returns what the innermost element's name and declarations count toward a record's size.
 pub fn Elements.innermost_size(self) -> i128 {
   proved require not @open.is_empty()
+  claim result
+    == 32
+      + name_bytes(plain_name(@open[@open.size - 1].name))
+      + sizes.size_of_declarations(@plain())
 
   innermost = @open[@open.size - 1]
   own = @scope.bindings[innermost.outer_bindings..]
@@ -117,6 +124,8 @@ pub fn Elements.innermost_size(self) -> i128 {
 
 // Returns what these attributes count toward a record's size.
 pub fn size_of_attributes(attributes: [Attribute]) -> Size {
+  claim result == sizes.size_of_attributes(attributes.map(attribute => plain_attribute(attribute)))
+
   var total: i128 = 0
   for Attribute { name, value } in attributes {
     total += item_overhead + size_with_colon(name.prefix) + name.local.size + value.size

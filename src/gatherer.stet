@@ -4,6 +4,7 @@ import ./errors { Position }
 import ./limits { ByteCount }
 import ./names { Name, plain_name }
 import ./plain/events { Item, text_items }
+import ./plain/sizes { size_of_items }
 import ./records { Record, append_record, append_text, items_in, start_of }
 
 pub type Gathered = record(Record) | too_large(TooLarge)
@@ -64,6 +65,10 @@ pub fn Gatherer.add_end(edit self) {
 pub fn Gatherer.finish(take self) -> Gathered {
   proved require @size > @limit or @open.size == 1
   claim if result is :record(record) { items_in(record.children) == (old self).items() }
+  claim (result is :record(_)) == (old @size <= old @limit)
+  claim if result is :too_large(large) {
+    large.size == old @size and large.position == old @position
+  }
 
   if @size > @limit {
     return :too_large(TooLarge { position: @position, size: @size })
@@ -78,7 +83,8 @@ pub spec fn Gatherer.is_too_large(self) -> Bool { @size > @limit }
 
 // Whether it's in step with a reader that has these elements open inside the gathered one.
 pub spec fn Gatherer.is_inside(self, inner: [Name]) -> Bool {
-  @is_too_large() or (not @open.is_empty() and @names()[1..] == inner)
+  @is_too_large()
+    or (not @open.is_empty() and @names()[1..] == inner and size_of_items(@items()) <= @size)
 }
 
 pub spec fn Gatherer.names(self) -> [Name] { @open.map(record => record.name) }
