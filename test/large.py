@@ -59,6 +59,8 @@ AWKWARD_GATHERED = [
     ("deep down", [b"<a>" * 200_000, b"<e xmlns:z='u'/>" * 1_000_000, b"</a>" * 200_000], 1_000_000),
     ("in a long namespace", [LONG_URIS, b"<p:e q:x=''/>" * 1_000_000, b"</a>"], 1_000_000),
     ("a deep record", [b"<e>" * 200_000, b"x", b"</e>" * 200_000], 1),
+    ("deep declarations", [b"<a xmlns:z='u'>" * 1_000_000, b"<e/>", b"</a>" * 1_000_000], 1),
+    ("a wide record", [b"<e>", b"x<a/>" * 240_000, b"</e>"], 1),
     ("text in many pieces", [b"<e>", b"x<!---->" * 4_000_000, b"</e>"], 1),
 ]
 

@@ -2,7 +2,7 @@
 // the proofs leave out: where each limit refuses, and how soon each event comes.
 import sim
 import xmlpull { Error, Limits, Parser, Position }
-import ./helpers { Fed, in_utf16, read_in_chunks, show }
+import ./helpers { Fed, in_utf16, outcome_of, read_in_chunks, show, show_gathered }
 
 table Encoding | label: Str {
   utf8         | "UTF-8"
@@ -88,6 +88,17 @@ test "each start and end is located at its tag" (encoding: Encoding) {
 
     column += piece.written.char_count()
   }
+}
+
+test "a record and its size are the same in every encoding" (encoding: Encoding) {
+  value = any_number_of(if encoding is :ascii { "e" } else { "é" })
+  declaration = "<?xml version='1.0' encoding='{encoding.label}'?>"
+  document = encoded("{declaration}\r\n<a{value} b='{value}'>&#x20AC;{value}</a{value}>", encoding)
+  size = 32 + "a{value}".size + 32 + "b{value}".size + "€{value}".size
+  expect show_gathered(try outcome_of(document, "a{value}", size))
+    == "2:1<a{value} b={value}>[€{value}]</a{value}>"
+
+  expect show_gathered(try outcome_of(document, "a{value}", size - 1)) == "2:1 too large: {size}"
 }
 
 test "max_tag_bytes refuses the first markup that's longer, and nothing else" (encoding: Encoding) {
