@@ -100,6 +100,11 @@ def check_largest_allowed(demo):
             tags += [filled_tag(pattern, size, end=b"/>", start=b"<title")]
     check(demo, "full titles", tags, CUT_OFF, root)
 
+    nest = b"<a:a>x" * (depth - 10) + b"</a:a>x" * (depth - 10)
+    tags += [b"</entry>", entry, b"<title xmlns:a='u'>", nest * (MAX_TITLE // (37 * (depth - 10)))]
+    tags += [filled_tag(" xmlns:#='#'", size, names)]
+    check(demo, "an overfull title", tags, TOO_MUCH_OPEN, root)
+
 
 def check_huge_title(demo):
     start, end = b"\n<entry><title>", b"</title></entry>"
