@@ -96,8 +96,8 @@ A record's size is in bytes of UTF-8, and may equal the limit. Each element coun
 | `finish()` | Says that there are no more chunks. |
 | `next()` | Returns `:start(element)`, `:text(piece)`, `:end(name)`, `:need_input` or `:done`. Or it fails with an `Error`, which has a `problem` and a `position`, and prints as `line 2, column 3: document type declarations are refused`. |
 | `skip()` | Skips the rest of the innermost open element, so that the next event is its end. What's skipped is still checked. |
-| `gather(limit)` | Right after a start event, gathers that element. As with a skip, the next event is its end. |
-| `take_gathered()` | After that end, returns `:record(record)`, or `:too_large(large)` with the element's `position` and full `size`. |
+| `gather(limit)` | Right after a start event, gathers that element. As with a skip, the next event is its end. `can_gather()` says whether it's the right time. |
+| `take_gathered()` | After that end, returns `:record(record)`, or `:too_large(large)` with the element's `position` and full `size`. It gives each outcome once. |
 | `position()` | Returns the `line` and `column` of the tag's `<`, if `next` last returned a start or an end. Otherwise there's none. |
 | `depth()` | Counts the open elements. |
 | `namespace_of(prefix)` | Resolves a prefix that's inside a value, as in `xsi:type="p:T"`. |
@@ -114,19 +114,21 @@ It reads UTF-8, UTF-16, ISO-8859-1 and US-ASCII. CDATA sections are text, and co
 
 On one core, a 230 MB feed took 2 seconds and under 1 MB of memory. Memory goes to the chunks that you've pushed ahead, the longest tag, and each open element's name and namespace declarations.
 
-By default there's no limit on those, so for documents from strangers, pass something like `Limits { max_tag_bytes: 1 << 20, max_depth: 1000, max_open_bytes: 1 << 20 }`, and push a chunk only when you're asked for one. Under those limits, the worst hostile document that we measured took 95 MB. None of them limits the text that you join.
+By default there's no limit on those, so for documents from strangers, pass something like `Limits { max_tag_bytes: 1 << 20, max_depth: 1000, max_open_bytes: 1 << 20 }`, and push a chunk only when you're asked for one. Under those limits, the worst hostile document that we measured took 95 MB. None of them limits text that you join yourself, so gather it instead. A record can take some 17 times its size in memory, and shares the declarations around it. The demo's worst, with its titles of 1 MiB, was 112 MB.
 
 `max_open_bytes` counts the open elements' names, and the names and values of their namespace declarations, so `<a xmlns:p='urn:x'>` holds 13 bytes. Without it the other two limits multiply, and a hostile document can take about ten times their product.
 
 ## What's proved
 
-src/plain/ says what a whole document means, a byte at a time and with no chunks. It's written only for the proofs, and calls none of the parser's code. `read` in proved.stet and the claims on `next` and `skip` prove that the parser agrees with it, so:
+src/plain/ says what a whole document means, a byte at a time and with no chunks. It's written only for the proofs, and calls none of the parser's code. `read` and `gather` in proved.stet, and the claims on `next`, `skip` and `gather`, prove that the parser agrees with it, so:
 
 - Once adjacent text is joined, you get the same events however the input is cut, and however you mix `push` and `next`. That includes the events before an error.
-- You get `:done` exactly when the document is well formed and within `max_depth` and `max_open_bytes`, whatever you skip. So a document type declaration is refused, and so is `<a></b>`.
+- You get `:done` exactly when the document is well formed and within `max_depth` and `max_open_bytes`, whatever you skip or gather. So a document type declaration is refused, and so is `<a></b>`.
 - A start event has all of its tag's attributes apart from namespace declarations, in order and with their values. A tag is refused if two of them resolve to the same name.
 - Each `xmlns` attribute declares its prefix until its element ends, and each name has the namespace of the nearest declaration. An attribute without a prefix has none.
-- `skip` drops the rest of the element and nothing else.
+- `skip` drops the rest of the element and nothing else. After `gather`, you get the same events as after `skip`.
+- An element that's gathered to its end has an outcome. If that's a record, its children are exactly the elements, attributes and text that the events inside it would have given, however the input is cut.
+- The names, attributes and text inside a record never count more than your limit, and the size that's reported for a larger element is over it.
 - After `finish`, reading comes to `:done` or an error.
 
 That proof stops in three places.
@@ -137,29 +139,36 @@ That proof stops in three places.
 
 These are proved for every document, in any encoding and with any limits:
 
-- Every end event has the name of the latest unclosed start event, and none is unclosed at `:done`, in whatever order you push, skip and ask for events (`ends_match_starts` in proved.stet).
+- Every end event has the name of the latest unclosed start event, and none is unclosed at `:done`, in whatever order you push, skip, gather and ask for events (`ends_match_starts` in proved.stet).
 - No start event has two attributes with the same namespace and local name.
 - The open elements, including any that are being skipped, never hold more than `max_open_bytes`.
 - `namespace_of` returns what the nearest declaration among the open elements says, leaving out those that are being skipped.
 - `matches` compares just the namespace and the local name, and `attribute` finds the attribute that matches.
-- After `skip`, you get nothing but `:need_input` or an error until the element's end.
+- Each event inside a gathered element adds just what it should to the size, declarations included. There's a record exactly when the count is within your limit, and once it's over, none of the record is kept.
+- A record's text children are never empty or next to each other. `attribute`, `child`, `children_named` and `text` return what the table above says.
+- A record's `namespace_of` returns what the nearest declaration said when its element started.
+- After `skip` or `gather`, you get nothing but `:need_input` or an error until the element's end.
 - Once `next` has failed, it always fails with the same problem and position, and what you push isn't kept.
-- Turning a place in the text into a line and a column counts all the text before it, however long ago that was read. Choosing the place for an error is only tested.
+- Turning a place in the text into a line and a column counts all the text before it, however long ago that was read. Choosing the place for an error, an event or a record is only tested.
 - `next` never loops forever, and no document can take an index, a slice or a sum in this package out of range.
 
 ## What's checked at run time
 
-- That you don't `push` after `finish`, or `skip` with no element open.
-- That an error's offset is inside the text, and that a line or column is under 2^56.
+- That you don't `push` after `finish`, `skip` with no element open, or `gather` unless `can_gather()`.
+- That an error's or a tag's offset is inside the text, and that `gather` can read its start tag a second time.
+- That a line, a column and the size of a tag's attributes are under 2^56, and an element's size under 2^63.
 
 ## What's only tested
 
 - That src/plain/ says what the XML standards do. The parser is compared with a separate plain reader (tests/model.tests), and with expat on 100,000 generated documents (test/expat.py). The characters that are allowed in names, text and references are checked against the standard's lists (tests/characters.tests).
-- Which problem is reported and where, and that those are the same however the input is cut and whatever you skip, with any limits. Generated and damaged documents are read in chunks of many sizes, and tests/positions.tests has errors far into long ones.
+- Which problem is reported and where, and that those are the same however the input is cut and whatever you skip or gather, with any limits. Generated and damaged documents are read in chunks of many sizes, and tests/positions.tests has errors far into long ones.
+- That a gathered element's own name and attributes are those of its start event, and that the count for the whole element, with its own tag, is its size. Generated documents are compared with plain reading and with the separate reader (tests/generated.tests).
+- That an error or a `skip` leaves no outcome, and that an outcome is only given once (tests/gathering.tests).
+- The positions of events and records, and when there's none (tests/positions.tests and tests/known_answers.tests).
 - The encodings that the proof leaves out. A few examples in proved.stet check that it doesn't leave out ordinary documents.
 - That `max_tag_bytes` refuses every tag that's longer, and no other (tests/known_answers.tests). The proof would let the parser ignore it.
 - That a tag which breaks `max_open_bytes` and is also wrong in another way gets the other error (tests/open_bytes.tests).
 - That an event is available as soon as its last byte has been pushed. The proof would let the parser wait until `finish`.
-- That memory stays flat on long documents, and that awkward ones aren't slow (test/large.py).
-- That the limits recommended above keep memory under 128 MB (test/strangers.py), and still let honest feeds through (demo/main.tests).
-- That the demo and the example at the top are right (demo/main.tests and test/readme.py).
+- That memory stays flat on long documents, and that awkward ones aren't slow, also when you gather and ask for every position (test/large.py).
+- That the limits recommended above keep the demo's memory under 128 MB (test/strangers.py), and still let honest feeds through (demo/main.tests).
+- That the demo and the two examples above are right (demo/main.tests and test/readme.py).
