@@ -60,7 +60,14 @@ pub fn Fed.next(edit self) -> Event {
 // Gathers the first element with this local name, and only takes the outcome after `:done`.
 pub fn outcome_of(document: [u8], local: Str, limit: Int) -> Gathered? {
   var fed = Fed.new(document)
-  while not (fed.next() is :start(element) and element.name.local == local) {}
+  loop {
+    match fed.next() {
+      :start(element) if element.name.local == local => break
+      :done => return none
+      else => {}
+    }
+  }
+
   fed.parser.gather(limit)
   while fed.next() is not :done {}
   fed.parser.take_gathered()
