@@ -1,7 +1,7 @@
 # Notes
 
 ## Open questions about the spec
-None.
+1. Is it all right that `omit_indentation` doesn't leave out indentation that's over 1 MiB? White space has to be held until it's clear whether other text follows, so leaving out any length of it would break rules 6, 8 and 11. Dropping it unseen would break rule 12, and refusing it rule 13. So it arrives whole, as it does without the option. The bound is `max_indentation_bytes`, in src/limits.stet.
 
 ## Rules that must always hold
 1. Every end event matches the latest start event that's still unclosed.
@@ -15,20 +15,25 @@ None.
 9. A record holds exactly what that element's events and positions would have told me, however I cut the input. Gathering never changes the events after it, or the error.
 10. An element that's gathered to its end gives me a record exactly when its size is within my limit.
 11. The memory that gathering takes depends on my limits, not on the element's length. No document makes the demo take more than 128 MB.
+12. `omit_indentation` never loses or changes any text that isn't indentation.
+13. With it or without it, I get the same start and end events, at the same positions, and the same error.
 
 ## Other rules
 - "Well formed" means XML 1.0 (fifth edition) with Namespaces in XML 1.0.
 - A document that says it's version 1.1, or any other 1.x, is read as 1.0.
 - The only entities are `lt`, `gt`, `amp`, `quot` and `apos`. Any other, such as `&nbsp;`, is an error.
 - CR and CR LF become LF. In an attribute's value, a tab or a line end becomes a space. A character that's written as a reference is kept as it is.
-- White space inside the root is text. Outside it, it isn't reported.
+- White space inside the root is text, unless it's indentation and `omit_indentation` is on. Outside it, it isn't reported.
+- Indentation is the text between one tag and the next, if it's all spaces, tabs, LFs and CRs, and includes an LF. It's judged once it's joined and its references are resolved, whatever comments, processing instructions, CDATA and `xml:space` there are. Text that an error cuts short is judged by what there is of it.
+- With `omit_indentation`, which is off by default, indentation of up to 1 MiB (1,048,576 bytes of that text) gives no event, isn't a child in a record, and adds nothing to its size. Any other text arrives whole.
 - A self-closing tag gives a start event and an end event.
 - A skipped element keeps its end event, and is still checked.
 - Comments and processing instructions are checked and dropped.
 - An end tag has to use the same prefix as its start tag, even if another means the same.
 - Namespace declarations aren't listed among an element's attributes. Namespaces are compared exactly, and aren't checked for being URIs.
 - `==` on names compares their prefixes too.
-- An event is available as soon as its last byte has been pushed. Only a `]` or `]]` at the end of text waits, since it may start `]]>`.
+- An event is available as soon as its last byte has been pushed. A `]` or `]]` at the end of text waits, since it may start `]]>`.
+- With `omit_indentation`, white space also waits while it may yet be indentation. If it has no LF, it comes as soon as a tag or other text is seen to begin, and doesn't wait for that to end. Part of a character, or of a numbered reference, doesn't show that yet.
 - The events before an error, including text, are delivered before it. An error inside a long tag may not be reported until the tag or the input ends.
 - There are no limits by default.
 - `max_tag_bytes` is at least 16, and counts bytes of UTF-8 whatever the encoding, with CR LF as one. It also limits a reference, the XML declaration and the start of a processing instruction.
