@@ -12,6 +12,7 @@ must only panic explicitly
 import ./src/elements { Elements, size_of_attributes }
 import ./src/errors { Flaw }
 import ./src/gatherer { Gatherer }
+import ./src/indentation { IndentationFilter }
 import ./src/input { unforeseen }
 import ./src/limits
 import ./src/names { are_distinct, plain_element, plain_name }
@@ -73,22 +74,28 @@ pub type Parser {
     if (old self).failure() is some(error) { @failure() == error }
   }
 
-pub fn Parser.new(limits: Limits = Limits {}) -> Parser {
+// With `omit_indentation`, the text between two tags is left out if it's all white space and has a
+// line feed in it.
+pub fn Parser.new(limits: Limits = Limits {}, omit_indentation: Bool = false) -> Parser {
   claim result.unclosed().is_empty()
 
   // `read` in proved.stet starts from `foreseeing`, so this makes it hold of a caller's parser too.
-  claim identical(result, Parser.foreseeing(unforeseen(), limits))
+  claim identical(result, Parser.foreseeing(unforeseen(), limits, omit_indentation))
 
-  Parser.foreseeing(unforeseen(), limits)
+  Parser.foreseeing(unforeseen(), limits, omit_indentation)
 }
 
 // Tells a proof what's going to be pushed. No code can read that, so it's the same parser.
-internal fn Parser.foreseeing(take document: ProofOnly<List<u8>>, limits: Limits) -> Parser {
+internal fn Parser.foreseeing(
+  take document: ProofOnly<List<u8>>,
+  limits: Limits,
+  omit_indentation: Bool = false,
+) -> Parser {
   claim result.unclosed().is_empty() and result.to_come() == document
   claim result.is_foreseen() == events.keeps_encoding(document)
   claim result.ahead() == outcome_of(document, limits.max_depth, limits.max_open_bytes)
 
-  Parser { reader: Reader.new(limits, document) }
+  Parser { reader: Reader.new(limits, omit_indentation, document) }
 }
 
 // Adds the document's next bytes. A chunk can be any size, and can end anywhere.
@@ -255,6 +262,7 @@ fn Parser.read_unskipped_event(edit self) -> Event {
 // Turns tokens into events. It reads every element, whether or not the caller is skipping it.
 type Reader {
   scanner: Scanner,
+  filter: IndentationFilter?,  // It's only there if the caller asked to omit indentation.
   elements: Elements,
   is_self_closing: Bool = false,  // Whether the innermost element's end is the next event.
   latest: LatestTag? = none,      // The latest event's tag, if it had one.
@@ -267,12 +275,17 @@ type Reader {
 // gather. So only their size is kept, and `gather` reads the tag again if there's room for them.
 data LatestTag { at: Size, is_start: Bool = false, attributes_size: Size = 0 }
 
-fn Reader.new(limits: Limits, take document: ProofOnly<List<u8>> = unforeseen()) -> Reader {
+fn Reader.new(
+  limits: Limits,
+  omit_indentation: Bool,
+  take document: ProofOnly<List<u8>> = unforeseen(),
+) -> Reader {
   claim result.ahead() == outcome_of(document, limits.max_depth, limits.max_open_bytes)
   claim result.scanner.keeps_encoding() == events.keeps_encoding(document)
 
   Reader {
     scanner: Scanner.new(limits.max_tag_bytes, document),
+    filter: if omit_indentation { IndentationFilter.new() } else { none },
     elements: Elements.new(limits.max_depth, limits.max_open_bytes),
   }
 }
@@ -301,7 +314,14 @@ fn Reader.next(edit self) -> Event {
   }
 
   @latest = none
-  match take @scanner.next(is_in_root: not @elements.open.is_empty()) {
+  is_in_root = not @elements.open.is_empty()
+  scanned = if edit @filter is some(filter) {
+    filter.next(edit @scanner, is_in_root)
+  } else {
+    @scanner.next(is_in_root)
+  }
+
+  match take scanned {
     :token(:start_tag(tag)) => {
       (at, is_self_closing) = (tag.at, tag.is_self_closing)
       element = @elements.start(tag)

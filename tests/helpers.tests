@@ -11,8 +11,10 @@ pub fn read_in_chunks(
   skipped: Str = "",
   limits: Limits = Limits {},
   gather_limit: Int? = none,
+  omit_indentation: Bool = false,
 ) -> Outcome {
-  var parser = Parser.new(limits), events = List<Event>(), rest = document, chunk_count = 0
+  var parser = Parser.new(limits, omit_indentation), events = List<Event>()
+  var rest = document, chunk_count = 0
   loop {
     event = parser.next() catch error { return Outcome { events, error } }
     if event is :start(element) and element.name.local == skipped {
@@ -39,10 +41,15 @@ pub fn read_in_chunks(
 // A parser with its document, which it's given a chunk at a time.
 pub data Fed { parser: Parser, rest: [u8], chunk_size: Int }
 
-pub fn Fed.new(document: [u8], chunk_size: Int = 1 << 30, limits: Limits = Limits {}) -> Fed {
+pub fn Fed.new(
+  document: [u8],
+  chunk_size: Int = 1 << 30,
+  limits: Limits = Limits {},
+  omit_indentation: Bool = false,
+) -> Fed {
   from document
 
-  Fed { parser: Parser.new(limits), rest: document, chunk_size }
+  Fed { parser: Parser.new(limits, omit_indentation), rest: document, chunk_size }
 }
 
 // Returns the next event that isn't `:need_input`.
@@ -58,8 +65,13 @@ pub fn Fed.next(edit self) -> Event {
 }
 
 // Gathers the first element with this local name, and only takes the outcome after `:done`.
-pub fn outcome_of(document: [u8], local: Str, limit: Int) -> Gathered? {
-  var fed = Fed.new(document)
+pub fn outcome_of(
+  document: [u8],
+  local: Str,
+  limit: Int,
+  omit_indentation: Bool = false,
+) -> Gathered? {
+  var fed = Fed.new(document, omit_indentation: omit_indentation)
   loop {
     match fed.next() {
       :start(element) if element.name.local == local => break
@@ -90,22 +102,33 @@ fn add_joined(edit events: List<Event>, take event: Event) {
 }
 
 // Reads a document whole, and checks that other ways of cutting it give the same outcome.
-pub fn read_every_way(document: [u8], skipped: Str = "", limits: Limits = Limits {}) -> Outcome {
-  whole = read_in_chunks(document, [document.size], skipped, limits)
+pub fn read_every_way(
+  document: [u8],
+  skipped: Str = "",
+  limits: Limits = Limits {},
+  omit_indentation: Bool = false,
+) -> Outcome {
+  whole = read_in_chunks(document, [document.size], skipped, limits, none, omit_indentation)
   for size in [1, 2, 3, 7] {
-    expect read_in_chunks(document, [size], skipped, limits) == whole
+    expect read_in_chunks(document, [size], skipped, limits, none, omit_indentation) == whole
   }
 
   for cut in 0..min(document.size, 200) {
-    expect read_in_chunks(document, [cut, document.size], skipped, limits) == whole
+    expect read_in_chunks(document, [cut, document.size], skipped, limits, none, omit_indentation)
+      == whole
   }
 
   whole
 }
 
 // Shows a document's events in the form <uri|a b=1>[text]</uri|a>, and then its error, if any.
-pub fn parsed(document: [u8], skipped: Str = "", limits: Limits = Limits {}) -> Text {
-  outcome = read_every_way(document, skipped, limits)
+pub fn parsed(
+  document: [u8],
+  skipped: Str = "",
+  limits: Limits = Limits {},
+  omit_indentation: Bool = false,
+) -> Text {
+  outcome = read_every_way(document, skipped, limits, omit_indentation)
   shown = outcome.events.map(show).join("")
   if outcome.error is some(error) { "{shown}!{error}" } else { shown }
 }
