@@ -75,7 +75,7 @@ pub type Parser {
   }
 
 // With `omit_indentation`, the text between two tags is left out if it's all white space and has a
-// line feed in it.
+// line feed in it, unless it's over 1 MiB.
 pub fn Parser.new(limits: Limits = Limits {}, omit_indentation: Bool = false) -> Parser {
   claim result.unclosed().is_empty()
 

@@ -2,6 +2,7 @@
 // starts has either ended, or turned out to have something else in it.
 
 import ./errors { Flaw }
+import ./limits { max_indentation_bytes }
 import ./scanner { Scanned, Scanner }
 
 const white_space = ascii_set(" \t\n\r")  // A reference can still give a CR.
@@ -30,7 +31,9 @@ pub fn IndentationFilter.next(edit self, edit scanner: Scanner, is_in_root: Bool
         if @is_passing { return :token(:text(piece)) }
         @held.add(piece)
         if piece.has('\n') { @has_line_feed = true }
-        if piece.skip(0, white_space) < piece.size { return @release() }
+        if piece.skip(0, white_space) < piece.size or @held.size > max_indentation_bytes {
+          return @release()
+        }
       }
       :need_input => return :need_input
       ending => return @end_text(:scanned(ending))

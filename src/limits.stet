@@ -11,6 +11,10 @@ pub type ByteCount = Int where it >= 0
 // What each element, attribute and declaration adds to a record's size, besides its own bytes.
 pub const item_overhead = 32
 
+// `omit_indentation` holds back no more white space than this, or memory would grow with a
+// document's length. Longer indentation is passed on as text.
+pub const max_indentation_bytes = 1 << 20
+
 // There are no limits unless you set them, which you should for documents from strangers.
 pub data Limits {
   // The longest tag, in bytes of UTF-8. It also covers a reference, the XML declaration and the

@@ -1,6 +1,7 @@
 #!/usr/bin/env python3
 """Streams long documents, and ones that are shaped to be slow, through a built program."""
 import os
+import random
 import subprocess
 import tempfile
 import time
@@ -64,6 +65,17 @@ AWKWARD_GATHERED = [
     ("text in many pieces", [b"<e>", b"x<!---->" * 4_000_000, b"</e>"], 1),
 ]
 
+# These are read with omit_indentation, which holds white space back, and gathered too. The mixed
+# kind has no pattern, so there's no shorter way to remember it.
+MIXED = bytes(random.Random(1).choices(b" \t\n", k=MB))
+LONG_WHITE_SPACE = [
+    ("indented records", repeated(b"<a>", b"\n  <e/>" * 1000, 2000, b"</a>"), 2_000_001, 2_000_000),
+    ("the longest indentation", repeated(b"<e>", MIXED + b"<a/>", 200, b"</e>"), 201, 1),
+    ("endless indentation", repeated(b"<e>", MIXED, 200, b"</e>"), 1, 1),
+    ("white space before text", repeated(b"<e>", MIXED, 200, b"x</e>"), 1, 1),
+    ("white space in pieces", repeated(b"<e>", b" <!---->&#32;" * 1000, 10_000, b"</e>"), 1, 1),
+]
+
 
 def peak_memory(pid):
     with open(f"/proc/{pid}/status") as status:
@@ -109,3 +121,8 @@ with tempfile.TemporaryDirectory() as folder:
     check_flat([gatherer], LONG_GATHERED, 64 * MB)
     for case in AWKWARD_GATHERED:
         run([gatherer, "whole"], *case, max_seconds=10)
+
+    for name, chunks, element_count, record_count in LONG_WHITE_SPACE:
+        chunks = list(chunks)
+        check_flat([counter, "omit"], [(name, chunks, element_count)], 20 * MB)
+        check_flat([gatherer, "omit"], [(f"{name}, gathered", chunks, record_count)], 64 * MB)

@@ -1,9 +1,10 @@
-// For test/large.py. Counts the elements on standard input, with no limits set.
+// For test/large.py. Counts the elements on standard input, with no limits set. With the
+// argument "omit", it omits indentation.
 import io
 import xmlpull { Parser }
 
 fn main() {
-  var parser = Parser.new(), count = 0
+  var parser = Parser.new(omit_indentation: Env.args().any(arg => arg == "omit")), count = 0
   loop {
     match parser.next() {
       :start(_) => count += 1

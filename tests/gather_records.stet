@@ -1,11 +1,12 @@
 // For test/large.py. Gathers each element named e on standard input, and asks for every event's
-// position. It counts the outcomes. With the argument "whole", it pushes the input as one chunk.
+// position. It counts the outcomes. With the argument "whole", it pushes the input as one chunk,
+// and with "omit" it omits indentation.
 import io
 import xmlpull { Parser }
 
 fn main() {
-  var parser = Parser.new(), count = 0
-  if Env.args().size > 0 { parser.push(io.read_stdin()) }
+  var parser = Parser.new(omit_indentation: Env.args().any(arg => arg == "omit")), count = 0
+  if Env.args().any(arg => arg == "whole") { parser.push(io.read_stdin()) }
   loop {
     event = parser.next()
     if (parser.position() is none) == (event is :start(_) | :end(_)) {

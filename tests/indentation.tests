@@ -1,5 +1,5 @@
 import xmlpull { Limits, Parser, Position }
-import ./helpers { Fed, in_utf16, outcome_of, parsed, show, show_gathered }
+import ./helpers { Fed, in_utf16, outcome_of, parsed, read_in_chunks, show, show_gathered }
 
 fn omitting(document: [u8]) -> Text { parsed(document, omit_indentation: true) }
 
@@ -94,4 +94,25 @@ test "a skip drops the white space that's waiting, and the tag behind it" {
   parser.skip()
   parser.push("{rest}\n<c/> </r>")
   for event in ["</a>", "<c>", "</c>", "[ ]", "</r>"] { expect show(parser.next()) == event }
+}
+
+test "indentation is left out up to 1 MiB, and beyond that it arrives whole" {
+  longest = " \t\n ".repeat(1 << 18)
+  (more, end) = each(("", "</r>"), ("", "</a>"), (" ", "</r>"), (" ", "</a>"), ("x", "</r>"))
+  document = "<r>{longest}{more}{end}"
+  var expected = read_in_chunks(document, [document.size])
+  expect expected.events[1] == :text("{longest}{more}")
+  if more.is_empty() { _ = expected.events.remove(1) }
+  expect read_in_chunks(document, [each(1000, 1 << 21)], omit_indentation: true) == expected
+}
+
+test "a record counts just the indentation that would have arrived" {
+  longest = "\n".repeat(1 << 20)
+  document = "<r>{longest}<a/>{longest}&#32;<a/>{longest}</r>"
+  size = 3 * 33 + longest.size + 1
+  expect outcome_of(document, "r", size, omit_indentation: true) is some(:record(record))
+    and record.text() == "{longest} "
+
+  expect show_gathered(try outcome_of(document, "r", 99, omit_indentation: true))
+    == "1:1 too large: {size}"
 }
