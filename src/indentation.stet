@@ -35,11 +35,18 @@ pub fn IndentationFilter.next(edit self, edit scanner: Scanner, is_in_root: Bool
           return @release()
         }
       }
-      :need_input => return :need_input
+      :need_input => {
+        // A tag can be long, so text that's sure to stay doesn't wait for the rest of it.
+        if @would_stay() and scanner.rules_out_space() { return @release() }
+        return :need_input
+      }
       ending => return @end_text(:scanned(ending))
     }
   }
 }
+
+// Whether there's white space held that isn't indentation, if no more is added to it.
+fn IndentationFilter.would_stay(self) -> Bool { not @held.is_empty() and not @has_line_feed }
 
 // Returns what's held, and lets the rest of that text through.
 fn IndentationFilter.release(edit self) -> Scanned {
@@ -50,7 +57,7 @@ fn IndentationFilter.release(edit self) -> Scanned {
 
 // Returns what's held if that isn't indentation, and otherwise what ended it.
 fn IndentationFilter.end_text(edit self, take ending: Ending) -> Scanned {
-  if not @held.is_empty() and not @has_line_feed {
+  if @would_stay() {
     text = replace(edit @held, "")
     self = IndentationFilter { postponed: ending }
     return :token(:text(text))

@@ -103,6 +103,16 @@ pub fn Scanner.next(edit self, is_in_root: Bool) -> Scanned {
   }
 }
 
+// Whether the step that's waiting for input is sure to be a tag, an error, or text that doesn't
+// start with white space.
+pub fn Scanner.rules_out_space(self) -> Bool {
+  @mode is :content and match @input.unread() {
+    ['<', '!' | '?', ..] | ['&', '#', ..] => false
+    ['<' | '&', _, ..] | [']', ..] => true
+    else => false
+  }
+}
+
 fn Scanner.is_worth_trying(edit self) -> Bool {
   if @is_over_limit() { return true }
   edit lookout = @lookout else return true

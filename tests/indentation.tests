@@ -116,3 +116,37 @@ test "a record counts just the indentation that would have arrived" {
   expect show_gathered(try outcome_of(document, "r", 99, omit_indentation: true))
     == "1:1 too large: {size}"
 }
+
+// Shows the events that have come once this much has been pushed after "<r>".
+fn ready_after(start: Str) -> Text {
+  var parser = Parser.new(omit_indentation: true), seen = ""
+  for chunk in "<r>{start}".bytes.chunks(each(1, 100)) {
+    parser.push(chunk)
+    loop {
+      event = parser.next()
+      if event is :need_input { break }
+      seen.add(show(event))
+    }
+  }
+
+  seen.trim_prefix("<r>").replace("][", "")
+}
+
+test "white space waits while it may yet be indentation" {
+  expect ready_after(" {each("", "<", "<!", "<!--c", "<?p ", "&", "&#1", "<![CDATA[]]")}") == ""
+  expect ready_after("\n{each("", "<a", "</", "&a", "]]")}") == ""
+}
+
+test "a space comes as soon as anything else is seen to follow it" {
+  expect ready_after(" {each("<a", "</", "<a b='a long value, not ended", "&a", "]", "]]")}")
+    == "[ ]"
+  expect ready_after(" <!--c--><a") == "[ ]"
+  expect ready_after(" &amp;\n") == "[ &\n]"
+}
+
+test "other text, and a tag, come with their last byte" {
+  expect ready_after("\n T") == "[\n T]"
+  expect ready_after("T\n ") == "[T\n ]"
+  expect ready_after("\n <a>") == "<a>"
+  expect ready_after(" <a/>") == "[ ]<a></a>"
+}
