@@ -1,8 +1,8 @@
 // Generated documents, most of them well formed or nearly so.
 import sim
-import xmlpull { Element, Event, Gathered, Limits, Position, Record }
+import xmlpull { Element, Error, Event, Gathered, Limits, Position, Record }
 import ./helpers { Fed, read_in_chunks, show }
-import ./model { peak_open_bytes, plain_events, record_sizes }
+import ./model { is_indentation, peak_open_bytes, plain_events, record_sizes }
 
 // There are few of each, so that prefixes often hide one another and attributes often clash.
 const prefixes: List<Text> = ["", "", "p:", "q:"]
@@ -29,6 +29,9 @@ const contents: List<Text> = [
   " ",
   "\r",
   "\n",
+  "\n\t",
+  "&#32;",
+  "<![CDATA[\n]]>",
   "€😀",
   "]",
   "]]",
@@ -118,13 +121,13 @@ fn any_limits() -> Limits {
 // Each run tries many documents, since one takes so little time.
 const documents_per_run = 40
 
-test "the parser agrees with a plain reader" (is_skipping: Bool) {
+test "the parser agrees with a plain reader" (is_skipping: Bool, omit_indentation: Bool) {
   skipped = if is_skipping { "s" } else { "" }
   for _ in 0..documents_per_run {
     text = document()
-    outcome = read_in_chunks(text, [1 + Sim.below(50)], skipped)
+    outcome = read_in_chunks(text, [1 + Sim.below(50)], skipped, omit_indentation: omit_indentation)
     events = if outcome.error is none { some(outcome.events.map(show).join("")) } else { none }
-    expect (text, events) == (text, plain_events(text, skipped))
+    expect (text, events) == (text, plain_events(text, skipped, omit_indentation))
   }
 }
 
@@ -177,8 +180,8 @@ const asked_prefixes: List<Text> = ["", "p", "q", "r", "xml"]
 
 // Reads a document without gathering, and returns the steps of each element in the order that they
 // start. One that doesn't end has none.
-fn steps_of_elements(text: Str, limits: Limits) -> List<List<Step>?> {
-  var fed = Fed.new(text, text.size, limits), steps = List<Step>()
+fn steps_of_elements(text: Str, limits: Limits, omit_indentation: Bool) -> List<List<Step>?> {
+  var fed = Fed.new(text, text.size, limits, omit_indentation), steps = List<Step>()
   var elements = List<List<Step>?>(), unclosed = List<(Int, Int)>()
   loop {
     event = fed.next() catch _ { return elements }
@@ -225,8 +228,14 @@ fn steps_of(record: Record) -> List<Step> {
 fn owned(uri: Str?) -> Text? { copy (try uri) }
 
 // Gathers the element that starts after `index` others, and returns what there is at its end.
-fn gather_at(text: Str, limits: Limits, index: Int, limit: Int) -> Gathered? {
-  var fed = Fed.new(text, 1 + Sim.below(50), limits)
+fn gather_at(
+  text: Str,
+  limits: Limits,
+  omit_indentation: Bool,
+  index: Int,
+  limit: Int,
+) -> Gathered? {
+  var fed = Fed.new(text, 1 + Sim.below(50), limits, omit_indentation)
   for _ in 0..=index {
     while fed.next() is not :start(_) {}
   }
@@ -236,12 +245,15 @@ fn gather_at(text: Str, limits: Limits, index: Int, limit: Int) -> Gathered? {
   fed.parser.take_gathered()
 }
 
-test "a record holds just what its element's events tell" (is_limited: Bool) {
+test "a record holds just what its element's events tell" (
+  is_limited: Bool,
+  omit_indentation: Bool,
+) {
   for _ in 0..documents_per_run {
     text = document()
     limits = if is_limited { any_limits() } else { Limits {} }
-    for index, expected in steps_of_elements(text, limits) {
-      match gather_at(text, limits, index, 1 << 20) {
+    for index, expected in steps_of_elements(text, limits, omit_indentation) {
+      match gather_at(text, limits, omit_indentation, index, 1 << 20) {
         some(:record(record)) => expect (text, some(steps_of(record))) == (text, expected)
         other => expect other is none and expected is none
       }
@@ -249,12 +261,15 @@ test "a record holds just what its element's events tell" (is_limited: Bool) {
   }
 }
 
-test "there's a record just when a plain reader's count is within the limit" (has_room: Bool) {
+test "there's a record just when a plain reader's count is within the limit" (
+  has_room: Bool,
+  omit_indentation: Bool,
+) {
   for _ in 0..documents_per_run {
     text = document()
-    for index, size in record_sizes(text) else [] {
+    for index, size in record_sizes(text, omit_indentation) else [] {
       limit = if has_room { size } else { max(0, size - 1 - Sim.below(2) * Sim.below(size)) }
-      match try gather_at(text, Limits {}, index, limit) {
+      match try gather_at(text, Limits {}, omit_indentation, index, limit) {
         :record(_) => expect has_room
         :too_large(large) => expect (text, has_room, large.size) == (text, false, size)
       }
@@ -268,5 +283,45 @@ test "gathering gives the same events and error as skipping" (is_limited: Bool) 
     limits = if is_limited { any_limits() } else { Limits {} }
     gathering = read_in_chunks(text, [1 + Sim.below(50)], local, limits, Sim.below(500))
     expect (text, gathering) == (text, read_in_chunks(text, [text.size], local, limits))
+  }
+}
+
+// An event, with what the parser answers just after it.
+data Seen { event: Event, position: Position?, depth: Size, namespace: Text? }
+
+// Joins adjacent text, and skips or gathers each element that has this local name.
+fn watch(take fed: Fed, local: Str, is_gathering: Bool) -> (List<Seen>, Error?) {
+  var seen = List<Seen>()
+  loop {
+    event = fed.next() catch error { return (seen, error) }
+    if event is :done { return (seen, none) }
+    if event is :start(element) and element.name.local == local {
+      if is_gathering { fed.parser.gather(200) } else { fed.parser.skip() }
+    }
+
+    if event is :text(piece) and edit seen.last() is some(Seen { event: :text(joined), .. }) {
+      joined.add(piece)
+    } else {
+      namespace = owned(fed.parser.namespace_of("p"))
+      seen.push(Seen {
+        event,
+        position: fed.parser.position(),
+        depth: fed.parser.depth(),
+        namespace,
+      })
+    }
+  }
+}
+
+test "omit_indentation leaves out indentation, and changes nothing else" (is_limited: Bool) {
+  for _ in 0..documents_per_run {
+    (text, local, is_gathering) = (document(), pick(["", "s"]), Sim.below(2) == 1)
+    limits = if is_limited { any_limits() } else { Limits {} }
+    (all, error) = watch(Fed.new(text, text.size, limits), local, is_gathering)
+    expected = all.filter(seen => not (seen.event is :text(joined) and is_indentation(joined)))
+    for size in [1, 1 + Sim.below(50), text.size] {
+      fed = Fed.new(text, size, limits, omit_indentation: true)
+      expect (text, watch(fed, local, is_gathering)) == (text, (expected, error))
+    }
   }
 }

@@ -1,11 +1,13 @@
 // A slow, plain reader of a whole document, written from the XML and Namespaces recommendations. It
-// shares no code with the parser. It knows only ASCII names, and no XML declaration.
+// shares no code with the parser. It knows only ASCII names, no XML declaration, and no
+// indentation that's too long to leave out.
 
 data Malformed {}
 data Reading { events: Text, peak_open_bytes: Int, sizes: List<Int> }
 
 type Model {
   rest: Str,
+  omit_indentation: Bool,
   events: Text = "",
   open_bytes: Int = 0,
   peak_open_bytes: Int = 0,
@@ -20,19 +22,27 @@ const xml_uri = "http://www.w3.org/XML/1998/namespace"
 const xmlns_uri = "http://www.w3.org/2000/xmlns/"
 
 // Returns the events in the form that `helpers.parsed` uses, or none if the document is malformed.
-pub fn plain_events(document: Str, skipped: Str) -> Text? { read_whole(document, skipped)?.events }
+pub fn plain_events(document: Str, skipped: Str, omit_indentation: Bool) -> Text? {
+  read_whole(document, skipped, omit_indentation)?.events
+}
 
 // Returns the most that the open elements ever hold, or none if the document is malformed.
 pub fn peak_open_bytes(document: Str) -> Int? { read_whole(document, "")?.peak_open_bytes }
 
 // Returns each element's size as a record, in the order that they start.
-pub fn record_sizes(document: Str) -> List<Int>? { read_whole(document, "")?.sizes }
+pub fn record_sizes(document: Str, omit_indentation: Bool) -> List<Int>? {
+  read_whole(document, "", omit_indentation)?.sizes
+}
 
-fn read_whole(document: Str, skipped: Str) -> Reading? {
+pub fn is_indentation(text: Str) -> Bool {
+  text.contains("\n") and text.char_list().all(c => c is ' ' | '\t' | '\n' | '\r')
+}
+
+fn read_whole(document: Str, skipped: Str, omit_indentation: Bool = false) -> Reading? {
   normalized = document.replace("\r\n", "\n").replace("\r", "\n")
   if not normalized.char_list().all(c => is_allowed(Int(c))) { return none }
 
-  var model = Model { rest: normalized }
+  var model = Model { rest: normalized, omit_indentation }
   model.document(skipped) catch _ { return none }
   Reading { events: model.events, peak_open_bytes: model.peak_open_bytes, sizes: model.sizes }
 }
@@ -119,6 +129,7 @@ fn Model.content(edit self, declared: Declared, skipped: Str) {
     if @eat("<![CDATA[") {
       text.add(@until("]]>"))
     } else if not @comment_or_instruction() {
+      if @omit_indentation and is_indentation(text) { text.clear() }
       if not text.is_empty() { @events.add("[{text}]") }
       @counted += text.size
       text.clear()
