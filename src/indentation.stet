@@ -1,6 +1,7 @@
 // Leaves indentation out of what a scanner reads. White space is held back until the text that it
 // starts has either ended, or turned out to have something else in it.
 
+import hint
 import ./errors { Flaw }
 import ./limits { max_indentation_bytes }
 import ./scanner { Scanned, Scanner }
@@ -23,6 +24,7 @@ pub fn IndentationFilter.new() -> IndentationFilter { IndentationFilter {} }
 
 // Stands in for `Scanner.next`.
 pub fn IndentationFilter.next(edit self, edit scanner: Scanner, is_in_root: Bool) -> Scanned {
+  hint.no_inline()  // Otherwise it slows down the callers who don't use it.
   if @postponed.take() is some(ending) { return deliver(ending) }
   loop {
     scanned = scanner.next(is_in_root) catch flaw { return @end_text(:flaw(flaw)) }
