@@ -1,6 +1,7 @@
 // This file is only here for its proofs, and the package's users can't import it.
 import ./src/limits { no_limit }
-import ./src/plain/events { Item, keeps_encoding, outcome_of }
+import ./src/plain/events { Item, Outcome, keeps_encoding, outcome_of }
+import ./src/plain/indentation { is_white_space }
 import ./src/records { items_in }
 import ./xmlpull { ByteCount, Error, Event, Gathered, Limits, Name, Parser, items_of, respects }
 
@@ -8,10 +9,10 @@ pub type Call = push(List<u8>) | finish | next | skip | gather(ByteCount) | take
 
 // Makes any calls in any order, and follows the events with a stack of its own, as a caller would.
 // Returns whether each end event matched the latest unclosed start, with none left at `:done`.
-pub fn ends_match_starts(limits: Limits, calls: [Call]) -> Bool {
+pub fn ends_match_starts(limits: Limits, omit_indentation: Bool, calls: [Call]) -> Bool {
   claim result
 
-  var parser = Parser.new(limits), unclosed = List<Name>()
+  var parser = Parser.new(limits, omit_indentation), unclosed = List<Name>()
   for call in calls {
     invariant parser.unclosed() == unclosed
 
@@ -41,12 +42,13 @@ pub data Reading { events: List<Event> = [], error: Error? = none }
 
 // Pushes some chunks, with any other calls between them, and then reads to the end. What it gets
 // depends only on the chunks' bytes once they're joined, so it's the same however they were cut.
-pub fn read(limits: Limits, calls: [Call]) -> Reading {
+pub fn read(limits: Limits, omit_indentation: Bool, calls: [Call]) -> Reading {
   spec document = pushed(calls)
   proved require keeps_encoding(document)
   claim terminates
 
-  spec expected = outcome_of(document, limits.max_depth, limits.max_open_bytes)
+  spec expected =
+    outcome_of(document, limits.max_depth, limits.max_open_bytes).omitting(omit_indentation)
   spec is_too_long =
     limits.max_tag_bytes < no_limit and result.error?.problem is some(:tag_too_long(_))
   claim if result.error is none {
@@ -59,18 +61,20 @@ pub fn read(limits: Limits, calls: [Call]) -> Reading {
   claim if reads_all {
     if is_too_long {
       joined(result.events).is_prefix_of(expected.items)
+        or (omit_indentation and is_right_but_for_a_space(result.events, expected.items))
     } else {
       joined(result.events) == expected.items
     }
   }
 
-  var parser = Parser.foreseeing(proof_only(document), limits), events = List<Event>()
+  var parser = Parser.foreseeing(proof_only(document), limits, omit_indentation)
+  var events = List<Event>()
   for at, call in calls {
     invariant parser.is_foreseen()
       and not parser.is_finished
       and parser.to_come() == pushed(calls[at..])
-    invariant parser.ahead().is_well_formed == expected.is_well_formed
-    invariant if reads_all { expected == parser.ahead().after(joined(events)) }
+    invariant parser.omits_indentation() == omit_indentation
+    invariant is_on_course(parser, events, expected, reads_all)
 
     match call {
       :push(chunk) => parser.push(chunk)
@@ -86,9 +90,9 @@ pub fn read(limits: Limits, calls: [Call]) -> Reading {
   parser.finish()
   loop {
     invariant parser.is_foreseen() and parser.is_finished
-    invariant parser.ahead().is_well_formed == expected.is_well_formed
-    invariant if reads_all { expected == parser.ahead().after(joined(events)) }
-    decreases parser.ahead().items.size
+    invariant parser.omits_indentation() == omit_indentation
+    invariant is_on_course(parser, events, expected, reads_all)
+    decreases (Int(not parser.is_cut_short()), parser.ahead().items.size)
 
     event = parser.next() catch error { return Reading { events, error } }
     if event is :done { return Reading { events } }
@@ -112,7 +116,7 @@ pub fn gather(edit parser: Parser, limit: ByteCount, chunks: [List<u8>]) -> Gath
   for at, chunk in chunks {
     invariant parser.is_foreseen() and not parser.is_finished and parser.gathering_limit() == limit
     invariant parser.to_come() == chunks[at..].flat_map(rest => rest)
-    invariant parser.ahead() == unread.skipping(0)
+    invariant parser.ahead() == unread.skipping(0) and not parser.is_cut_short()
     invariant if parser.record_ahead() is some(items) { items == unread.items }
 
     if parser.next() is not :need_input { return parser.take_gathered() }
@@ -122,6 +126,24 @@ pub fn gather(edit parser: Parser, limit: ByteCount, chunks: [List<u8>]) -> Gath
   parser.finish()
   _ = parser.next()
   parser.take_gathered()
+}
+
+// Whether the events so far, and those that are ahead, make up what's expected.
+spec fn is_on_course(parser: Parser, events: [Event], expected: Outcome, reads_all: Bool) -> Bool {
+  if parser.is_cut_short() {
+    return not reads_all or is_right_but_for_a_space(events, expected.items)
+  }
+
+  parser.ahead().is_well_formed == expected.is_well_formed
+    and (not reads_all or expected == parser.ahead().after(joined(events)))
+}
+
+// White space that an error cuts short is judged by what there is of it. So a space can arrive that
+// would have been left out if the line feed after it had been read.
+spec fn is_right_but_for_a_space(events: [Event], items: [Item]) -> Bool {
+  events.last() is some(:text(text))
+    and is_white_space(text.bytes)
+    and joined(events[..events.size - 1]).is_prefix_of(items)
 }
 
 spec fn pushed(calls: [Call]) -> [u8] {

@@ -18,7 +18,9 @@ import ./src/limits
 import ./src/names { are_distinct, plain_element, plain_name }
 import ./src/namespaces
 import ./src/plain/events { Item, Outcome, outcome, outcome_of, text_is_skipped, text_items }
+import ./src/plain/indentation as plain_indentation { is_white_space }
 import ./src/plain/resolved { meaning }
+import ./src/plain/scanning { Scan }
 import ./src/plain/sizes { size_of_declarations, size_of_items }
 import ./src/records { items_in }
 import ./src/scanner { Scanner }
@@ -69,6 +71,8 @@ pub type Parser {
 
   claim @is_finished == @reader.scanner.input.decoder.is_finished
 
+  claim every pub method { @omits_indentation() == (old self).omits_indentation() }
+
   // No call can clear an error, or change it.
   claim every pub method {
     if (old self).failure() is some(error) { @failure() == error }
@@ -93,7 +97,9 @@ internal fn Parser.foreseeing(
 ) -> Parser {
   claim result.unclosed().is_empty() and result.to_come() == document
   claim result.is_foreseen() == events.keeps_encoding(document)
-  claim result.ahead() == outcome_of(document, limits.max_depth, limits.max_open_bytes)
+  claim result.ahead()
+    == outcome_of(document, limits.max_depth, limits.max_open_bytes).omitting(omit_indentation)
+  claim result.omits_indentation() == omit_indentation and not result.is_cut_short()
 
   Parser { reader: Reader.new(limits, omit_indentation, document) }
 }
@@ -102,8 +108,14 @@ internal fn Parser.foreseeing(
 pub fn Parser.push(edit self, chunk: [u8]) {
   require not @is_finished
   claim @unclosed() == (old self).unclosed() and @is_skipping() == (old self).is_skipping()
+  claim @is_cut_short() == (old self).is_cut_short()
   claim if (old self).is_foreseen() and (old self).to_come().starts_with(chunk) {
     @is_foreseen() and @ahead() == (old self).ahead() and (old self).to_come() == chunk + @to_come()
+  }
+
+  claim @gathering_limit() == (old self).gathering_limit()
+  claim if (old self).is_foreseen() and (old self).to_come().starts_with(chunk) {
+    @record_ahead() == (old self).record_ahead()
   }
 
   // Nothing after an error will be read, so it isn't kept.
@@ -117,6 +129,10 @@ pub fn Parser.finish(edit self) {
   claim @unclosed() == (old self).unclosed() and @is_skipping() == (old self).is_skipping()
   claim if (old self).is_foreseen() and (old self).to_come().is_empty() {
     @is_foreseen() and @ahead() == (old self).ahead()
+  }
+
+  claim if (old self).is_foreseen() and (old self).to_come().is_empty() {
+    @record_ahead() == (old self).record_ahead()
   }
 
   @is_finished = true
@@ -140,7 +156,12 @@ pub fn Parser.next(edit self) -> Event fails Error {
   // However the document has been cut, it takes the start of what's ahead and leaves the rest.
   spec before = (old self).ahead()
   claim if (old self).is_foreseen() and succeeds {
-    @is_foreseen() and gives(result, before, @ahead())
+    @is_foreseen() and (gives(result, before, @ahead()) or @is_cut_short())
+  }
+
+  claim if succeeds and @is_cut_short() { result is :text(text) and is_white_space(text.bytes) }
+  claim if (old self).is_foreseen() and (old self).is_cut_short() {
+    fails error and @reader.scanner.is_limit(error.problem)
   }
 
   claim if (old self).is_foreseen() and fails error {
@@ -235,13 +256,14 @@ fn Parser.read_unskipped_event(edit self) -> Event {
     }
 
     invariant @gathering_limit() == (old self).gathering_limit()
-    invariant if (old self).is_foreseen() { @keeps_record(old self) }
-    invariant if (old self).is_foreseen() { @is_foreseen() and @ahead() == (old self).ahead() }
-    decreases (
-      @reader.scanner.work_left().0,
-      @reader.scanner.work_left().1,
-      Int(@reader.is_self_closing),
-    )
+    invariant @omits_indentation() == (old self).omits_indentation()
+    invariant if (old self).is_cut_short() { @is_cut_short() }
+    invariant if (old self).is_foreseen() { @is_foreseen() }
+    invariant if (old self).is_foreseen() and not @is_cut_short() {
+      @keeps_record(old self) and @ahead() == (old self).ahead()
+    }
+
+    decreases (@reader.scanner.work_left().0, @reader.scanner.work_left().1, @reader.backlog())
 
     event = @reader.next()
     proof if event is :text(text) {
@@ -270,6 +292,8 @@ type Reader {
   claim if @is_self_closing { not @elements.open.is_empty() and @scanner.mode is :content }
   claim if @scanner.mode is :inside(:cdata) { not @elements.open.is_empty() }
   claim if @latest is some(tag) and tag.is_start { not @elements.open.is_empty() }
+  claim if @filter is some(filter) { filter.fits(@scanner, not @elements.open.is_empty()) }
+  claim if @filter is some(filter) and (@is_self_closing or @latest is not none) { filter.is_new() }
 
 // The caller takes a start event's attributes, and copying them would slow down those who never
 // gather. So only their size is kept, and `gather` reads the tag again if there's room for them.
@@ -280,13 +304,17 @@ fn Reader.new(
   omit_indentation: Bool,
   take document: ProofOnly<List<u8>> = unforeseen(),
 ) -> Reader {
-  claim result.ahead() == outcome_of(document, limits.max_depth, limits.max_open_bytes)
+  claim result.ahead()
+    == outcome_of(document, limits.max_depth, limits.max_open_bytes).omitting(omit_indentation)
   claim result.scanner.keeps_encoding() == events.keeps_encoding(document)
 
+  scanner = Scanner.new(limits.max_tag_bytes, document)
+  elements = Elements.new(limits.max_depth, limits.max_open_bytes)
+  proof events.omits_scan_by_scan(scanner.input.whole(), scanner.ahead(false), elements.plain())
   Reader {
-    scanner: Scanner.new(limits.max_tag_bytes, document),
+    scanner,
     filter: if omit_indentation { IndentationFilter.new() } else { none },
-    elements: Elements.new(limits.max_depth, limits.max_open_bytes),
+    elements,
   }
 }
 
@@ -298,11 +326,20 @@ fn Reader.next(edit self) -> Event {
   claim if succeeds and result is :text(piece) { not piece.is_empty() }
   claim if succeeds and result is :start(_) { @has_measured(result) }
   claim @is_after_start() == (succeeds and result is :start(_))
+  claim @omits_indentation() == (old self).omits_indentation()
+  claim if @is_cut_short() {
+    succeeds and result is :text(text) and is_white_space(text.bytes)
+  }
+
+  claim if (old self).is_cut_short() { fails flaw and @scanner.is_limit(flaw.problem) }
 
   // However the document has been cut, it takes the start of what's ahead and leaves the rest.
   spec before = (old self).ahead()
   claim if (old self).scanner.keeps_encoding() { @scanner.keeps_encoding() }
-  claim if (old self).scanner.keeps_encoding() and succeeds { gives(result, before, @ahead()) }
+  claim if (old self).scanner.keeps_encoding() and succeeds {
+    gives(result, before, @ahead()) or @is_cut_short()
+  }
+
   claim if (old self).scanner.keeps_encoding() and fails flaw {
     before == Outcome { is_well_formed: false } or @scanner.is_limit(flaw.problem)
   }
@@ -466,15 +503,37 @@ internal spec fn Parser.is_foreseen(self) -> Bool {
   @error is none and @reader.scanner.keeps_encoding()
 }
 
+internal spec fn Parser.omits_indentation(self) -> Bool { @reader.omits_indentation() }
+
+// Whether the latest event was white space that a `:tag_too_long` error is about to cut short. That
+// only happens with `omit_indentation`, and `ahead` doesn't foresee it.
+internal spec fn Parser.is_cut_short(self) -> Bool { @reader.is_cut_short() }
+
+spec fn Reader.omits_indentation(self) -> Bool { @filter is not none }
+
+spec fn Reader.is_cut_short(self) -> Bool {
+  @filter is some(filter) and filter.is_cut_short(@scanner)
+}
+
+// Each event that's returned without any more being read makes this smaller.
+spec fn Reader.backlog(self) -> Int {
+  Int(@is_self_closing) + if @filter is some(filter) { filter.backlog() } else { 0 }
+}
+
+spec fn Reader.scan_ahead(self, is_in_root: Bool) -> Scan {
+  filter = @filter else return @scanner.ahead(is_in_root)
+  filter.ahead(@scanner, is_in_root)
+}
+
 // The same as `Parser.ahead`, with nothing skipped.
 spec fn Reader.ahead(self) -> Outcome {
-  (source, nesting) = (@scanner.input.whole(), @elements.plain())
+  (source, nesting, omits) = (@scanner.input.whole(), @elements.plain(), @omits_indentation())
   if not @is_self_closing {
-    return outcome(source, @scanner.ahead(not nesting.open.is_empty()), nesting)
+    return outcome(source, @scan_ahead(not nesting.open.is_empty()), nesting, omits)
   }
 
   (outside, name) = nesting.end()
-  outcome(source, @scanner.ahead(not outside.open.is_empty()), outside).after([:end(name)])
+  outcome(source, @scan_ahead(not outside.open.is_empty()), outside, omits).after([:end(name)])
 }
 
 // What the event that `next` has just returned counts toward a record's size.
@@ -492,6 +551,7 @@ spec fn Reader.reads_same_as(self, earlier: Reader) -> Bool {
   @ahead() == earlier.ahead()
     and @elements.names() == earlier.elements.names()
     and @is_self_closing == earlier.is_self_closing
+    and identical(@filter, earlier.filter)
     and @scanner.keeps_encoding() == earlier.scanner.keeps_encoding()
     and @scanner.work_left() == earlier.scanner.work_left()
 }

@@ -8,6 +8,7 @@ import ./errors { Flaw, Position, Problem }
 import ./input { Input, unforeseen }
 import ./limits { TagSize, no_limit }
 import ./lookout { Lookout, watch }
+import ./plain/indentation { is_white_space }
 import ./plain/prolog
 import ./plain/scanning { Scan, scan, scan_from_start }
 import ./tags { StartTag, read_start_tag }
@@ -51,6 +52,9 @@ pub fn Scanner.next(edit self, is_in_root: Bool) -> Scanned {
   claim is_in_root or @mode is not :inside(:cdata)
   claim if succeeds and result is :token(token) { fits(token, @mode, is_in_root) }
 
+  claim if succeeds and result is :token(:start_tag(_) | :end_tag(_)) { not @is_at_start }
+
+  claim @work_left() <= old @work_left()
   claim if succeeds and result is :token(_) { @work_left() < old @work_left() }
   claim if succeeds and result is :need_input { not @input.decoder.is_finished }
 
@@ -106,6 +110,10 @@ pub fn Scanner.next(edit self, is_in_root: Bool) -> Scanned {
 // Whether the step that's waiting for input is sure to be a tag, an error, or text that doesn't
 // start with white space.
 pub fn Scanner.rules_out_space(self) -> Bool {
+  claim if result {
+    is_white_space(@ahead(true).text) == @ahead(true).text.is_empty()
+  }
+
   @mode is :content and match @input.unread() {
     ['<', '!' | '?', ..] | ['&', '#', ..] => false
     ['<' | '&', _, ..] | [']', ..] => true
@@ -126,7 +134,10 @@ fn Scanner.is_over_limit(self) -> Bool { @input.unread().size > @max_step_size }
 fn Scanner.read_token(edit self, is_in_root: Bool) -> Token? {
   proved require is_in_root or @mode is not :inside(:cdata)
   claim is_in_root or @mode is not :inside(:cdata)
-  claim if succeeds and result is some(token) { fits(token, @mode, is_in_root) }
+  claim if succeeds and result is some(token) {
+    fits(token, @mode, is_in_root) and not @is_at_start
+  }
+
   claim @input.undecoded() == old @input.undecoded()
   claim @input.unread().size + Int(succeeds and result is not none) <= old @input.unread().size
 
@@ -166,7 +177,10 @@ fn Scanner.read_token(edit self, is_in_root: Bool) -> Token? {
 fn Scanner.take_step(edit self, is_in_root: Bool) -> Token? {
   proved require is_in_root or @mode is not :inside(:cdata)
   claim is_in_root or @mode is not :inside(:cdata)
-  claim if succeeds and result is some(token) { fits(token, @mode, is_in_root) }
+  claim if succeeds and result is some(token) {
+    fits(token, @mode, is_in_root) and not @is_at_start
+  }
+
   proved require @lookout is none
   claim @input.undecoded() == old @input.undecoded()
   claim @input.unread().size + Int(succeeds) <= old @input.unread().size
