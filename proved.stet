@@ -1,6 +1,8 @@
 // This file is only here for its proofs, and the package's users can't import it.
 import ./src/limits { no_limit }
-import ./src/plain/events { Item, Outcome, keeps_encoding, outcome_of }
+import ./src/plain/events {
+  Item, Outcome, keeps_encoding, outcome_of, text_is_joined, text_items, without_indentation,
+}
 import ./src/plain/indentation { is_white_space }
 import ./src/records { items_in }
 import ./xmlpull { ByteCount, Error, Event, Gathered, Limits, Name, Parser, items_of, respects }
@@ -128,6 +130,44 @@ pub fn gather(edit parser: Parser, limit: ByteCount, chunks: [List<u8>]) -> Gath
   parser.take_gathered()
 }
 
+// `read` says that `omit_indentation` gives what `without_indentation` leaves. This and the next
+// say that it does no harm. Every start and end is still there, in order.
+pub proof fn tags_are_kept(text: [u8], items: [Item]) {
+  decreases items.size
+  claim tags_in(without_indentation(text, items)) == tags_in(items)
+
+  match items.first() {
+    some(:text(byte)) => tags_are_kept(text + [byte], items[1..])
+    some(_) => tags_are_kept([], items[1..])
+    none => {}
+  }
+}
+
+// Text that has no line feed, or has anything but white space, is still there, whole and in its
+// place.
+pub proof fn other_text_is_kept(
+  earlier: [u8],
+  before: [Item],
+  tag: Item,
+  text: [u8],
+  after: [Item],
+) {
+  require tag is not :text(_), after.first() is not some(:text(_))
+  require not text.has('\n') or text.any(byte => byte is not ' ' | '\t' | '\n' | '\r')
+  decreases before.size
+  claim without_indentation(earlier, before + [tag] + text_items(text) + after)
+    == without_indentation(earlier, before)
+      + [tag]
+      + text_items(text)
+      + without_indentation([], after)
+
+  match before.first() {
+    some(:text(byte)) => other_text_is_kept(earlier + [byte], before[1..], tag, text, after)
+    some(_) => other_text_is_kept([], before[1..], tag, text, after)
+    none => text_is_joined([], text, after)
+  }
+}
+
 // Whether the events so far, and those that are ahead, make up what's expected.
 spec fn is_on_course(parser: Parser, events: [Event], expected: Outcome, reads_all: Bool) -> Bool {
   if parser.is_cut_short() {
@@ -145,6 +185,8 @@ spec fn is_right_but_for_a_space(events: [Event], items: [Item]) -> Bool {
     and is_white_space(text.bytes)
     and joined(events[..events.size - 1]).is_prefix_of(items)
 }
+
+spec fn tags_in(items: [Item]) -> [Item] { items.filter(item => item is not :text(_)) }
 
 spec fn pushed(calls: [Call]) -> [u8] {
   calls.flat_map(call => if call is :push(chunk) { chunk } else { [] })
