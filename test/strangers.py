@@ -12,6 +12,7 @@ from string import ascii_letters, digits
 MB = 1_000_000
 MAX_MEMORY = 128 * MB
 MAX_TITLE = 1 << 20
+INDENTATION = b"\n" * (1 << 20)  # The longest that omit_indentation holds back.
 FEED = b"<feed xmlns='http://www.w3.org/2005/Atom'>"
 CUT_OFF = "the document ends before"
 TOO_MUCH_OPEN = "the open elements hold more than max_open_bytes"
@@ -59,7 +60,7 @@ def peak_so_far(pid):
     return int(found[1]) * 1024 if found else 0
 
 
-def check_largest_allowed(demo):
+def check_largest_allowed(demo, omitting):
     """Memory is small for tags that are as long and as deeply nested as README.md's limits allow."""
     limits = re.search(
         r"Limits \{ max_tag_bytes: 1 << (\d+), max_depth: (\d+), max_open_bytes: 1 << (\d+) \}",
@@ -83,6 +84,7 @@ def check_largest_allowed(demo):
     tags += [filled_tag(" xmlns:#='#'", open_bytes * 2 // 3 - 100, names) for _ in range(2)]
     tags += [filled_tag(pattern, size, end=b"/>") for pattern in [" aaa:#='v'", " #='v'"]]
     check(demo, "nearly full", tags, CUT_OFF)
+    check(omitting, "nearly full, indented", [INDENTATION + tag for tag in tags], CUT_OFF)
     check(demo, "overfull", tags + [filled_tag(" xmlns:#='#'", size, names)], TOO_MUCH_OPEN)
 
     # A title's record keeps the declarations around it, and is held while a full tag is read.
@@ -105,6 +107,11 @@ def check_largest_allowed(demo):
     tags += [filled_tag(" xmlns:#='#'", size, names)]
     check(demo, "an overfull title", tags, TOO_MUCH_OPEN, root)
 
+    # Indentation is held while the tag after it is read, and leaves a title's record as full.
+    tags[-1:] = [b"<a/>", INDENTATION, tags[-1]]
+    check(omitting, "an overfull title, indented", tags, TOO_MUCH_OPEN, root)
+    check(omitting, "endless indentation", [b"<entry><title>", *[INDENTATION] * 300], CUT_OFF)
+
 
 def check_huge_title(demo):
     start, end = b"\n<entry><title>", b"</title></entry>"
@@ -113,8 +120,19 @@ def check_huge_title(demo):
     assert printed == b"One\nThree\n"
 
 
+def build_omitting(program):
+    """Builds the demo as it would be with omit_indentation."""
+    before, after = Path("demo/main.stet").read_text().split("Parser.new(limits)")
+    Path("tmp").mkdir(exist_ok=True)
+    with tempfile.TemporaryDirectory(dir="tmp") as folder:
+        source = Path(folder, "main.stet")
+        source.write_text(f"{before}Parser.new(limits, omit_indentation: true){after}")
+        subprocess.run(["stet", "build", source, "-o", program], check=True)
+
+
 with tempfile.TemporaryDirectory() as folder:
-    demo = os.path.join(folder, "titles")
+    demo, omitting = os.path.join(folder, "titles"), os.path.join(folder, "omitting")
     subprocess.run(["stet", "build", "demo/main.stet", "-o", demo], check=True)
-    check_largest_allowed(demo)
+    build_omitting(omitting)
+    check_largest_allowed(demo, omitting)
     check_huge_title(demo)
