@@ -87,11 +87,21 @@ fn main() {
 
 A record's size is in bytes of UTF-8, and may equal the limit. Each element counts 32 plus its name, each attribute or namespace declaration counts 32 plus its name and its value, and text counts its bytes. An error or a `skip` before the element's end leaves no outcome.
 
+## Leaving out indentation
+
+`Parser.new(omit_indentation: true)`, or `Parser.new(limits, omit_indentation: true)`, leaves out the line ends and spaces between the tags of an indented document. It's off unless you ask for it.
+
+- Indentation is the text between one tag and the next, if it's all spaces, tabs, line feeds and carriage returns, and includes a line feed. It gives no event, isn't a child in a record, and adds nothing to a record's size.
+- Any other text arrives whole, with the white space at its ends. So the space in `<b>Earl</b> <i>Grey</i>` stays.
+- What counts is the text once it's joined. Comments and processing instructions don't divide it, and references, CDATA and `xml:space` make no difference. Text that an error cuts short is judged by what there is of it.
+- White space waits while it may yet be indentation. Start and end events, positions and errors are the same as without the option.
+- **Indentation that's over 1 MiB isn't left out.** It arrives whole, and counts in a record, like any other text. Otherwise the parser would have to hold any amount of white space, in case other text followed it.
+
 ## The calls
 
 | Call | What it does |
 |-|-|
-| `Parser.new(limits)` | Starts a document. The limits can be left out. |
+| `Parser.new(limits, omit_indentation)` | Starts a document. Either argument can be left out. |
 | `push(chunk)` | Adds bytes. A chunk can end anywhere, even inside a character. |
 | `finish()` | Says that there are no more chunks. |
 | `next()` | Returns `:start(element)`, `:text(piece)`, `:end(name)`, `:need_input` or `:done`. Or it fails with an `Error`, which has a `problem` and a `position`, and prints as `line 2, column 3: document type declarations are refused`. |
@@ -112,7 +122,7 @@ An error can come after many events, so don't commit to what you've read until `
 
 It reads UTF-8, UTF-16, ISO-8859-1 and US-ASCII. CDATA sections are text, and comments and processing instructions are dropped.
 
-On one core, a 230 MB feed took 2 seconds and under 1 MB of memory. Memory goes to the chunks that you've pushed ahead, the longest tag, and each open element's name and namespace declarations.
+On one core, a 230 MB feed took 2 seconds and under 1 MB of memory. Memory goes to the chunks that you've pushed ahead, the longest tag, and each open element's name and namespace declarations. `omit_indentation` also holds up to 1 MiB of white space.
 
 By default there's no limit on those, so for documents from strangers, pass something like `Limits { max_tag_bytes: 1 << 20, max_depth: 1000, max_open_bytes: 1 << 20 }`, and push a chunk only when you're asked for one. Under those limits, the worst hostile document that we measured took 95 MB. None of them limits text that you join yourself, so gather it instead. A record can take some 17 times its size in memory, and shares the declarations around it. The demo's worst, with its titles of 1 MiB, was 112 MB.
 
@@ -130,14 +140,15 @@ src/plain/ says what a whole document means, a byte at a time and with no chunks
 - An element that's gathered to its end has an outcome. If that's a record, its children are exactly the elements, attributes and text that the events inside it would have given, however the input is cut.
 - The names, attributes and text inside a record never count more than your limit, and the size that's reported for a larger element is over it.
 - After `finish`, reading comes to `:done` or an error.
+- With `omit_indentation`, all of that holds of the same events less each indentation of up to 1 MiB. No start or end is lost or changed, and nor is any other text.
 
 That proof stops in three places.
 
 - It covers UTF-8 and UTF-16. It leaves out a document whose XML declaration names an encoding other than the one that its first bytes show, so ISO-8859-1, US-ASCII and the refusal of a wrong or unknown encoding are only tested.
-- If you set `max_tag_bytes`, it allows a `:tag_too_long` error at any point, after events that are right as far as they go. That it comes at just the tags that are too long is only tested.
+- If you set `max_tag_bytes`, it allows a `:tag_too_long` error at any point, after events that are right as far as they go. With `omit_indentation`, it also allows any white space just before that error. That it comes at just the tags that are too long is only tested.
 - It says whether there's an error, and after which events, but not which problem is reported or where.
 
-These are proved for every document, in any encoding and with any limits:
+These are proved for every document, in any encoding, with any limits, and with or without `omit_indentation`:
 
 - Every end event has the name of the latest unclosed start event, and none is unclosed at `:done`, in whatever order you push, skip, gather and ask for events (`ends_match_starts` in proved.stet).
 - No start event has two attributes with the same namespace and local name.
@@ -162,6 +173,7 @@ These are proved for every document, in any encoding and with any limits:
 
 - That src/plain/ says what the XML standards do. The parser is compared with a separate plain reader (tests/model.tests), and with expat on 100,000 generated documents (test/expat.py). The characters that are allowed in names, text and references are checked against the standard's lists (tests/characters.tests).
 - Which problem is reported and where, and that those are the same however the input is cut and whatever you skip or gather, with any limits. Generated and damaged documents are read in chunks of many sizes, and tests/positions.tests has errors far into long ones.
+- That `omit_indentation` changes no position or error, and that white space which `:tag_too_long` cuts short is judged by what there is of it. Generated and damaged documents are read with it and without it (tests/generated.tests). That it holds back only what may yet be indentation is tested on examples (tests/indentation.tests).
 - That a gathered element's own name and attributes are those of its start event, and that the count for the whole element, with its own tag, is its size. Generated documents are compared with plain reading and with the separate reader (tests/generated.tests).
 - That an error or a `skip` leaves no outcome, and that an outcome is only given once (tests/gathering.tests).
 - The positions of events and records, and when there's none (tests/positions.tests and tests/known_answers.tests).
@@ -169,6 +181,6 @@ These are proved for every document, in any encoding and with any limits:
 - That `max_tag_bytes` refuses every tag that's longer, and no other (tests/known_answers.tests). The proof would let the parser ignore it.
 - That a tag which breaks `max_open_bytes` and is also wrong in another way gets the other error (tests/open_bytes.tests).
 - That an event is available as soon as its last byte has been pushed. The proof would let the parser wait until `finish`.
-- That memory stays flat on long documents, and that awkward ones aren't slow, also when you gather and ask for every position (test/large.py).
-- That the limits recommended above keep the demo's memory under 128 MB (test/strangers.py), and still let honest feeds through (demo/main.tests).
+- That memory stays flat on long documents, and that awkward ones aren't slow, also when you gather and ask for every position, or omit indentation (test/large.py).
+- That the limits recommended above keep the demo's memory under 128 MB, even if it omitted indentation (test/strangers.py), and still let honest feeds through (demo/main.tests).
 - That the demo and the two examples above are right (demo/main.tests and test/readme.py).
