@@ -93,7 +93,7 @@ pub fn Parser.new(limits: Limits = Limits {}, omit_indentation: Bool = false) ->
 internal fn Parser.foreseeing(
   take document: ProofOnly<List<u8>>,
   limits: Limits,
-  omit_indentation: Bool = false,
+  omit_indentation: Bool,
 ) -> Parser {
   claim result.unclosed().is_empty() and result.to_come() == document
   claim result.is_foreseen() == events.keeps_encoding(document)

@@ -12,9 +12,9 @@ import ./scanner { Scanned, Scanner }
 const white_space = ascii_set(" \t\n\r")  // A reference can still give a CR.
 
 pub type IndentationFilter {
-  held: Text = "",  // The text since the last tag, for as long as it may be indentation.
+  held: Text = "",  // The text since the last tag, for as long as it may yet be left out.
   has_line_feed: Bool = false,
-  is_passing: Bool = false,  // Whether that text is known not to be, so that none of it is held.
+  is_passing: Bool = false,  // Whether that text is sure to stay, so that none of it is held.
 
   // What ended the text that has just been returned. It waits here so that nothing acts on a tag
   // before the caller has had the text. Its offsets stay good, as the scanner doesn't move.
@@ -58,6 +58,7 @@ pub fn IndentationFilter.next(edit self, edit scanner: Scanner, is_in_root: Bool
   claim if (old scanner).keeps_encoding() { scanner.reads_same_as(old scanner) }
   claim if (old scanner).keeps_encoding() and succeeds {
     match result {
+      // A document that stops inside its root is malformed, whichever way the scan says so.
       :token(token) => before == put_back(token, scanner.input.place(), @ahead(scanner, is_in_root))
         or (token is :text(text)
           and @ahead(scanner, is_in_root) == malformed()
@@ -164,11 +165,8 @@ pub spec fn IndentationFilter.is_new(self) -> Bool {
 // Text is only inside the root, and the scanner stays at the end of a tag that's waiting.
 pub spec fn IndentationFilter.fits(self, scanner: Scanner, is_in_root: Bool) -> Bool {
   (is_in_root or @is_new())
-    and if @postponed is some(:scanned(:token(_))) {
-      scanner.mode is :content and not scanner.is_at_start
-    } else {
-      true
-    }
+    and (@postponed is not some(:scanned(:token(_)))
+      or (scanner.mode is :content and not scanner.is_at_start))
 }
 
 // Whether `max_tag_bytes` has cut short the white space that was just returned. That was judged by
