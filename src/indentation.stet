@@ -1,7 +1,6 @@
 // Leaves indentation out of what a scanner reads. White space is held back until the text that it
 // starts has either ended, or turned out to have something else in it.
 
-import hint
 import ./content { fits, malformed, put_back }
 import ./errors { Flaw }
 import ./limits { max_indentation_bytes }
@@ -30,8 +29,9 @@ type Ending = scanned(Scanned) | flaw(Flaw)
 
 pub fn IndentationFilter.new() -> IndentationFilter { IndentationFilter {} }
 
-// Stands in for `Scanner.next`.
-pub fn IndentationFilter.next(edit self, edit scanner: Scanner, is_in_root: Bool) -> Scanned {
+// Stands in for `Scanner.next`. A `simd` function is never inlined, and inlining this one would
+// slow down the callers who don't use it.
+pub simd fn IndentationFilter.next(edit self, edit scanner: Scanner, is_in_root: Bool) -> Scanned {
   proved require is_in_root or scanner.mode is not :inside(:cdata)
   proved require @fits(scanner, is_in_root)
   claim is_in_root or scanner.mode is not :inside(:cdata)
@@ -77,7 +77,6 @@ pub fn IndentationFilter.next(edit self, edit scanner: Scanner, is_in_root: Bool
       or scanner.is_limit(flaw.problem)
   }
 
-  hint.no_inline()  // Otherwise it slows down the callers who don't use it.
   if @postponed.take() is some(ending) { return deliver(ending) }
   loop {
     invariant @postponed is none and @fits(scanner, is_in_root)
