@@ -130,7 +130,7 @@ By default there's no limit on those, so for documents from strangers, pass some
 
 ## What's proved
 
-src/plain/ says what a whole document means, a byte at a time and with no chunks. It's written only for the proofs, and calls none of the parser's code. `read` and `gather` in proved.stet, and the claims on `next`, `skip` and `gather`, prove that the parser agrees with it, so:
+src/plain/ defines what a whole document means, with no chunks and none of the parser's code. The parser is proved to agree with it (see proved.stet, and the claims on `next`, `skip` and `gather`), so:
 
 - Once adjacent text is joined, you get the same events however the input is cut, and however you mix `push` and `next`. That includes the events before an error.
 - You get `:done` exactly when the document is well formed and within `max_depth` and `max_open_bytes`, whatever you skip or gather. So a document type declaration is refused, and so is `<a></b>`.
@@ -140,7 +140,7 @@ src/plain/ says what a whole document means, a byte at a time and with no chunks
 - An element that's gathered to its end has an outcome. If that's a record, its children are exactly the elements, attributes and text that the events inside it would have given, however the input is cut.
 - The names, attributes and text inside a record never count more than your limit, and the size that's reported for a larger element is over it.
 - After `finish`, reading comes to `:done` or an error.
-- With `omit_indentation`, all of that holds of the same events less each indentation of up to 1 MiB. No start or end is lost or changed, and nor is any other text.
+- All of that also holds with `omit_indentation`. It leaves out each indentation of up to 1 MiB, and never loses or changes a start, an end or any other text.
 
 That proof stops in three places.
 
@@ -155,15 +155,17 @@ These are proved for every document, in any encoding, with any limits, and with 
 - The open elements, including any that are being skipped, never hold more than `max_open_bytes`.
 - `namespace_of` returns what the nearest declaration among the open elements says, leaving out those that are being skipped.
 - `matches` compares just the namespace and the local name, and `attribute` finds the attribute that matches.
-- Each event inside a gathered element adds just what it should to the size, declarations included. There's a record exactly when the count is within your limit, and once it's over, none of the record is kept.
+- You get a record exactly when the size that the parser counts is within your limit, and once it's over, none of the record is kept. That it counts the right total is only tested, so the proof would let it call an element too large that isn't.
 - A record's text children are never empty or next to each other. `attribute`, `child`, `children_named` and `text` return what the table above says.
-- A record's `namespace_of` returns what the nearest declaration said when its element started.
+- A record is made with the declarations in force at its start tag, and its `namespace_of` returns the nearest one. That it still has them when you get it is only tested.
 - After `skip` or `gather`, you get nothing but `:need_input` or an error until the element's end.
 - Once `next` has failed, it always fails with the same problem and position, and what you push isn't kept.
 - Turning a place in the text into a line and a column counts all the text before it, however long ago that was read. Choosing the place for an error, an event or a record is only tested.
-- `next` never loops forever, and no document can take an index, a slice or a sum in this package out of range.
+- `next` never loops forever. Apart from the checks below, no document can take an index, a slice or a sum in this package out of range.
 
 ## What's checked at run time
+
+These aren't proved. If one fails, the parser panics.
 
 - That you don't `push` after `finish`, `skip` with no element open, or `gather` unless `can_gather()`.
 - That an error's or a tag's offset is inside the text, and that `gather` can read its start tag a second time.
@@ -174,7 +176,8 @@ These are proved for every document, in any encoding, with any limits, and with 
 - That src/plain/ says what the XML standards do. The parser is compared with a separate plain reader (tests/model.tests), and with expat on 100,000 generated documents (test/expat.py). The characters that are allowed in names, text and references are checked against the standard's lists (tests/characters.tests).
 - Which problem is reported and where, and that those are the same however the input is cut and whatever you skip or gather, with any limits. Generated and damaged documents are read in chunks of many sizes, and tests/positions.tests has errors far into long ones.
 - That `omit_indentation` changes no position or error, and that white space which `:tag_too_long` cuts short is judged by what there is of it. Generated and damaged documents are read with it and without it (tests/generated.tests). That it holds back only what may yet be indentation is tested on examples (tests/indentation.tests).
-- That a gathered element's own name and attributes are those of its start event, and that the count for the whole element, with its own tag, is its size. Generated documents are compared with plain reading and with the separate reader (tests/generated.tests).
+- That a gathered element's own name and attributes are those of its start event, and that its size is counted right. Generated documents are compared with plain reading and with the separate reader (tests/generated.tests).
+- That each record keeps its own element's declarations (tests/records.tests).
 - That an error or a `skip` leaves no outcome, and that an outcome is only given once (tests/gathering.tests).
 - The positions of events and records, and when there's none (tests/positions.tests and tests/known_answers.tests).
 - The encodings that the proof leaves out. A few examples in proved.stet check that it doesn't leave out ordinary documents.
