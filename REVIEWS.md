@@ -1,5 +1,34 @@
 # Reviews
 
+## 2027-01-07, at 36e3d79: one bug
+
+### Bug: a program that imports the package can't be released
+**Input.** In an empty folder, run `stet new . tool empty` and `stet add PATH/TO/xmlpull local/xmlpull`. Put either of README.md's examples in src/main.stet, unchanged, and run `stet release`.
+
+**The right answer** is a release in out/main. SPEC.md asks for "a package that other programs import", README.md says to add it this way, and `stet release` is how a Stet program ships.
+
+**What it did.** It built nothing, and exited with 1:
+
+    release: FAILED: 2 claims aren't proved (deps/local.xmlpull/src/encodings.stet:36, deps/local.xmlpull/xmlpull.stet:412).
+
+- `stet prove` in that program fails on the same two claims, also with `--thorough --fresh`. So did the release of each of four other small callers.
+- `stet run`, `stet build` and `stet prove deps` pass there, and a program that adds the package without importing it is released.
+- In this repository, `stet prove --thorough`, `stet release` and `stet release demo/main.stet` all pass, so a green gate doesn't rule it out.
+- At fea23b9, before `omit_indentation`, the first example failed too, on encodings.stet:36 alone. I didn't try earlier commits.
+
+### Also tried, with no bug found
+- 76,000 well-formed documents built from known answers, in UTF-8, UTF-16 and ISO-8859-1, with 12.9 million calls in random order. Those included a skip in the middle of text, a skip or a gather, outcomes taken late, and going back to a copy of the parser. Every event, record, size, position, depth and namespace was right, and no start or end came late.
+- 1,603 real XML and SVG files, with any document type removed. All agreed with expat, including each start tag's position. Both refused the same four.
+- Parsing in a constant, in tasks, and in JavaScript and Wasm builds. Records nested 300,000 to 500,000 deep went into and out of tasks.
+- The demo on two feeds joined, a feed inside an entry, titles in comments and CDATA, a feed cut short, a folder and a full disk.
+
+### For the owner to decide
+1. **The demo's 128 MB has little room left.** A search of some 13,000 hostile feeds found one of 18 MB that takes 123 to 126 MB. README.md reports 112 MB as the worst. Its root and entries nearly fill `max_open_bytes`, its full titles alternate between deep and wide, with 1 MiB tags among them, and it ends in a tag with too many declarations.
+2. **In a JavaScript build, a long tag takes quadratic time.** An SVG with an embedded image of 5, 10 or 20 MB, pushed 4,096 bytes at a time, took 2, 9 and 35 s. In Wasm each took under 0.1 s. A value of 1 MB, which the recommended limits allow, took 20 s in chunks of 16 bytes. README.md doesn't say which builds it supports.
+3. **A file that's cut off inside a character is reported as badly encoded.** `<title>caf` and the byte C3 give "these bytes aren't valid in the document's encoding". One byte earlier, it's "the document ends before </title>".
+4. **The demo prints C1 controls as they are,** such as a title's `&#x9b;31m`, which some terminals obey.
+5. **The names `latin-1` and `ISO_8859-1` are refused,** though `latin1` and `ISO-8859-1` are read.
+
 ## 2027-01-07, at 6cd9b27: no bug found
 
 ### Tried
