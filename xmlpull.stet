@@ -442,6 +442,7 @@ fn Reader.gather_event(edit self, edit gathering: Gatherer, take event: Event) {
 // Returns what the latest tag counts toward a record's size.
 fn Reader.start_size(self) -> i128 {
   proved require @is_after_start()
+  claim result == @exact_start_size()
 
   @elements.innermost_size() + (@latest else never).attributes_size
 }
@@ -543,7 +544,14 @@ spec fn Reader.size_of(self, event: Event) -> Int {
 }
 
 spec fn Reader.has_measured(self, start: Event) -> Bool {
-  @is_after_start() and @start_size() == @size_of(start)
+  @is_after_start() and @exact_start_size() == @size_of(start)
+}
+
+// A term that called `start_size` would have to show that its sum can't overflow.
+spec fn Reader.exact_start_size(self) -> Int {
+  require @is_after_start()
+
+  @elements.exact_innermost_size() + (@latest else never).attributes_size
 }
 
 // Whether they differ only in what they've worked out for positions and records.

@@ -112,10 +112,7 @@ fn bytes_held(name: Name, own: [Binding]) -> i128 {
 // Returns what the innermost element's name and declarations count toward a record's size.
 pub fn Elements.innermost_size(self) -> i128 {
   proved require not @open.is_empty()
-  claim result
-    == 32
-      + name_bytes(plain_name(@open[@open.size - 1].name))
-      + sizes.size_of_declarations(@plain())
+  claim result == @exact_innermost_size()
 
   innermost = @open[@open.size - 1]
   own = @scope.bindings[innermost.outer_bindings..]
@@ -224,6 +221,12 @@ pub spec fn Elements.plain(self) -> Nesting {
 }
 
 pub spec fn Elements.names(self) -> [Name] { @open.map(element => element.name) }
+
+pub spec fn Elements.exact_innermost_size(self) -> Int {
+  require not @open.is_empty()
+
+  32 + name_bytes(plain_name(@open[@open.size - 1].name)) + sizes.size_of_declarations(@plain())
+}
 
 // Whether each of an element's names has the namespace that its prefix means now.
 pub spec fn Elements.resolves(self, element: Element) -> Bool {

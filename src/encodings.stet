@@ -36,7 +36,7 @@ pub fn decode(encoding: Encoding, bytes: [u8]) -> Decoded {
   claim if result.text.is_empty() { first_char(encoding, bytes) is none }
 
   match encoding {
-    :utf8 => decode_utf8(bytes.trim_partial_char())
+    :utf8 => decode_utf8(bytes)
     :ascii => decode_utf8(bytes[..bytes.find_where(byte => byte >= 0x80) else bytes.size])
     :latin1 => decode_latin1(bytes)
     :utf16_big => decode_utf16(bytes, is_big_endian: true)
@@ -48,8 +48,11 @@ fn decode_utf8(bytes: [u8]) -> Decoded {
   claim result.size <= bytes.size and result.text == bytes[..result.size]
   claim if result.text.is_empty() { first_char(:utf8, bytes) is none }
 
-  text = bytes.utf8() else {
-    bytes[..bytes.find_invalid_utf8() else never].utf8() else never
+  // Trimming only saves a search. An importer's proof can't see what it trims, so the claims don't
+  // rest on that.
+  text = match bytes.trim_partial_char().utf8() {
+    some(whole) if not whole.is_empty() => whole
+    else => bytes[..bytes.find_invalid_utf8() else bytes.size].utf8() else never
   }
 
   Decoded { text, size: text.size }
