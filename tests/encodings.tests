@@ -1,3 +1,4 @@
+import xmlpull { Error, Position }
 import ./helpers { parsed, read_every_way }
 
 fn utf16(text: Str, is_big_endian: Bool) -> List<u8> { bytes_of(text.to_utf16(), is_big_endian) }
@@ -30,12 +31,45 @@ test "half of a UTF-16 character is refused" {
   bad = each(
     bytes_of([0xd800, 0x41], is_big_endian),
     bytes_of([0xdc00, 0xdc00], is_big_endian),
-    bytes_of([0xd800], is_big_endian),
-    [0x41],
+    bytes_of([0xdc00], is_big_endian),
   )
 
   expect parsed(utf16("\u{feff}<a>x", is_big_endian) + bad)
     == "<a>[x]!line 1, column 5: these bytes aren't valid in the document's encoding"
+}
+
+test "UTF-16 that's cut off inside a character ends too soon" {
+  is_big_endian = each(true, false)
+  start = each(bytes_of([0xd800], is_big_endian), bytes_of([0xd83d], is_big_endian), [0x41], [0x62])
+  expect parsed(utf16("\u{feff}<t>a", is_big_endian) + start)
+    == "<t>[a]!line 1, column 5: the document ends before </t>"
+}
+
+fn ending_in(text: Str, bytes: [u8]) -> Text { parsed(concat([text, bytes])) }
+
+test ending_in {
+  "<title>caf", [0xc3]        => "<title>[caf]!line 1, column 11: the document ends before </title>"
+  "<t a='caf", [0xc3]         => "!line 1, column 10: the document ends too soon"
+  "<t><!--", [0xe3, 0x81]     => "<t>!line 1, column 8: the document ends too soon"
+  "<t>]]", [0xf0, 0x9f, 0x98] => "<t>[]]]!line 1, column 6: the document ends before </t>"
+  "<t/><!--", [0xc3]          => "<t></t>!line 1, column 9: the document ends too soon"
+  "", [0xef, 0xbf]            => "!line 1, column 1: the document has no root element"
+  "\u{feff}", [0xef, 0xbb]    => "!line 1, column 1: the document has no root element"
+  "<", [0xef, 0xbb]           => "!line 1, column 2: the document ends too soon"
+}
+
+test "bytes are still blamed if nothing could complete them, or the rest is complete" {
+  (text, bytes, column): (Str, List<u8>, Int) = each(
+    ("<t>caf", [0xff], 7),
+    ("<t>caf", [0xc3, '<'], 7),
+    ("<t>", [0xe0, 0x80], 4),
+    ("<t/>", [0xc3], 5),
+    ("", [0xef, 0xbb], 1),
+    ("<?xml version='1.0' encoding='US-ASCII'?><t>", [0xc3], 45),
+  )
+
+  expect read_every_way(concat([text, bytes])).error
+    == Error { problem: :invalid_bytes, position: Position { line: 1, column } }
 }
 
 test "the declaration decides what the bytes after it mean" {
