@@ -1,7 +1,7 @@
 // Generated documents, most of them well formed or nearly so.
 import sim
 import xmlpull { Element, Error, Event, Gathered, Limits, Position, Record }
-import ./helpers { Fed, read_in_chunks, show }
+import ./helpers { Fed, in_utf16, read_in_chunks, show }
 import ./model { is_indentation, peak_open_bytes, plain_events, record_sizes }
 
 // There are few of each, so that prefixes often hide one another and attributes often clash.
@@ -170,6 +170,49 @@ test "nor do they when any byte is damaged" (byte: u8) {
   var bytes = concat([start, document()])
   bytes[Sim.below(bytes.size)] = byte
   expect read_in_chunks(bytes, [1 + Sim.below(3)]) == read_in_chunks(bytes, [bytes.size])
+}
+
+// Each size of character is about as likely as the others.
+fn any_char() -> Char {
+  Char.of(u32(Sim.below([0x80, 0x800, 0x10000, 0x110000][Sim.below(4)]))) else any_char()
+}
+
+fn end_of(text: Str) -> Position {
+  lines = text.replace("\r\n", "\n").replace("\r", "\n")
+  (before, after) = lines.cut_last('\n')
+  Position { line: lines.count("\n") + 1, column: (after else before).char_count() + 1 }
+}
+
+type Form = utf8 | utf16_big | utf16_little
+
+fn in_form(text: Str, form: Form) -> List<u8> {
+  if form is :utf8 { text.bytes } else { in_utf16(text, form is :utf16_big) }
+}
+
+test "part of a last character changes nothing, except that the document is never done" (
+  form: Form,
+  is_limited: Bool,
+  omit_indentation: Bool,
+) {
+  for _ in 0..documents_per_run {
+    (full, skipped) = (document(), pick(["", "s"]))
+    text = if Sim.below(4) == 0 { full[..] } else { full.first_bytes(Sim.below(full.size)) }
+    limits = if is_limited { any_limits() } else { Limits {} }
+    start = in_form("\u{feff}{text}", form)
+    var expected = read_in_chunks(start, [start.size], skipped, limits, none, omit_indentation)
+    if expected.error is none {
+      expected.error = Error { problem: :invalid_bytes, position: end_of(text) }
+    }
+
+    last = in_form("{any_char()}", form)
+    for part_size in 1..last.size {
+      cut = start + last[..part_size]
+      for size in [1, 1 + Sim.below(50), cut.size] {
+        expect (cut, read_in_chunks(cut, [size], skipped, limits, none, omit_indentation))
+          == (cut, expected)
+      }
+    }
+  }
 }
 
 // All that a caller learns from a start event, or from a record about its own tag.

@@ -85,8 +85,11 @@ pub fn outcome_of(
   fed.parser.take_gathered()
 }
 
-pub fn in_utf16(text: Str) -> List<u8> {
-  text.to_utf16().flat_map(unit => copy unit.be_bytes()[..])
+pub fn in_utf16(text: Str, is_big_endian: Bool = true) -> List<u8> {
+  text.to_utf16().flat_map(unit => {
+    bytes = if is_big_endian { unit.be_bytes() } else { unit.le_bytes() }
+    copy bytes[..]
+  })
 }
 
 fn add_joined(edit events: List<Event>, take event: Event) {
