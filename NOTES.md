@@ -17,6 +17,8 @@
 11. The memory that gathering takes depends on my limits, not on the element's length. No document makes the demo take more than 128 MB.
 12. `omit_indentation` never loses or changes any text that isn't indentation.
 13. With it or without it, I get the same start and end events, at the same positions, and the same error.
+14. A program that imports the package as README.md shows can be released.
+15. A document that's cut off inside a character is never called done, and gives the same events and error however I cut it into chunks.
 
 ## Other rules
 - "Well formed" means XML 1.0 (fifth edition) with Namespaces in XML 1.0.
@@ -45,6 +47,7 @@
 - Lines and columns count from 1. A column counts characters, and a byte order mark isn't one.
 - A start or end event has a position until `next` is called again, whatever I push, skip or gather in between. It's that of the tag's `<`, so a self-closing tag's two events share one. At other times, including after an error, there's none.
 - An error about an attribute's name is located at that attribute, and one about an element at its `<`. A document that ends too soon has its error at its end.
+- If the input ends partway through a character of UTF-8 or UTF-16 that more bytes could have completed, the error and its position are those of an input that ends just before that character. The bytes are only called invalid if the document is otherwise complete, or the whole input is part of a byte order mark.
 - `<!doctype` in lower case is also reported as a document type, since that's how an error page starts.
 - The encodings are UTF-8, UTF-16, ISO-8859-1 and US-ASCII. A document that declares any other, such as windows-1252, is refused.
 - A document without a byte order mark or a declared encoding is UTF-8, unless it starts with a `<` in UTF-16. A declaration that contradicts the first bytes is an error.

@@ -380,6 +380,7 @@ fn Reader.next(edit self) -> Event {
     :need_input => :need_input
     :ended(at) => {
       if @elements.problem_at_end() is some(problem) { fail Flaw { problem, at } }
+      if @scanner.input.problem is some(problem) { fail Flaw { problem, at } }
       :done
     }
   }

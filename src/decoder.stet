@@ -1,6 +1,6 @@
 // Turns chunks of bytes into blocks of text, wherever the chunks were cut.
 
-import ./encodings { Decoded, Encoding, max_char_size }
+import ./encodings { Decoded, Encoding, can_start_char, max_char_size }
 import ./errors { Problem }
 import ./plain/decoding { Characters, decode_document, decodings_join, detect, first_char }
 
@@ -26,7 +26,8 @@ pub type Decoder {
   encoding: Encoding = :utf8,
   stage: Stage = :unread,
   bytes: List<u8> = [],
-  used: Size = 0,  // How many of the bytes have been decoded.
+  used: Size = 0,              // How many of the bytes have been decoded.
+  ends_in_mark: Bool = false,  // Whether the whole document is only the start of a mark.
   pub readonly is_finished: Bool = false,
 
   // The bytes that are going to be pushed, if a proof has said what they'll be. No code can read
@@ -42,6 +43,7 @@ pub type Block =
   | need_input
   | ended
   | invalid
+  | cut_off  // It ended partway through a character that more bytes could have completed.
 
 pub fn Decoder.new(take document: ProofOnly<List<u8>>) -> Decoder {
   claim result.ahead() == decode_document(document) and result.to_come == document
@@ -98,7 +100,7 @@ pub fn Decoder.keep_encoding(edit self) {
   @stage = :settled
 }
 
-// All the text that comes before an invalid byte is returned before `:invalid` is.
+// All the text that comes before an invalid byte is returned before `:invalid` or `:cut_off` is.
 pub fn Decoder.next(edit self) -> Block {
   claim @undecoded() + Int(result is :text(_)) <= old @undecoded()
   claim @encoding_ahead() == (old self).encoding_ahead()
@@ -110,7 +112,7 @@ pub fn Decoder.next(edit self) -> Block {
     :text(text) => before == @ahead().after(text.bytes) and not text.is_empty()
     :need_input => before == @ahead() and not @is_finished
     :ended => before == @ahead() and before == Characters { is_complete: true }
-    :invalid => before == @ahead() and before == Characters { is_complete: false }
+    :invalid | :cut_off => before == @ahead() and before == Characters { is_complete: false }
   }
 
   if @stage is :unread and not @read_mark() { return :need_input }
@@ -131,7 +133,9 @@ pub fn Decoder.next(edit self) -> Block {
   if not text.is_empty() { return :text(text) }
 
   if @undecoded() < max_char_size and not @is_finished { return :need_input }
-  if @undecoded() == 0 { :ended } else { :invalid }
+  if @undecoded() == 0 { return :ended }
+  start = @bytes[@used..].first_items(max_char_size)
+  if can_start_char(@encoding, start) and not @ends_in_mark { :cut_off } else { :invalid }
 }
 
 // Looks for a mark at the start of the bytes. Returns false if it's too soon to tell.
@@ -148,7 +152,10 @@ fn Decoder.read_mark(edit self) -> Bool {
       return true
     }
 
-    if mark.bytes.starts_with(@bytes) and not @is_finished { return false }
+    if mark.bytes.starts_with(@bytes) {
+      if not @is_finished { return false }
+      @ends_in_mark = true
+    }
   }
 
   @stage = :guessed

@@ -10,6 +10,10 @@ pub data Decoded { text: Text, size: Size }
 // The most bytes that a character takes in any of them.
 pub const max_char_size = 4
 
+// If any bytes can complete a character, a run of one of these can. They're UTF-8's lowest and
+// highest continuation bytes, and the high byte of a second surrogate in UTF-16.
+const fillers: List<u8> = [0x80, 0xbf, 0xdc]
+
 // Returns the encodings that a declaration's name can mean.
 pub fn named(name: Str) -> List<Encoding> {
   claim every encoding: Encoding { result.has(encoding) == decoding.means(name, encoding) }
@@ -42,6 +46,14 @@ pub fn decode(encoding: Encoding, bytes: [u8]) -> Decoded {
     :utf16_big => decode_utf16(bytes, is_big_endian: true)
     :utf16_little => decode_utf16(bytes, is_big_endian: false)
   }
+}
+
+// Whether these bytes, or these and some more, start with a character.
+pub fn can_start_char(encoding: Encoding, bytes: [u8]) -> Bool {
+  require not bytes.is_empty()
+  claim result == any more: List<u8> { first_char(encoding, bytes + more) is not none }
+
+  fillers.any(byte => not decode(encoding, bytes + [byte, byte, byte]).text.is_empty())
 }
 
 fn decode_utf8(bytes: [u8]) -> Decoded {

@@ -66,8 +66,7 @@ pub simd fn IndentationFilter.next(edit self, edit scanner: Scanner, is_in_root:
         or @is_cut_short(scanner)
       :need_input => before == @ahead(scanner, is_in_root)
       :ended(_) => before == Scan { stop: :ended }
-        and (is_in_root
-          or (before == @ahead(scanner, is_in_root) and scanner.input.whole().is_complete))
+        and (is_in_root or (before == @ahead(scanner, is_in_root) and scanner.input.has_all()))
     }
   }
 

@@ -25,6 +25,7 @@ pub type Input {
   // What's wrong just after the text. It isn't reported until the reader gets there, or else the
   // size of the chunks would decide how many events came first.
   pub readonly problem: Problem? = none,
+  pub readonly is_cut_off: Bool = false,  // Whether that's just part of a last character.
 
   // The document's text before `text`. Only proofs have it, so it takes no memory.
   pub readonly dropped: ProofOnly<List<u8>> = proof_only([]),
@@ -141,6 +142,11 @@ pub fn Input.refill(edit self) -> Refill {
       @problem = forbidden.map(c => :forbidden_character(c))
       @follows_return = block.ends_with("\r")
       :progressed
+    }
+    :cut_off => {
+      @problem = :invalid_bytes
+      @is_cut_off = true
+      :stopped
     }
     :invalid => {
       @problem = :invalid_bytes

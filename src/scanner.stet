@@ -66,9 +66,8 @@ pub fn Scanner.next(edit self, is_in_root: Bool) -> Scanned {
       :token(token) =>
         not @is_at_start and before == put_back(token, @input.place(), @ahead(is_in_root))
       :need_input => before == @ahead(is_in_root)
-      :ended(_) => before == @ahead(is_in_root)
-        and before == Scan { stop: :ended }
-        and @input.whole().is_complete
+      :ended(_) =>
+        before == @ahead(is_in_root) and before == Scan { stop: :ended } and @input.has_all()
     }
   }
 
@@ -247,9 +246,10 @@ fn Scanner.read_last_brackets(edit self) -> Text? {
   brackets
 }
 
+// Part of a last character is only blamed if nothing else is missing, so it's left to the caller.
 fn Scanner.end(self) -> Scanned {
   at = @input.text.size
-  if @input.problem is some(problem) { fail Flaw { problem, at } }
+  if @input.problem is some(problem) and not @input.is_cut_off { fail Flaw { problem, at } }
   if @input.at < at or @mode is :inside(_) { fail Flaw { problem: :unexpected_end, at } }
   :ended(at)
 }

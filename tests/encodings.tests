@@ -45,6 +45,13 @@ test "UTF-16 that's cut off inside a character ends too soon" {
     == "<t>[a]!line 1, column 5: the document ends before </t>"
 }
 
+test "part of a UTF-16 character is refused if nothing could complete it" {
+  start = utf16("\u{feff}<t>", true)
+  expect read_every_way(
+    start + each([0xdc], [0xdf], [0xd8, 0, 0xdb], [0xd8, 0, 0xe0])
+  ).error?.problem == :invalid_bytes
+}
+
 fn ending_in(text: Str, bytes: [u8]) -> Text { parsed(concat([text, bytes])) }
 
 test ending_in {
