@@ -57,6 +57,7 @@
 - In a record, adjacent text is one child, which is never empty. A prefix means what it meant in that element, counting declarations outside what was gathered.
 - A record's size is in bytes of UTF-8. Each element counts 32 plus its name as written. Each attribute and namespace declaration in those elements' tags counts 32, plus its name as written, plus its resolved value. Text counts the bytes of its events.
 - The limit on that size is any number from 0 up, and the size may equal it. A larger element is still checked to its end, and its outcome has its position and its full size.
+- Reading takes time in proportion to the document's length, however long its tags and however it's cut, also in a JavaScript build.
 - Gathering every record, or asking for every position, takes time in proportion to the document's length.
 - The demo gathers each title with a limit of 1 MiB. For a larger one it prints nothing on standard output, gives its line, column and size on standard error, goes on, and finally exits with 1.
 - If the root isn't `feed` in Atom's namespace, the demo prints nothing on standard output and exits with 1. Standard error says that this isn't an Atom feed, and gives the root's name as written and its namespace, or says that it has none.

@@ -43,8 +43,10 @@ pub type Input {
 
 data Landmark { at: Size, position: Position }
 
-// After `:stopped`, no more text will come, either at the document's end or because of `problem`.
-pub type Refill = progressed | need_input | stopped
+pub type Refill =
+  | progressed(Text)  // The new block, as it was before it was normalized.
+  | need_input
+  | stopped  // No more text will come, either at the document's end or because of `problem`.
 
 pub fn Input.new(take document: ProofOnly<List<u8>> = unforeseen()) -> Input {
   claim result.whole() == text_of(document) and result.place() == 0
@@ -73,6 +75,9 @@ pub fn Input.keep_encoding(edit self) {
 }
 
 pub fn Input.unread(self) -> [u8] { @text.bytes[@at..] }
+
+// Unlike `unread`, this doesn't make JavaScript copy a text that has been added to.
+pub fn Input.unread_size(self) -> Size { @text.size - @at }
 
 // The cursor sees at most `max_size` unread bytes, so a limit acts the same however many have come.
 pub fn Input.cursor(self, max_size: Size) -> Cursor {
@@ -122,7 +127,7 @@ pub fn Input.refill(edit self) -> Refill {
   claim if result is :stopped { @has_all() }
   claim if result is :need_input { not @decoder.is_finished }
   claim @undecoded() < old @undecoded()
-    or (result is not :progressed
+    or (result is not :progressed(_)
       and @undecoded() == old @undecoded()
       and @unread().size == old @unread().size)
 
@@ -135,13 +140,13 @@ pub fn Input.refill(edit self) -> Refill {
     @at = 0
   }
 
-  match @decoder.next() {
+  match take @decoder.next() {
     :text(block) => {
       proof normalizings_join(block, @decoder.ahead().text, @follows_return)
       forbidden = add_normalized(edit @text, block, @follows_return)
       @problem = forbidden.map(c => :forbidden_character(c))
       @follows_return = block.ends_with("\r")
-      :progressed
+      :progressed(block)
     }
     :cut_off => {
       @problem = :invalid_bytes

@@ -13,7 +13,7 @@ fn decode(bytes: [u8], chunk_size: Int) -> Decoded {
 }
 
 fn drain(edit input: Input, edit text: Text) {
-  while input.refill() is :progressed {
+  while input.refill() is :progressed(_) {
     text.add(input.text)
     input.advance_to(input.text.size)
   }

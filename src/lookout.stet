@@ -1,6 +1,9 @@
 // Watches for the end of a long tag, reference or name that was cut short. Without this, it would
 // be read again from its start after every chunk, which takes quadratic time.
 //
+// It's given each new block, and nothing else reads the unfinished text meanwhile. In JavaScript,
+// reading any part of a text that has been added to copies all of it, which is quadratic too.
+//
 // It only decides when to try again. What's read then is up to the grammar.
 
 import ./cursor { ascii_name_chars }
@@ -13,7 +16,10 @@ const ends_name = ascii_set_where(byte => not ascii_name_chars.has(byte))
 
 type Awaited = name_end | tag_end | quote(u8)
 
-pub type Lookout { awaited: Awaited, pub readonly searched: Size }
+pub type Lookout {
+  awaited: Awaited?,              // It's none once the end has come.
+  pub readonly opening: [u8; 2],  // The unfinished text's first bytes.
+}
 
 // Returns none if the unfinished text is too short to need one.
 pub fn watch(unfinished: [u8]) -> Lookout? {
@@ -23,25 +29,26 @@ pub fn watch(unfinished: [u8]) -> Lookout? {
   is_name =
     unfinished[0] == '&' or (unfinished[1] == '?' and unfinished[2..].find_in(ends_name) is none)
 
-  if is_name { return Lookout { awaited: :name_end, searched: 2 } }
-  Lookout { awaited: :tag_end, searched: 1 }
-}
-
-// Takes the text that was given to `watch`, and all that has come since.
-pub fn Lookout.sees_end(edit self, text: [u8]) -> Bool {
-  require @searched <= text.size
-  claim @searched <= text.size
-
-  while text[@searched..].find_in(if @awaited is :name_end { ends_name } else { special_in_tag })
-      is some(offset) {
-    byte = text[@searched + offset]
-    @searched += offset + 1
-    @awaited = after(@awaited, byte) else return true
+  var lookout = Lookout {
+    awaited: if is_name { :name_end } else { :tag_end },
+    opening: [unfinished[0], unfinished[1]],
   }
 
-  @searched = text.size
-  false
+  lookout.search(unfinished[if is_name { 2 } else { 1 }..])
+  lookout
 }
+
+// Takes the text that follows what it has already searched.
+pub fn Lookout.search(edit self, text: [u8]) {
+  var rest = text
+  while @awaited is some(awaited)
+      and rest.find_in(if awaited is :name_end { ends_name } else { special_in_tag }) is some(at) {
+    @awaited = after(awaited, rest[at])
+    rest = rest[at + 1..]
+  }
+}
+
+pub fn Lookout.has_seen_end(self) -> Bool { @awaited is none }
 
 // Returns none at the end. No tag can contain a "<", so a missing quote is noticed at the next one.
 fn after(awaited: Awaited, byte: u8) -> Awaited? {

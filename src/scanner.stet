@@ -20,7 +20,7 @@ pub type Scanner {
   pub readonly is_at_start: Bool = true,
   lookout: Lookout? = none,  // It's there while a long step waits for the rest of its text.
 }
-  claim if @lookout is some(lookout) { lookout.searched <= @input.unread().size }
+  claim if @lookout is some(lookout) { @input.unread().starts_with(lookout.opening) }
   claim if @is_at_start { @mode is :content }
 
 pub type Scanned = token(Token) | need_input | ended(Size)  // It holds the end's offset.
@@ -99,7 +99,7 @@ pub fn Scanner.next(edit self, is_in_root: Bool) -> Scanned {
     }
 
     match @input.refill() {
-      :progressed => {}
+      :progressed(block) => if edit @lookout is some(lookout) { lookout.search(block) }
       :need_input => return :need_input
       :stopped => is_stopped = true
     }
@@ -113,21 +113,21 @@ pub fn Scanner.rules_out_space(self) -> Bool {
     is_white_space(@ahead(true).text) == @ahead(true).text.is_empty()
   }
 
-  @mode is :content and match @input.unread() {
+  opening = if @lookout is some(lookout) { lookout.opening[..] } else { @input.unread() }
+  @mode is :content and match opening {
     ['<', '!' | '?', ..] | ['&', '#', ..] => false
     ['<' | '&', _, ..] | [']', ..] => true
     else => false
   }
 }
 
-fn Scanner.is_worth_trying(edit self) -> Bool {
-  if @is_over_limit() { return true }
-  edit lookout = @lookout else return true
-  lookout.sees_end(@input.unread())
+fn Scanner.is_worth_trying(self) -> Bool {
+  lookout = @lookout else return true
+  lookout.has_seen_end() or @is_over_limit()
 }
 
 // Whether a step that's cut short now would have had all the text that it's allowed.
-fn Scanner.is_over_limit(self) -> Bool { @input.unread().size > @max_step_size }
+fn Scanner.is_over_limit(self) -> Bool { @input.unread_size() > @max_step_size }
 
 // Returns none if the text runs out first.
 fn Scanner.read_token(edit self, is_in_root: Bool) -> Token? {
@@ -238,9 +238,12 @@ fn Scanner.read_start(edit self) {
 // A "]" or "]]" waits in case it starts "]]>". Once the input has stopped, it's just text.
 fn Scanner.read_last_brackets(edit self) -> Text? {
   if @mode is :inside(:comment | :instruction) { return none }
-  unread = @input.text[@input.at..]
-  if unread is not "]" | "]]" { return none }
-  brackets: Text = unread
+  brackets: Text = match @input.unread() {
+    [']'] => "]"
+    [']', ']'] => "]]"
+    else => return none
+  }
+
   @lookout = none
   @input.advance_to(@input.text.size)
   brackets
