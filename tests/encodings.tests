@@ -88,6 +88,19 @@ test "the declaration decides what the bytes after it mean" {
     == "<a>!line 2, column 4: these bytes aren't valid in the document's encoding"
 }
 
+test "latin-1 and ISO_8859-1 are names for ISO-8859-1" {
+  name = each("latin-1", "LATIN-1", "ISO_8859-1", "iso_8859-1")
+  expect parsed(concat([declaration(name), "<a>", [0xe9], "</a>"])) == "<a>[é]</a>"
+  expect parsed(concat(["\u{feff}", declaration(name), "<a>", [0xe9], "</a>"]))
+    == "!line 1, column 31: the document says that it's in {name}, but it isn't"
+}
+
+test "a name that's only like one of those isn't supported" {
+  name = each("windows-1252", "latin_1", "latin-2", "ISO_8859_1", "ISO8859-1", "ISO_8859-15")
+  expect parsed("{declaration(name)}<a/>")
+    == "!line 1, column 31: the encoding {name} isn't supported"
+}
+
 // The proofs leave out a change of encoding, so this is all that checks where it happens.
 test "the encoding changes right after the declaration, wherever that's cut" {
   start = each(
