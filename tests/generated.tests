@@ -172,6 +172,20 @@ test "nor do they when any byte is damaged" (byte: u8) {
   expect read_in_chunks(bytes, [1 + Sim.below(3)]) == read_in_chunks(bytes, [bytes.size])
 }
 
+test "a document in ISO-8859-1 says the same as in UTF-8, whichever name it declares" {
+  for _ in 0..documents_per_run {
+    name = pick(["iso-8859-1", "iso_8859-1", "latin1", "latin-1"]).bytes.map(byte => {
+      if Sim.below(2) == 1 { byte.upper_ascii() } else { byte }
+    })
+
+    // Each x, whether it's in a name, a value or text, becomes a byte above ASCII.
+    body = document().bytes.map(byte => if byte == 'x' { u8(0x80 + Sim.below(0x80)) } else { byte })
+    bytes = concat(["<?xml version='1.0' encoding='", name, "'\n?>", body])
+    expect (bytes, read_in_chunks(bytes, [1 + Sim.below(50)]))
+      == (bytes, read_in_chunks("<?xml version='1.0'\n?>{Text.from_latin1(body)}", [1 << 20]))
+  }
+}
+
 // Each size of character is about as likely as the others.
 fn any_char() -> Char {
   Char.of(u32(Sim.below([0x80, 0x800, 0x10000, 0x110000][Sim.below(4)]))) else any_char()

@@ -24,7 +24,10 @@ pub spec fn means(name: [u8], encoding: Encoding) -> Bool {
     :utf8 => name.equals_no_case_ascii("UTF-8") or name.equals_no_case_ascii("UTF8")
     :utf16_big => name.equals_no_case_ascii("UTF-16") or name.equals_no_case_ascii("UTF-16BE")
     :utf16_little => name.equals_no_case_ascii("UTF-16") or name.equals_no_case_ascii("UTF-16LE")
-    :latin1 => name.equals_no_case_ascii("ISO-8859-1") or name.equals_no_case_ascii("LATIN1")
+    :latin1 => name.equals_no_case_ascii("ISO-8859-1")
+      or name.equals_no_case_ascii("ISO_8859-1")
+      or name.equals_no_case_ascii("LATIN1")
+      or name.equals_no_case_ascii("LATIN-1")
     :ascii => name.equals_no_case_ascii("US-ASCII") or name.equals_no_case_ascii("ASCII")
   }
 }
