@@ -19,6 +19,7 @@
 13. With it or without it, I get the same start and end events, at the same positions, and the same error.
 14. A program that imports the package as README.md shows can be released.
 15. A document that's cut off inside a character is never called done, and gives the same events and error however I cut it into chunks.
+16. A document in ISO-8859-1 has the same names, values and text, whichever accepted name it declares for that.
 
 ## Other rules
 - "Well formed" means XML 1.0 (fifth edition) with Namespaces in XML 1.0.
@@ -50,6 +51,7 @@
 - If the input ends partway through a character of UTF-8 or UTF-16 that more bytes could have completed, the error and its position are those of an input that ends just before that character. The bytes are only called invalid if the document is otherwise complete, or the whole input is part of a byte order mark.
 - `<!doctype` in lower case is also reported as a document type, since that's how an error page starts.
 - The encodings are UTF-8, UTF-16, ISO-8859-1 and US-ASCII. A document that declares any other, such as windows-1252, is refused.
+- ISO-8859-1 can be declared as `ISO-8859-1`, `ISO_8859-1`, `latin1` or `latin-1`, in upper or lower case.
 - A document without a byte order mark or a declared encoding is UTF-8, unless it starts with a `<` in UTF-16. A declaration that contradicts the first bytes is an error.
 - `gather` has to follow a start event, with no `next`, `skip` or other `gather` in between, or it panics. `push`, `finish` and the calls that only ask something may come in between.
 - While an element is gathered, the events, `depth` and `namespace_of` are as for a skip. An error or a `skip` before its end leaves no outcome.

@@ -23,7 +23,7 @@ pub fn named(name: Str) -> List<Encoding> {
     "UTF-16" => [:utf16_big, :utf16_little]
     "UTF-16BE" => [:utf16_big]
     "UTF-16LE" => [:utf16_little]
-    "ISO-8859-1" | "LATIN1" => [:latin1]
+    "ISO-8859-1" | "ISO_8859-1" | "LATIN1" | "LATIN-1" => [:latin1]
     "US-ASCII" | "ASCII" => [:ascii]
     else => []
   }
