@@ -35,6 +35,21 @@ test "an end tag has to be spelled like its start tag" {
     == "<u|a>!line 1, column 30: expected the end tag </p:a>"
 }
 
+test "a misplaced colon is located at its element's '<', or at its attribute" {
+  expect parsed("<a:b:c/>") == "!line 1, column 1: the name a:b:c has a misplaced colon"
+  expect parsed("<r>\n  <a:b:c/></r>")
+    == "<r>[\n  ]!line 2, column 3: the name a:b:c has a misplaced colon"
+  expect parsed("<r><:a/></r>") == "<r>!line 1, column 4: the name :a has a misplaced colon"
+  expect parsed("<r><a></a:b:c></r>")
+    == "<r><a>!line 1, column 7: the name a:b:c has a misplaced colon"
+  expect parsed("<r><a x:y:z='1'/></r>")
+    == "<r>!line 1, column 7: the name x:y:z has a misplaced colon"
+}
+
+test "a name that's missing is located where it should be" {
+  expect parsed("<r><1a/></r>") == "<r>!line 1, column 5: expected a name"
+}
+
 test "a document is exactly one element" {
   expect parsed("") == "!line 1, column 1: the document has no root element"
   expect parsed("</a>") == "!line 1, column 1: this end tag has no element to close"
