@@ -191,8 +191,10 @@ fn any_char() -> Char {
   Char.of(u32(Sim.below([0x80, 0x800, 0x10000, 0x110000][Sim.below(4)]))) else any_char()
 }
 
+fn with_line_feeds(text: Str) -> Text { text.replace("\r\n", "\n").replace("\r", "\n") }
+
 fn end_of(text: Str) -> Position {
-  lines = text.replace("\r\n", "\n").replace("\r", "\n")
+  lines = with_line_feeds(text)
   (before, after) = lines.cut_last('\n')
   Position { line: lines.count("\n") + 1, column: (after else before).char_count() + 1 }
 }
@@ -226,6 +228,37 @@ test "part of a last character changes nothing, except that the document is neve
           == (cut, expected)
       }
     }
+  }
+}
+
+// Returns the text before a position, and the text from there on.
+fn split_at(text: Str, position: Position) -> (Text, Text) {
+  lines = with_line_feeds(text)
+  for size in 0..=lines.size {
+    before = lines.first_bytes(size)
+    if end_of(before) == position { return (before, lines[before.size..]) }
+  }
+
+  panic("a position is in its document")
+}
+
+test "an error about an element is at its '<', and one about an attribute's name is at that name" {
+  for _ in 0..documents_per_run {
+    text = document()
+    error = read_in_chunks(text, [1 + Sim.below(50)], limits: any_limits()).error else continue
+    (before, after) = split_at(text, error.position)
+    is_at_attribute = before.trim_end().size < before.size and not after.starts_with("<")
+    is_right = match error.problem {
+      :misplaced_colon(name) | :undeclared_prefix(name) => ["<", "</", "<?"].any(
+        opener => after.starts_with(opener + name)
+      ) or (is_at_attribute and after.starts_with(name))
+      :duplicate_attribute(name) => is_at_attribute and after.starts_with(name)
+      :mismatched_end_tag(_) | :end_tag_outside_root => after.starts_with("</")
+      :second_root | :too_deep(_) | :too_much_open(_) => after.starts_with("<")
+      else => true
+    }
+
+    if not is_right { panic("{error}, in {text}") }
   }
 }
 
