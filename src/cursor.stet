@@ -167,18 +167,18 @@ pub fn Cursor.name(edit self) -> Str {
   @read_to(end)
 }
 
-pub fn Cursor.qualified_name(edit self) -> QualifiedName {
+// A misplaced colon is reported at `owner_at`, where the tag or the attribute begins.
+pub fn Cursor.qualified_name(edit self, owner_at: Size) -> QualifiedName {
   spec plain = grammar.qualified_name(old @whole(), old @place())
   claim if succeeds { plain == (result.plain(), @place()) }
   claim if fails flaw { plain is none or @must_wait(flaw) }
 
-  start = @at
   name = @name()
   (prefix, after_colon) = name.cut(':')
   local = after_colon else return QualifiedName { prefix: "", local: name }
   starts_well = local.bytes.decode_char(0) is some((first, _)) and is_name_start(first)
   if prefix.is_empty() or not starts_well or local.has(':') {
-    fail Flaw { problem: :misplaced_colon(name), at: start }
+    fail Flaw { problem: :misplaced_colon(name), at: owner_at }
   }
 
   QualifiedName { prefix, local }

@@ -1,6 +1,6 @@
 fn qualified(text: Str) -> (Text, Text) {
   var cursor = Cursor.new(text)
-  name = cursor.qualified_name()
+  name = cursor.qualified_name(0)
   (name.prefix, name.local)
 }
 

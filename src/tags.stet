@@ -27,7 +27,7 @@ pub fn read_start_tag(edit cursor: Cursor) -> StartTag {
 
   at = cursor.at
   cursor.demand("<")
-  name = cursor.qualified_name()
+  name = cursor.qualified_name(at)
   spec all = grammar.attributes(cursor.whole(), cursor.place())
   var attributes = List<WrittenAttribute>()
   loop {
@@ -54,7 +54,7 @@ pub fn read_end_tag(edit cursor: Cursor) -> EndTag {
 
   at = cursor.at
   cursor.demand("</")
-  name = cursor.qualified_name()
+  name = cursor.qualified_name(at)
   _ = cursor.skip_spaces()
   cursor.demand(">")
   EndTag { name, at }
@@ -67,7 +67,7 @@ fn read_attribute(edit cursor: Cursor) -> WrittenAttribute {
   claim if fails flaw { plain is none or cursor.must_wait(flaw) }
 
   at = cursor.at
-  name = cursor.qualified_name()
+  name = cursor.qualified_name(at)
   quote = open_value(edit cursor)
   WrittenAttribute { name, value: read_value(edit cursor, quote), at }
 }
