@@ -43,7 +43,6 @@ pub type Block =
   | need_input
   | ended
   | invalid
-  | cut_off  // It ended partway through a character that more bytes could have completed.
 
 pub fn Decoder.new(take document: ProofOnly<List<u8>>) -> Decoder {
   claim result.ahead() == decode_document(document) and result.to_come == document
@@ -100,7 +99,7 @@ pub fn Decoder.keep_encoding(edit self) {
   @stage = :settled
 }
 
-// All the text that comes before an invalid byte is returned before `:invalid` or `:cut_off` is.
+// All the text that comes before an invalid byte is returned before `:invalid` is.
 pub fn Decoder.next(edit self) -> Block {
   claim @undecoded() + Int(result is :text(_)) <= old @undecoded()
   claim @encoding_ahead() == (old self).encoding_ahead()
@@ -112,7 +111,7 @@ pub fn Decoder.next(edit self) -> Block {
     :text(text) => before == @ahead().after(text.bytes) and not text.is_empty()
     :need_input => before == @ahead() and not @is_finished
     :ended => before == @ahead() and before == Characters { is_complete: true }
-    :invalid | :cut_off => before == @ahead() and before == Characters { is_complete: false }
+    :invalid => before == @ahead() and before == Characters { is_complete: false }
   }
 
   if @stage is :unread and not @read_mark() { return :need_input }
@@ -133,9 +132,12 @@ pub fn Decoder.next(edit self) -> Block {
   if not text.is_empty() { return :text(text) }
 
   if @undecoded() < max_char_size and not @is_finished { return :need_input }
-  if @undecoded() == 0 { return :ended }
-  start = @bytes[@used..].first_items(max_char_size)
-  if can_start_char(@encoding, start) and not @ends_in_mark { :cut_off } else { :invalid }
+  if @undecoded() == 0 { :ended } else { :invalid }
+}
+
+// After `:invalid`, says whether that's just a last character that more bytes could have completed.
+pub fn Decoder.is_cut_off(self) -> Bool {
+  not @ends_in_mark and can_start_char(@encoding, @bytes[@used..].first_items(max_char_size))
 }
 
 // Looks for a mark at the start of the bytes. Returns false if it's too soon to tell.

@@ -30,7 +30,7 @@ pub fn named(name: Str) -> List<Encoding> {
 }
 
 // Stops at the first character that's invalid or cut off.
-pub fn decode(encoding: Encoding, bytes: [u8]) -> Decoded {
+pub inline fn decode(encoding: Encoding, bytes: [u8]) -> Decoded {
   claim result.size <= bytes.size and (result.size > 0 or result.text.is_empty())
   claim is_decoding(result, encoding, bytes) by {
     if encoding is :utf8 | :ascii { utf8_is_kept(encoding, bytes[..result.size]) }
@@ -50,7 +50,6 @@ pub fn decode(encoding: Encoding, bytes: [u8]) -> Decoded {
 
 // Whether these bytes, or these and some more, start with a character.
 pub fn can_start_char(encoding: Encoding, bytes: [u8]) -> Bool {
-  require not bytes.is_empty()
   claim result == any more: List<u8> { first_char(encoding, bytes + more) is not none }
 
   fillers.any(byte => not decode(encoding, bytes + [byte, byte, byte]).text.is_empty())

@@ -25,7 +25,6 @@ pub type Input {
   // What's wrong just after the text. It isn't reported until the reader gets there, or else the
   // size of the chunks would decide how many events came first.
   pub readonly problem: Problem? = none,
-  pub readonly is_cut_off: Bool = false,  // Whether that's just part of a last character.
 
   // The document's text before `text`. Only proofs have it, so it takes no memory.
   pub readonly dropped: ProofOnly<List<u8>> = proof_only([]),
@@ -79,6 +78,9 @@ pub fn Input.unread(self) -> [u8] { @text.bytes[@at..] }
 // Unlike `unread`, this doesn't make JavaScript copy a text that has been added to.
 pub fn Input.unread_size(self) -> Size { @text.size - @at }
 
+// Whether `problem` is just that the last character isn't all there.
+pub fn Input.is_cut_off(self) -> Bool { @problem is some(:invalid_bytes) and @decoder.is_cut_off() }
+
 // The cursor sees at most `max_size` unread bytes, so a limit acts the same however many have come.
 pub fn Input.cursor(self, max_size: Size) -> Cursor {
   claim result.whole() == @whole().text and result.place() == @place()
@@ -120,8 +122,9 @@ pub fn Input.locate(edit self, at: Size) -> Position {
   position
 }
 
-// Drops the text that has been read, and decodes some more. Offsets into the text change.
-pub fn Input.refill(edit self) -> Refill {
+// Drops the text that has been read, and decodes some more. Offsets into the text change. It's
+// `simd` so that it isn't inlined, which would slow down the scanner's loop for every token.
+pub simd fn Input.refill(edit self) -> Refill {
   claim @whole() == (old self).whole() and @place() == (old self).place()
   claim @decoder.encoding_ahead() == (old self).decoder.encoding_ahead()
   claim if result is :stopped { @has_all() }
@@ -147,11 +150,6 @@ pub fn Input.refill(edit self) -> Refill {
       @problem = forbidden.map(c => :forbidden_character(c))
       @follows_return = block.ends_with("\r")
       :progressed(block)
-    }
-    :cut_off => {
-      @problem = :invalid_bytes
-      @is_cut_off = true
-      :stopped
     }
     :invalid => {
       @problem = :invalid_bytes

@@ -206,7 +206,8 @@ fn Scanner.take_step(edit self, is_in_root: Bool) -> Token? {
   token
 }
 
-fn Scanner.read_start(edit self) {
+// It's only needed once, and `simd` keeps it from being inlined in the loop that reads each token.
+simd fn Scanner.read_start(edit self) {
   proved require @lookout is none
   claim @input.unread().size <= old @input.unread().size
 
@@ -252,7 +253,7 @@ fn Scanner.read_last_brackets(edit self) -> Text? {
 // Part of a last character is only blamed if nothing else is missing, so it's left to the caller.
 fn Scanner.end(self) -> Scanned {
   at = @input.text.size
-  if @input.problem is some(problem) and not @input.is_cut_off { fail Flaw { problem, at } }
+  if @input.problem is some(problem) and not @input.is_cut_off() { fail Flaw { problem, at } }
   if @input.at < at or @mode is :inside(_) { fail Flaw { problem: :unexpected_end, at } }
   :ended(at)
 }
