@@ -1,7 +1,7 @@
 # Notes
 
 ## Open questions about the spec
-1. Is it all right that `omit_indentation` doesn't leave out indentation that's over 1 MiB? White space has to be held until it's clear whether other text follows, so leaving out any length of it would break rules 6, 8 and 11. Dropping it unseen would break rule 12, and refusing it rule 13. So it arrives whole, as it does without the option. The bound is `max_indentation_bytes`, in src/limits.stet.
+None.
 
 ## Rules that must always hold
 1. Every end event matches the latest start event that's still unclosed.
@@ -28,7 +28,7 @@
 - CR and CR LF become LF. In an attribute's value, a tab or a line end becomes a space. A character that's written as a reference is kept as it is.
 - White space inside the root is text, unless it's indentation and `omit_indentation` is on. Outside it, it isn't reported.
 - Indentation is the text between one tag and the next, if it's all spaces, tabs, LFs and CRs, and includes an LF. It's judged once it's joined and its references are resolved, whatever comments, processing instructions, CDATA and `xml:space` there are. Text that an error cuts short is judged by what there is of it.
-- With `omit_indentation`, which is off by default, indentation of up to 1 MiB (1,048,576 bytes of that text) gives no event, isn't a child in a record, and adds nothing to its size. Any other text arrives whole.
+- With `omit_indentation`, which is off by default, indentation of up to 1 MiB (1,048,576 bytes of that text) gives no event, isn't a child in a record, and adds nothing to its size. Longer indentation, like any other text, arrives whole.
 - A self-closing tag gives a start event and an end event.
 - A skipped element keeps its end event, and is still checked.
 - Comments and processing instructions are checked and dropped.
@@ -59,7 +59,7 @@
 - In a record, adjacent text is one child, which is never empty. A prefix means what it meant in that element, counting declarations outside what was gathered.
 - A record's size is in bytes of UTF-8. Each element counts 32 plus its name as written. Each attribute and namespace declaration in those elements' tags counts 32, plus its name as written, plus its resolved value. Text counts the bytes of its events.
 - The limit on that size is any number from 0 up, and the size may equal it. A larger element is still checked to its end, and its outcome has its position and its full size.
-- Reading takes time in proportion to the document's length, however long its tags and however it's cut, also in a JavaScript build.
+- Reading takes time in proportion to the document's length, however long its tags and however it's cut, also in a JavaScript build, apart from the exception in README.md.
 - Gathering every record, or asking for every position, takes time in proportion to the document's length.
 - The demo gathers each title with a limit of 1 MiB. For a larger one it prints nothing on standard output, gives its line, column and size on standard error, goes on, and finally exits with 1.
 - If the root isn't `feed` in Atom's namespace, the demo prints nothing on standard output and exits with 1. Standard error says that this isn't an Atom feed, and gives the root's name as written and its namespace, or says that it has none.

@@ -2,7 +2,7 @@
 
 A pull parser for XML that's too large to hold in memory. You supply chunks of bytes and ask for the next event. It resolves namespaces and character references, and checks that the document is well formed.
 
-Add it to a Stet program with `stet add PATH/TO/xmlpull local/xmlpull`.
+Add it to a Stet program with `stet add PATH/TO/xmlpull local/xmlpull`. Your program's first `stet release` proves the package again, which takes about a minute.
 
 ```stet
 import local/xmlpull { Parser }
@@ -120,9 +120,11 @@ A record's size is in bytes of UTF-8, and may equal the limit. Each element coun
 
 An error can come after many events, so don't commit to what you've read until `:done`. Calling `push` after `finish`, `skip` with no element open, or `gather` at any other time than right after a start, is a bug in the caller and panics.
 
-It reads UTF-8, UTF-16, ISO-8859-1 and US-ASCII. CDATA sections are text, and comments and processing instructions are dropped.
+It reads UTF-8, UTF-16, ISO-8859-1 and US-ASCII. CDATA sections are text, and comments and processing instructions are dropped. A download that's cut off is reported as ending too soon, even if that's in the middle of a character.
 
 On one core, a 230 MB feed took 2 seconds and under 1 MB of memory. Memory goes to the chunks that you've pushed ahead, the longest tag, and each open element's name and namespace declarations. `omit_indentation` also holds up to 1 MiB of white space.
+
+Time is in proportion to a document's length, however long its tags are and however it's cut. A JavaScript build has one exception, since node is slow to tell very long keys apart: hundreds of different prefixes or namespaces of over 16 KB each, all in force at once. 1,200 of them, in 20 MB, took 5 seconds, and twice as many took 23. The `max_open_bytes` below rules that out, and a native build doesn't have the problem.
 
 By default there's no limit on those, so for documents from strangers, pass something like `Limits { max_tag_bytes: 1 << 20, max_depth: 1000, max_open_bytes: 1 << 20 }`, and push a chunk only when you're asked for one. Under those limits, the worst hostile document that we measured took 95 MB. None of them limits text that you join yourself, so gather it instead. A record can take some 17 times its size in memory, and shares the declarations around it. The demo's worst, with its titles of 1 MiB, was 112 MB.
 
@@ -180,10 +182,14 @@ These aren't proved. If one fails, the parser panics.
 - That each record keeps its own element's declarations (tests/records.tests).
 - That an error or a `skip` leaves no outcome, and that an outcome is only given once (tests/gathering.tests).
 - The positions of events and records, and when there's none (tests/positions.tests and tests/known_answers.tests).
+- That a document which is cut off inside a character gets the error that it would without that part (tests/generated.tests). That it's never done is proved, as above.
+- That a document in ISO-8859-1 says the same under each of that encoding's names (tests/generated.tests).
 - The encodings that the proof leaves out. A few examples in proved.stet check that it doesn't leave out ordinary documents.
 - That `max_tag_bytes` refuses every tag that's longer, and no other (tests/known_answers.tests). The proof would let the parser ignore it.
 - That a tag which breaks `max_open_bytes` and is also wrong in another way gets the other error (tests/open_bytes.tests).
 - That an event is available as soon as its last byte has been pushed. The proof would let the parser wait until `finish`.
 - That memory stays flat on long documents, and that awkward ones aren't slow, also when you gather and ask for every position, or omit indentation (test/large.py).
+- That long tags aren't slow in a JavaScript build (test/javascript.py).
+- That a program which imports the package can be released (slow/release.py). That takes minutes and the gate doesn't run it, so run it after changing the code or a claim.
 - That the limits recommended above keep the demo's memory under 128 MB, even if it omitted indentation (test/strangers.py), and still let honest feeds through (demo/main.tests).
 - That the demo and the two examples above are right (demo/main.tests and test/readme.py).
