@@ -137,7 +137,8 @@ pub fn Decoder.next(edit self) -> Block {
 
 // After `:invalid`, says whether that's just a last character that more bytes could have completed.
 pub fn Decoder.is_cut_off(self) -> Bool {
-  not @ends_in_mark and can_start_char(@encoding, @bytes[@used..].first_items(max_char_size))
+  rest = @bytes[@used..].first_items(max_char_size)
+  not rest.is_empty() and not @ends_in_mark and can_start_char(@encoding, rest)
 }
 
 // Looks for a mark at the start of the bytes. Returns false if it's too soon to tell.

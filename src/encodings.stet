@@ -50,6 +50,7 @@ pub inline fn decode(encoding: Encoding, bytes: [u8]) -> Decoded {
 
 // Whether these bytes, or these and some more, start with a character.
 pub fn can_start_char(encoding: Encoding, bytes: [u8]) -> Bool {
+  require not bytes.is_empty()
   claim result == any more: List<u8> { first_char(encoding, bytes + more) is not none }
 
   fillers.any(byte => not decode(encoding, bytes + [byte, byte, byte]).text.is_empty())
