@@ -124,11 +124,11 @@ It reads UTF-8, UTF-16, ISO-8859-1 and US-ASCII. CDATA sections are text, and co
 
 On one core, a 230 MB feed took 2 seconds and under 1 MB of memory. Memory goes to the chunks that you've pushed ahead, the longest tag, and each open element's name and namespace declarations. `omit_indentation` also holds up to 1 MiB of white space.
 
-Time is in proportion to a document's length, however long its tags are and however it's cut. A JavaScript build has one exception, since node is slow to tell very long keys apart: hundreds of different prefixes or namespaces of over 16 KB each, all in force at once. 1,200 of them, in 20 MB, took 5 seconds, and twice as many took 23. Set the limits below to rule that out, or use a native build.
-
 By default there's no limit on those, so for documents from strangers, pass something like `Limits { max_tag_bytes: 1 << 20, max_depth: 1000, max_open_bytes: 1 << 20 }`, and push a chunk only when you're asked for one. Under those limits, the worst hostile document that we measured took 95 MB. None of them limits text that you join yourself, so gather it instead. A record can take some 17 times its size in memory, and shares the declarations around it. The demo's worst, with its titles of 1 MiB, was 126 MB.
 
 `max_open_bytes` counts the open elements' names, and the names and values of their namespace declarations, so `<a xmlns:p='urn:x'>` holds 13 bytes. Without it the other two limits multiply, and a hostile document can take about ten times their product.
+
+Time is in proportion to a document's length, however long its tags are and however it's cut. A JavaScript build has one exception, since node is slow to tell very long keys apart: hundreds of different prefixes or namespaces of over 16 KB each, all in force at once. 1,200 of them, in 20 MB, took 5 seconds, and twice as many took 23. Set the limits above to rule that out, or use a native build.
 
 ## What's proved
 
