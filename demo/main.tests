@@ -41,6 +41,11 @@ test "an empty title is an empty line" {
   expect run("<feed xmlns='{atom}'><entry><title/></entry></feed>") == (0, "\n")
 }
 
+test "a title's line ends and control characters are printed as they are" {
+  entries = ["One\ntwo", "a&#13;&#x9b;b"].map(text => "<entry><title>{text}</title></entry>")
+  expect run("<feed xmlns='{atom}'>{entries.join("")}</feed>") == (0, "One\ntwo\na\r\u{9b}b\n")
+}
+
 test "an entry can embed a picture" {
   picture = "<img src='{"data:image/png;base64,".pad_end(200_000, 'A')}'/>"
   first = "<entry><title>One</title><content>{picture}</content></entry>"

@@ -50,6 +50,10 @@ test "a name that's missing is located where it should be" {
   expect parsed("<r><1a/></r>") == "<r>!line 1, column 5: expected a name"
 }
 
+test "an ampersand that starts no reference is refused, after the text before it" {
+  expect parsed("<r>AT&T rocks</r>") == "<r>[AT]!line 1, column 8: expected ';'"
+}
+
 test "a document is exactly one element" {
   expect parsed("") == "!line 1, column 1: the document has no root element"
   expect parsed("</a>") == "!line 1, column 1: this end tag has no element to close"

@@ -26,6 +26,11 @@ test "UTF-16 is read in either byte order" {
     == "<é b=㸾>[😀\n\u{10ffff}]</é>"
 }
 
+test "UTF-16 needs no byte order mark, and a declaration can name its byte order" {
+  (is_big_endian, name) = each((true, "UTF-16BE"), (false, "UTF-16LE"))
+  expect parsed(utf16("{each("", declaration(name))}<a>é</a>", is_big_endian)) == "<a>[é]</a>"
+}
+
 test "half of a UTF-16 character is refused" {
   is_big_endian = each(true, false)
   bad = each(
@@ -86,6 +91,12 @@ test "the declaration decides what the bytes after it mean" {
   expect parsed(concat([declaration("iso-8859-1"), "<a>", [0xe9], "</a>"])) == "<a>[é]</a>"
   expect parsed(declaration("US-ASCII") + body)
     == "<a>!line 2, column 4: these bytes aren't valid in the document's encoding"
+}
+
+test "UTF8 and ascii are names for UTF-8 and US-ASCII" {
+  expect parsed("{declaration("UTF8")}<a>é</a>") == "<a>[é]</a>"
+  expect parsed("{declaration("ascii")}<a>é</a>")
+    == "<a>!line 1, column 42: these bytes aren't valid in the document's encoding"
 }
 
 test "latin-1 and ISO_8859-1 are names for ISO-8859-1" {

@@ -1,12 +1,12 @@
 import sim
 import tasks
-import xmlpull { Error, Parser }
+import xmlpull { Error, Limits, Parser }
 import ./helpers { Fed, in_utf16, outcome_of, show, show_gathered }
 
 // Shows a document's events and its error. Each element with this local name is gathered, and its
 // outcome is shown after its end.
-fn gathering(document: [u8], local: Str, limit: Int) -> Text {
-  var fed = Fed.new(document, each(1, 3, 1000)), seen = ""
+fn gathering(document: [u8], local: Str, limit: Int, limits: Limits = Limits {}) -> Text {
+  var fed = Fed.new(document, each(1, 3, 1000), limits), seen = ""
   loop {
     event = fed.next() catch error {
       expect fed.parser.take_gathered() is none
@@ -56,6 +56,20 @@ test "sizes and positions don't depend on the encoding" {
 test "an error inside the element is the usual one, and leaves no outcome" {
   expect gathering("<r><e>long text<p:b/></e></r>", "e", each(0, 1000))
     == "<r><e>!line 1, column 16: the prefix p isn't declared"
+}
+
+test "so is the error of a document that ends inside a character" {
+  expect gathering(concat(["<r><a>caf", [0xc3]]), "a", 1000)
+    == "<r><a>!line 1, column 10: the document ends before </a>"
+}
+
+test "the elements inside a record count toward max_open_bytes" {
+  nested = "<r><a xmlns:p='u'><p:b/></a></r>"
+  expect gathering(nested, "a", 1000, Limits { max_open_bytes: 13 })
+    == "<r><a></a> 1:4<a>1:19<u|b></u|b></a> </r>(done)"
+
+  expect gathering(nested, "a", 1000, Limits { max_open_bytes: 12 })
+    == "<r><a>!line 1, column 19: the open elements hold more than max_open_bytes, which is 12"
 }
 
 test "skipping abandons the record" {

@@ -43,6 +43,14 @@ test "white space without a line feed stays" {
     == "1:1<r>1:4<b>[Earl]</b>[ ]1:16<i>[Grey]</i>1:27<s>[ ]</s></r>"
 }
 
+test "words that only indentation divides run together" {
+  prose = "<a><b>Earl</b>\n<i>Grey</i></a>"
+  expect outcome_of(prose, "a", 107, omit_indentation: true) is some(:record(record))
+    and record.text() == "EarlGrey"
+
+  expect show_gathered(try outcome_of(prose, "a", 107)) == "1:1 too large: 108"
+}
+
 test "other text arrives whole" {
   expect omitting("<r>\n Tea\n</r>") == "<r>[\n Tea\n]</r>"
   expect omitting("<r>\n\u{a0}\n</r>") == "<r>[\n\u{a0}\n]</r>"

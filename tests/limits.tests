@@ -33,6 +33,15 @@ test "a tag that never ends is refused as soon as it's too long" {
   expect parser.next() fails Error { problem: :tag_too_long(20), .. }
 }
 
+test "part of a last character doesn't count toward the limit" {
+  limits = Limits { max_tag_bytes: 16 }
+  expect parsed(concat(["<t a='1234567890", [0xc3]]), limits: limits)
+    == "!line 1, column 17: the document ends too soon"
+
+  expect parsed(concat(["<t a='12345678901", [0xc3]]), limits: limits)
+    == "!line 1, column 1: this markup is longer than max_tag_bytes, which is 16"
+}
+
 test "elements can be nested exactly as deep as the limit, even while skipping" {
   limits = Limits { max_depth: 2 }
   refusal = "!line 1, column 7: this element is nested deeper than max_depth, which is 2"
