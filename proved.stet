@@ -4,8 +4,9 @@ import ./src/plain/events {
   Item, Outcome, keeps_encoding, outcome_of, text_is_joined, text_items, without_indentation,
 }
 import ./src/plain/indentation { is_white_space }
+import ./src/reader { items_of }
 import ./src/records { items_in }
-import ./xmlpull { ByteCount, Error, Event, Gathered, Limits, Name, Parser, items_of, respects }
+import ./xmlpull { ByteCount, Error, Event, Gathered, Limits, Name, Parser, respects }
 
 pub type Call = push(List<u8>) | finish | next | skip | gather(ByteCount) | take_gathered | position
 

@@ -9,22 +9,22 @@ pub module
 // Documents come from outside, so no index, slice or sum may depend on one being well formed.
 must only panic explicitly
 
-import ./src/elements { Elements, size_of_attributes }
-import ./src/errors { Flaw }
+part src/parser_terms
+
+import ./src/errors
 import ./src/gatherer { Gatherer }
-import ./src/indentation { IndentationFilter }
 import ./src/input { unforeseen }
 import ./src/limits
-import ./src/names { are_distinct, plain_element, plain_name }
+import ./src/names { are_distinct }
 import ./src/namespaces
-import ./src/plain/events { Item, Outcome, outcome, outcome_of, text_is_skipped, text_items }
-import ./src/plain/indentation as plain_indentation { is_white_space }
+import ./src/plain/events { Item, Outcome, outcome_of, text_is_skipped }
+import ./src/plain/indentation { is_white_space }
 import ./src/plain/resolved { meaning }
-import ./src/plain/scanning { Scan }
-import ./src/plain/sizes { size_of_declarations, size_of_items }
+import ./src/plain/sizes { size_of_items }
+import ./src/reader { Reader, gives }
 import ./src/records { items_in }
-import ./src/scanner { Scanner }
 
+pub type Event = reader.Event
 pub type Name = names.Name
 pub type Attribute = names.Attribute
 pub type Element = names.Element
@@ -40,13 +40,6 @@ pub type TooLarge = gatherer.TooLarge
 
 // The namespace of attributes such as xml:lang.
 pub const xml_namespace: Str = namespaces.xml_namespace
-
-pub type Event =
-  | start(Element)
-  | text(Text)  // One piece of the text, which is never empty. Join the pieces that are adjacent.
-  | end(Name)
-  | need_input
-  | done  // The whole document has been read, and was well formed.
 
 pub data Error { problem: Problem, position: Position }
 
@@ -121,7 +114,7 @@ pub fn Parser.push(edit self, chunk: [u8]) {
   // Nothing after an error will be read, so it isn't kept.
   claim if (old self).failure() is not none { identical(self, old self) }
 
-  if @error is none { @reader.scanner.push(chunk) }
+  if @error is none { @reader.push(chunk) }
 }
 
 // Says that there are no more chunks.
@@ -136,10 +129,11 @@ pub fn Parser.finish(edit self) {
   }
 
   @is_finished = true
-  @reader.scanner.finish()
+  @reader.finish()
 }
 
-// Returns the next event. Once it has failed, it always fails with the same error.
+// Returns `:start(element)`, `:text(piece)`, `:end(name)`, `:need_input` or `:done`. Text can come
+// in any number of pieces. Once it has failed, it always fails with the same error.
 pub fn Parser.next(edit self) -> Event fails Error {
   claim if succeeds { nests(result, (old self).unclosed(), @unclosed()) }
   claim if fails { @unclosed() == (old self).unclosed() }
@@ -227,7 +221,7 @@ pub fn Parser.can_gather(self) -> Bool { @skipped_depth is none and @reader.is_a
 pub fn Parser.take_gathered(edit self) -> Gathered? { @gathered.take() }
 
 // Returns where the tag of the latest event begins, if `next` last returned a start or an end.
-pub fn Parser.position(edit self) -> Position? { @reader.scanner.locate((try @reader.latest).at) }
+pub fn Parser.position(edit self) -> Position? { @reader.position() }
 
 // Returns how many start events haven't had their end event.
 pub fn Parser.depth(self) -> Size {
@@ -278,317 +272,5 @@ fn Parser.read_unskipped_event(edit self) -> Event {
     }
 
     if edit @gathering is some(gathering) { @reader.gather_event(edit gathering, event) }
-  }
-}
-
-// Turns tokens into events. It reads every element, whether or not the caller is skipping it.
-type Reader {
-  scanner: Scanner,
-  filter: IndentationFilter?,  // It's only there if the caller asked to omit indentation.
-  elements: Elements,
-  is_self_closing: Bool = false,  // Whether the innermost element's end is the next event.
-  latest: LatestTag? = none,      // The latest event's tag, if it had one.
-}
-  claim if @is_self_closing { not @elements.open.is_empty() and @scanner.mode is :content }
-  claim if @scanner.mode is :inside(:cdata) { not @elements.open.is_empty() }
-  claim if @latest is some(tag) and tag.is_start { not @elements.open.is_empty() }
-  claim if @filter is some(filter) { filter.fits(@scanner, not @elements.open.is_empty()) }
-  claim if @filter is some(filter) and (@is_self_closing or @latest is not none) { filter.is_new() }
-
-// The caller takes a start event's attributes, and copying them would slow down those who never
-// gather. So only their size is kept, and `gather` reads the tag again if there's room for them.
-data LatestTag { at: Size, is_start: Bool = false, attributes_size: Size = 0 }
-
-fn Reader.new(
-  limits: Limits,
-  omit_indentation: Bool,
-  take document: ProofOnly<List<u8>> = unforeseen(),
-) -> Reader {
-  claim result.ahead()
-    == outcome_of(document, limits.max_depth, limits.max_open_bytes).omitting(omit_indentation)
-  claim result.scanner.keeps_encoding() == events.keeps_encoding(document)
-
-  scanner = Scanner.new(limits.max_tag_bytes, document)
-  elements = Elements.new(limits.max_depth, limits.max_open_bytes)
-  proof events.omits_scan_by_scan(scanner.input.whole(), scanner.ahead(false), elements.plain())
-  Reader {
-    scanner,
-    filter: if omit_indentation { IndentationFilter.new() } else { none },
-    elements,
-  }
-}
-
-fn Reader.next(edit self) -> Event {
-  claim if succeeds { nests(result, old @elements.names(), @elements.names()) }
-  claim if fails { @elements.names() == old @elements.names() }
-  claim if succeeds and result is :start(element) { are_distinct(element.attributes) }
-  claim if succeeds and result is :start(element) { @elements.resolves(element) }
-  claim if succeeds and result is :text(piece) { not piece.is_empty() }
-  claim if succeeds and result is :start(_) { @has_measured(result) }
-  claim @is_after_start() == (succeeds and result is :start(_))
-  claim @omits_indentation() == (old self).omits_indentation()
-  claim if @is_cut_short() {
-    succeeds and result is :text(text) and is_white_space(text.bytes)
-  }
-
-  claim if (old self).is_cut_short() { fails flaw and @scanner.is_limit(flaw.problem) }
-
-  // However the document has been cut, it takes the start of what's ahead and leaves the rest.
-  spec before = (old self).ahead()
-  claim if (old self).scanner.keeps_encoding() { @scanner.keeps_encoding() }
-  claim if (old self).scanner.keeps_encoding() and succeeds {
-    gives(result, before, @ahead()) or @is_cut_short()
-  }
-
-  claim if (old self).scanner.keeps_encoding() and fails flaw {
-    before == Outcome { is_well_formed: false } or @scanner.is_limit(flaw.problem)
-  }
-
-  if @is_self_closing {
-    @is_self_closing = false
-    if edit @latest is some(tag) { tag.is_start = false }
-    return :end(@elements.end())
-  }
-
-  @latest = none
-  is_in_root = not @elements.open.is_empty()
-  scanned = if edit @filter is some(filter) {
-    filter.next(edit @scanner, is_in_root)
-  } else {
-    @scanner.next(is_in_root)
-  }
-
-  match take scanned {
-    :token(:start_tag(tag)) => {
-      (at, is_self_closing) = (tag.at, tag.is_self_closing)
-      element = @elements.start(tag)
-      @is_self_closing = is_self_closing
-      @latest = LatestTag {
-        at,
-        is_start: true,
-        attributes_size: size_of_attributes(element.attributes),
-      }
-
-      :start(element)
-    }
-    :token(:end_tag(tag)) => {
-      @elements.check_end_tag(tag)
-      @latest = LatestTag { at: tag.at }
-      :end(@elements.end())
-    }
-    :token(:text(text)) => :text(text)
-    :need_input => :need_input
-    :ended(at) => {
-      if @elements.problem_at_end() is some(problem) { fail Flaw { problem, at } }
-      if @scanner.input.problem is some(problem) { fail Flaw { problem, at } }
-      :done
-    }
-  }
-}
-
-fn Reader.is_after_start(self) -> Bool { @latest is some(tag) and tag.is_start }
-
-fn Reader.begin_gathering(edit self, limit: ByteCount) -> Gatherer {
-  proved require @is_after_start()
-  claim @reads_same_as(old self)
-    and result.limit == limit
-    and result.is_inside([])
-    and result.items().is_empty()
-
-  at = (@latest else never).at
-  var gathering = Gatherer.new(@scanner.locate(at), limit)
-  if gathering.count(@start_size()) {
-    element = @elements.resolve_again(@scanner.read_tag_again(at)) catch _ {
-      panic("a tag that has just been read can be read again")
-    }
-
-    gathering.add_start(@record_of(element))
-  }
-
-  gathering
-}
-
-// Takes the event that `next` has just returned.
-fn Reader.gather_event(edit self, edit gathering: Gatherer, take event: Event) {
-  proved require if event is :start(_) { @has_measured(event) }
-  proved require if event is :text(piece) { not piece.is_empty() }
-  proved require gathering.is_too_large() or gathering.open.size > Int(event is :end(_))
-  proved require if event is :end(name) and gathering.open.last() is some(ended) {
-    ended.name == name
-  }
-
-  claim @reads_same_as(old self)
-  claim (old self).size_of(old event) >= size_of_items(items_of(old event)) >= 0
-  claim gathering.limit == old gathering.limit
-  claim gathering.size == old gathering.size + (old self).size_of(old event)
-  claim gathering.is_too_large() or not (old gathering).is_too_large()
-  claim gathering.is_too_large()
-    or gathering.items() == (old gathering).items() + items_of(old event)
-  claim gathering.is_too_large() or match old event {
-    :start(element) => gathering.names() == (old gathering).names() + [element.name]
-    :end(name) => gathering.names() + [name] == (old gathering).names()
-    else => gathering.names() == (old gathering).names()
-  }
-
-  match take event {
-    :start(element) => if gathering.count(@start_size()) {
-      gathering.add_start(@record_of(element))
-    }
-    :text(piece) => if gathering.count(piece.size) { gathering.add_text(piece) }
-    :end(_) => gathering.add_end()
-    :need_input | :done => {}
-  }
-}
-
-// Returns what the latest tag counts toward a record's size.
-fn Reader.start_size(self) -> i128 {
-  proved require @is_after_start()
-  claim result == @exact_start_size()
-
-  @elements.innermost_size() + (@latest else never).attributes_size
-}
-
-fn Reader.record_of(edit self, take element: Element) -> Record {
-  proved require @is_after_start()
-  claim records.declarations_of(result) == @elements.plain().in_force
-
-  position = @scanner.locate((@latest else never).at)
-  records.empty_record(element, position, @elements.innermost_prefixes())
-}
-
-// The terms that the claims use. These are never compiled.
-
-// The names of the start events that haven't had their end event, with the latest last.
-pub spec fn Parser.unclosed(self) -> [Name] {
-  open = @reader.elements.names()
-  open[..@skipped_depth else open.size]
-}
-
-pub spec fn Parser.is_skipping(self) -> Bool { @skipped_depth is not none }
-
-// The error that `next` has failed with, if it has.
-pub spec fn Parser.failure(self) -> Error? { @error }
-
-// Whether an event fits the names that were unclosed before it, and leaves the right ones after it.
-pub spec fn nests(event: Event, before: [Name], after: [Name]) -> Bool {
-  match event {
-    :start(element) => after == before + [element.name]
-    :end(name) => before == after + [name]
-    :text(_) => after == before and not before.is_empty()
-    :need_input => after == before
-    :done => after == before and before.is_empty()
-  }
-}
-
-// What the caller is going to get from the whole document, including the part that hasn't come.
-internal spec fn Parser.ahead(self) -> Outcome {
-  depth = @skipped_depth else return @reader.ahead()
-  @reader.ahead().skipping(@reader.elements.open.size - depth)
-}
-
-internal spec fn Parser.gathering_limit(self) -> Int? { @gathering?.limit }
-
-// What has been gathered, followed by the rest of the document. It's none without a record to come.
-internal spec fn Parser.record_ahead(self) -> [Item]? {
-  gathering = try @gathering
-  if gathering.is_too_large() { none } else { gathering.items() + @reader.ahead().items }
-}
-
-spec fn Parser.keeps_record(self, earlier: Parser) -> Bool {
-  @record_ahead() is none or @record_ahead() == earlier.record_ahead()
-}
-
-internal spec fn Parser.to_come(self) -> [u8] { @reader.scanner.input.decoder.to_come }
-
-// Whether `ahead` applies. It doesn't after an error, or before a change of encoding.
-internal spec fn Parser.is_foreseen(self) -> Bool {
-  @error is none and @reader.scanner.keeps_encoding()
-}
-
-internal spec fn Parser.omits_indentation(self) -> Bool { @reader.omits_indentation() }
-
-// Whether the latest event was white space that a `:tag_too_long` error is about to cut short. That
-// only happens with `omit_indentation`, and `ahead` doesn't foresee it.
-internal spec fn Parser.is_cut_short(self) -> Bool { @reader.is_cut_short() }
-
-spec fn Reader.omits_indentation(self) -> Bool { @filter is not none }
-
-spec fn Reader.is_cut_short(self) -> Bool {
-  @filter is some(filter) and filter.is_cut_short(@scanner)
-}
-
-// Each event that's returned without any more being read makes this smaller.
-spec fn Reader.backlog(self) -> Int {
-  Int(@is_self_closing) + if @filter is some(filter) { filter.backlog() } else { 0 }
-}
-
-spec fn Reader.scan_ahead(self, is_in_root: Bool) -> Scan {
-  filter = @filter else return @scanner.ahead(is_in_root)
-  filter.ahead(@scanner, is_in_root)
-}
-
-// The same as `Parser.ahead`, with nothing skipped.
-spec fn Reader.ahead(self) -> Outcome {
-  (source, nesting, omits) = (@scanner.input.whole(), @elements.plain(), @omits_indentation())
-  if not @is_self_closing {
-    return outcome(source, @scan_ahead(not nesting.open.is_empty()), nesting, omits)
-  }
-
-  (outside, name) = nesting.end()
-  outcome(source, @scan_ahead(not outside.open.is_empty()), outside, omits).after([:end(name)])
-}
-
-// What the event that `next` has just returned counts toward a record's size.
-spec fn Reader.size_of(self, event: Event) -> Int {
-  size_of_items(items_of(event))
-    + if event is :start(_) { size_of_declarations(@elements.plain()) } else { 0 }
-}
-
-spec fn Reader.has_measured(self, start: Event) -> Bool {
-  @is_after_start() and @exact_start_size() == @size_of(start)
-}
-
-// A term that called `start_size` would have to show that its sum can't overflow.
-spec fn Reader.exact_start_size(self) -> Int {
-  require @is_after_start()
-
-  @elements.exact_innermost_size() + (@latest else never).attributes_size
-}
-
-// Whether they differ only in what they've worked out for positions and records.
-spec fn Reader.reads_same_as(self, earlier: Reader) -> Bool {
-  @ahead() == earlier.ahead()
-    and @elements.names() == earlier.elements.names()
-    and @is_self_closing == earlier.is_self_closing
-    and identical(@filter, earlier.filter)
-    and @scanner.keeps_encoding() == earlier.scanner.keeps_encoding()
-    and @scanner.work_left() == earlier.scanner.work_left()
-}
-
-// Whether an event is the start of what was ahead before it, and leaves the rest.
-spec fn gives(event: Event, before: Outcome, after: Outcome) -> Bool {
-  before == after.after(items_of(event))
-    and if event is :done {
-      after == Outcome { is_well_formed: true }
-    } else {
-      event is :need_input or not items_of(event).is_empty()
-    }
-}
-
-// A record never holds more than the limit, and the size that's reported for a larger one is over
-// it.
-internal spec fn respects(outcome: Gathered, limit: Int) -> Bool {
-  match outcome {
-    :record(record) => size_of_items(items_in(record.children)) <= limit
-    :too_large(large) => large.size > limit
-  }
-}
-
-internal spec fn items_of(event: Event) -> [Item] {
-  match event {
-    :start(element) => [:start(plain_element(element))]
-    :text(text) => text_items(text.bytes)
-    :end(name) => [:end(plain_name(name))]
-    :need_input | :done => []
   }
 }
