@@ -211,7 +211,7 @@ pub fn Parser.gather(edit self, limit: ByteCount) {
 
   @skipped_depth = @depth()
   @gathered = none
-  @gathering = @reader.begin_gathering(limit)
+  @gathering = Gatherer.begin(edit @reader, limit)
 }
 
 // Whether `next` last returned a start, and that element isn't being skipped or gathered yet.
@@ -271,6 +271,6 @@ fn Parser.read_unskipped_event(edit self) -> Event {
       return event
     }
 
-    if edit @gathering is some(gathering) { @reader.gather_event(edit gathering, event) }
+    if edit @gathering is some(gathering) { gathering.add(edit @reader, event) }
   }
 }

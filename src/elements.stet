@@ -1,14 +1,11 @@
 // The elements that are open, and the namespaces that they've declared.
 
 import ./errors { Flaw, Problem }
-import ./limits { ByteCount, item_overhead }
-import ./names {
-  Attribute, Element, Name, are_distinct, plain_attribute, plain_element, plain_name,
-}
+import ./limits { ByteCount }
+import ./names { Element, Name, are_distinct, plain_element, plain_name, written_size }
 import ./namespaces { has_base, is_resolved, outermost_scope, resolve, resolve_names }
 import ./plain/nesting { Nesting, Open, declared_bytes, name_bytes }
 import ./plain/resolved { built_in, meaning }
-import ./plain/sizes
 import ./prefixes { Prefixes, with_bindings }
 import ./scope { Binding, Scope }
 import ./tags { EndTag, StartTag }
@@ -101,38 +98,23 @@ fn bytes_held(name: Name, own: [Binding]) -> i128 {
   spec declared = own.map(binding => binding.plain())
   claim result == name_bytes(plain_name(name)) + declared_bytes(declared)
 
-  var total = i128(size_with_colon(name.prefix) + name.local.size)
-  for binding in own {
-    total += "xmlns".size + size_with_colon(binding.prefix) + binding.uri.value.size
-  }
+  var total = i128(written_size(name))
+  for binding in own { total += binding.size() }
 
   total
 }
 
-// Returns what the innermost element's name and declarations count toward a record's size.
-pub fn Elements.innermost_size(self) -> i128 {
+pub fn Elements.innermost_name(self) -> read Name {
   proved require not @open.is_empty()
-  claim result == @exact_innermost_size()
 
-  innermost = @open[@open.size - 1]
-  own = @scope.bindings[innermost.outer_bindings..]
-  bytes_held(innermost.name, own) + item_overhead * (1 + own.size)
+  @open[@open.size - 1].name
 }
 
-// Returns what these attributes count toward a record's size.
-pub fn size_of_attributes(attributes: [Attribute]) -> Size {
-  claim result == sizes.size_of_attributes(attributes.map(attribute => plain_attribute(attribute)))
+// Returns the declarations in the innermost element's own tag.
+pub fn Elements.innermost_bindings(self) -> [Binding] {
+  proved require not @open.is_empty()
 
-  var total: i128 = 0
-  for Attribute { name, value } in attributes {
-    total += item_overhead + size_with_colon(name.prefix) + name.local.size + value.size
-  }
-
-  Size.of(total) else panic("a tag's attributes fit in memory")
-}
-
-fn size_with_colon(prefix: Str) -> Size {
-  if prefix.is_empty() { 0 } else { prefix.size + 1 }
+  @scope.bindings[@open[@open.size - 1].outer_bindings..]
 }
 
 // An end tag has to be spelled like its start tag. Another prefix for the same namespace won't do.
@@ -221,12 +203,6 @@ pub spec fn Elements.plain(self) -> Nesting {
 }
 
 pub spec fn Elements.names(self) -> [Name] { @open.map(element => element.name) }
-
-pub spec fn Elements.exact_innermost_size(self) -> Int {
-  require not @open.is_empty()
-
-  32 + name_bytes(plain_name(@open[@open.size - 1].name)) + sizes.size_of_declarations(@plain())
-}
 
 // Whether each of an element's names has the namespace that its prefix means now.
 pub spec fn Elements.resolves(self, element: Element) -> Bool {

@@ -8,9 +8,6 @@ pub type TagSize = Int where 16 <= it <= no_limit
 
 pub type ByteCount = Int where it >= 0
 
-// What each element, attribute and declaration adds to a record's size, besides its own bytes.
-pub const item_overhead = 32
-
 // `omit_indentation` holds back no more white space than this, or memory would grow with a
 // document's length. Longer indentation is passed on as text.
 pub const max_indentation_bytes = 1 << 20

@@ -58,6 +58,14 @@ pub fn find_attribute(attributes: [Attribute], namespace: Str, local: Str) -> St
   none
 }
 
+// Returns how many bytes a name takes as it's written. It isn't a method, so that the package's
+// users can't call it.
+pub fn written_size(name: Name) -> Int { size_with_colon(name.prefix) + name.local.size }
+
+pub fn size_with_colon(prefix: Str) -> Size {
+  if prefix.is_empty() { 0 } else { prefix.size + 1 }
+}
+
 // The terms that the claims use.
 
 pub spec fn plain_name(name: Name) -> resolved.Name {

@@ -1,16 +1,16 @@
 // Turns a scanner's tokens into events. It reads every element, whether or not the caller is
 // skipping it.
 
-import ./elements { Elements, size_of_attributes }
+import ./elements { Elements }
 import ./errors { Flaw, Position }
-import ./gatherer { Gatherer }
+import ./gatherer { size_of_attributes }
 import ./indentation { IndentationFilter }
-import ./limits { ByteCount, Limits }
+import ./limits { Limits }
 import ./names { Element, Name, are_distinct, plain_element, plain_name }
 import ./plain/events { Item, Outcome, outcome, outcome_of, text_items }
 import ./plain/indentation as plain_indentation { is_white_space }
 import ./plain/scanning { Scan }
-import ./plain/sizes { size_of_declarations, size_of_items }
+import ./plain/sizes
 import ./records { Record }
 import ./scanner { Scanner }
 
@@ -67,7 +67,7 @@ pub fn Reader.next(edit self) -> Event {
   claim if succeeds and result is :start(element) { are_distinct(element.attributes) }
   claim if succeeds and result is :start(element) { @elements.resolves(element) }
   claim if succeeds and result is :text(piece) { not piece.is_empty() }
-  claim if succeeds and result is :start(_) { @has_measured(result) }
+  claim if succeeds and result is :start(element) { @has_just_started(element) }
   claim @is_after_start() == (succeeds and result is :start(_))
   claim @omits_indentation() == (old self).omits_indentation()
   claim if @is_cut_short() {
@@ -134,72 +134,27 @@ pub fn Reader.is_after_start(self) -> Bool { @latest is some(tag) and tag.is_sta
 // Returns where the latest event's tag begins, if it had one.
 pub fn Reader.position(edit self) -> Position? { @scanner.locate((try @latest).at) }
 
-pub fn Reader.begin_gathering(edit self, limit: ByteCount) -> Gatherer {
+pub fn Reader.attributes_size(self) -> Size {
   proved require @is_after_start()
-  claim @reads_same_as(old self)
-    and result.limit == limit
-    and result.is_inside([])
-    and result.items().is_empty()
 
-  at = (@latest else never).at
-  var gathering = Gatherer.new(@scanner.locate(at), limit)
-  if gathering.count(@start_size()) {
-    element = @elements.resolve_again(@scanner.read_tag_again(at)) catch _ {
-      panic("a tag that has just been read can be read again")
-    }
-
-    gathering.add_start(@record_of(element))
-  }
-
-  gathering
+  (@latest else never).attributes_size
 }
 
-// Takes the event that `next` has just returned.
-pub fn Reader.gather_event(edit self, edit gathering: Gatherer, take event: Event) {
-  proved require if event is :start(_) { @has_measured(event) }
-  proved require if event is :text(piece) { not piece.is_empty() }
-  proved require gathering.is_too_large() or gathering.open.size > Int(event is :end(_))
-  proved require if event is :end(name) and gathering.open.last() is some(ended) {
-    ended.name == name
-  }
-
-  claim @reads_same_as(old self)
-  claim (old self).size_of(old event) >= size_of_items(items_of(old event)) >= 0
-  claim gathering.limit == old gathering.limit
-  claim gathering.size == old gathering.size + (old self).size_of(old event)
-  claim gathering.is_too_large() or not (old gathering).is_too_large()
-  claim gathering.is_too_large()
-    or gathering.items() == (old gathering).items() + items_of(old event)
-  claim gathering.is_too_large() or match old event {
-    :start(element) => gathering.names() == (old gathering).names() + [element.name]
-    :end(name) => gathering.names() + [name] == (old gathering).names()
-    else => gathering.names() == (old gathering).names()
-  }
-
-  match take event {
-    :start(element) => if gathering.count(@start_size()) {
-      gathering.add_start(@record_of(element))
-    }
-    :text(piece) => if gathering.count(piece.size) { gathering.add_text(piece) }
-    :end(_) => gathering.add_end()
-    :need_input | :done => {}
-  }
-}
-
-// Returns what the latest tag counts toward a record's size.
-fn Reader.start_size(self) -> i128 {
+// Returns the element that the latest event started, by reading its tag a second time.
+pub fn Reader.read_start_again(self) -> Element {
   proved require @is_after_start()
-  claim result == @exact_start_size()
 
-  @elements.innermost_size() + (@latest else never).attributes_size
+  @elements.resolve_again(@scanner.read_tag_again((@latest else never).at)) catch _ {
+    panic("a tag that has just been read can be read again")
+  }
 }
 
-fn Reader.record_of(edit self, take element: Element) -> Record {
+// Returns a record with no children, for the element that the latest event started.
+pub fn Reader.record_of(edit self, take element: Element) -> Record {
   proved require @is_after_start()
   claim records.declarations_of(result) == @elements.plain().in_force
 
-  position = @scanner.locate((@latest else never).at)
-  records.empty_record(element, position, @elements.innermost_prefixes())
+  records.empty_record(element, @position() else never, @elements.innermost_prefixes())
 }
 
 // The terms that the claims use.
@@ -231,25 +186,15 @@ pub spec fn Reader.ahead(self) -> Outcome {
   outcome(source, @scan_ahead(not outside.open.is_empty()), outside, omits).after([:end(name)])
 }
 
-// What the event that `next` has just returned counts toward a record's size.
-spec fn Reader.size_of(self, event: Event) -> Int {
-  size_of_items(items_of(event))
-    + if event is :start(_) { size_of_declarations(@elements.plain()) } else { 0 }
-}
-
-spec fn Reader.has_measured(self, start: Event) -> Bool {
-  @is_after_start() and @exact_start_size() == @size_of(start)
-}
-
-// A term that called `start_size` would have to show that its sum can't overflow.
-spec fn Reader.exact_start_size(self) -> Int {
-  require @is_after_start()
-
-  @elements.exact_innermost_size() + (@latest else never).attributes_size
+// Whether this is the innermost element, and its attributes are those that were last measured.
+pub spec fn Reader.has_just_started(self, element: Element) -> Bool {
+  @is_after_start()
+    and @elements.names().last() == element.name
+    and @attributes_size() == sizes.size_of_attributes(plain_element(element).attributes)
 }
 
 // Whether they differ only in what they've worked out for positions and records.
-spec fn Reader.reads_same_as(self, earlier: Reader) -> Bool {
+pub spec fn Reader.reads_same_as(self, earlier: Reader) -> Bool {
   @ahead() == earlier.ahead()
     and @elements.names() == earlier.elements.names()
     and @is_self_closing == earlier.is_self_closing

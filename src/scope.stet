@@ -1,6 +1,7 @@
 // The namespace declarations that are in force, as a stack. No lookup searches the stack, so a
 // document can't slow the parser down by declaring many prefixes.
 
+import ./names { size_with_colon }
 import ./plain/resolved { Declaration, meaning }
 
 // The default namespace has the empty prefix, and "no namespace" is the empty URI.
@@ -13,6 +14,9 @@ pub data Binding {
   // long the URIs are.
   uri_number: Size,
 }
+
+// Returns the bytes of the declaration's name, which is `xmlns` or `xmlns:p`, and of its value.
+pub fn Binding.size(self) -> Int { "xmlns".size + size_with_colon(@prefix) + @uri.value.size }
 
 pub type Scope {
   pub readonly bindings: List<Binding> = [],
