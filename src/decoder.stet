@@ -26,8 +26,7 @@ pub type Decoder {
   encoding: Encoding = :utf8,
   stage: Stage = :unread,
   bytes: List<u8> = [],
-  used: Size = 0,              // How many of the bytes have been decoded.
-  ends_in_mark: Bool = false,  // Whether the whole document is only the start of a mark.
+  used: Size = 0,  // How many of the bytes have been decoded.
   pub readonly is_finished: Bool = false,
 
   // The bytes that are going to be pushed, if a proof has said what they'll be. No code can read
@@ -42,6 +41,7 @@ pub type Block =
   | text(Text)  // It's never empty.
   | need_input
   | ended
+  | partial_char  // The bytes end partway through a character that more could have completed.
   | invalid
 
 pub fn Decoder.new(take document: ProofOnly<List<u8>>) -> Decoder {
@@ -99,8 +99,9 @@ pub fn Decoder.keep_encoding(edit self) {
   @stage = :settled
 }
 
-// All the text that comes before an invalid byte is returned before `:invalid` is.
-pub fn Decoder.next(edit self) -> Block {
+// All the text that comes before the bytes at fault is returned before `:partial_char` or
+// `:invalid`.
+pub inline fn Decoder.next(edit self) -> Block {
   claim @undecoded() + Int(result is :text(_)) <= old @undecoded()
   claim @encoding_ahead() == (old self).encoding_ahead()
   claim if (old self).has_begun() or result is not :need_input { @has_begun() }
@@ -111,10 +112,15 @@ pub fn Decoder.next(edit self) -> Block {
     :text(text) => before == @ahead().after(text.bytes) and not text.is_empty()
     :need_input => before == @ahead() and not @is_finished
     :ended => before == @ahead() and before == Characters { is_complete: true }
-    :invalid => before == @ahead() and before == Characters { is_complete: false }
+    :partial_char | :invalid => before == @ahead() and before == Characters { is_complete: false }
   }
 
-  if @stage is :unread and not @read_mark() { return :need_input }
+  if @stage is :unread {
+    if not @read_mark() { return :need_input }
+
+    // This could be the start of a character too, but there's no document for it to be part of.
+    if @is_finished and is_part_of_mark(@bytes) { return :invalid }
+  }
 
   var block = @bytes[@used..].first_items(block_size)
   if @stage is :guessed and block.find('>') is some(end) { block = block[..end + 1] }
@@ -132,13 +138,14 @@ pub fn Decoder.next(edit self) -> Block {
   if not text.is_empty() { return :text(text) }
 
   if @undecoded() < max_char_size and not @is_finished { return :need_input }
-  if @undecoded() == 0 { :ended } else { :invalid }
+  if @undecoded() == 0 { return :ended }
+  rest = @bytes[@used..].first_items(max_char_size)
+  if can_start_char(@encoding, rest) { :partial_char } else { :invalid }
 }
 
-// After `:invalid`, says whether that's just a last character that more bytes could have completed.
-pub fn Decoder.is_cut_off(self) -> Bool {
-  rest = @bytes[@used..].first_items(max_char_size)
-  not rest.is_empty() and not @ends_in_mark and can_start_char(@encoding, rest)
+// Whether these are the first bytes of a byte order mark, and not all of it.
+fn is_part_of_mark(bytes: [u8]) -> Bool {
+  marks.any(mark => 0 < bytes.size < mark.dropped and mark.bytes.starts_with(bytes))
 }
 
 // Looks for a mark at the start of the bytes. Returns false if it's too soon to tell.
@@ -155,10 +162,7 @@ fn Decoder.read_mark(edit self) -> Bool {
       return true
     }
 
-    if mark.bytes.starts_with(@bytes) {
-      if not @is_finished { return false }
-      @ends_in_mark = true
-    }
+    if mark.bytes.starts_with(@bytes) and not @is_finished { return false }
   }
 
   @stage = :guessed

@@ -65,8 +65,8 @@ pub simd fn IndentationFilter.next(edit self, edit scanner: Scanner, is_in_root:
           and before == Scan { text: text.bytes, stop: :ended })
         or @is_cut_short(scanner)
       :need_input => before == @ahead(scanner, is_in_root)
-      :ended(_) => before == Scan { stop: :ended }
-        and (is_in_root or (before == @ahead(scanner, is_in_root) and scanner.input.has_all()))
+      :ended(_) | :partial_char(_) => before == Scan { stop: :ended }
+        and (is_in_root or (before == @ahead(scanner, is_in_root) and scanner.ends_as(result)))
     }
   }
 

@@ -24,7 +24,7 @@ pub type Input {
 
   // What's wrong just after the text. It isn't reported until the reader gets there, or else the
   // size of the chunks would decide how many events came first.
-  pub readonly problem: Problem? = none,
+  pub readonly fault: Fault? = none,
 
   // The document's text before `text`. Only proofs have it, so it takes no memory.
   pub readonly dropped: ProofOnly<List<u8>> = proof_only([]),
@@ -40,12 +40,15 @@ pub type Input {
   // Text is only ever added at the end.
   claim every pub method { (old self).so_far().is_prefix_of(@so_far()) }
 
+// Part of a last character is kept apart, since it's only blamed if nothing else is missing.
+pub type Fault = problem(Problem) | partial_char
+
 data Landmark { at: Size, position: Position }
 
 pub type Refill =
   | progressed(Text)  // The new block, as it was before it was normalized.
   | need_input
-  | stopped  // No more text will come, either at the document's end or because of `problem`.
+  | stopped  // No more text will come, either at the document's end or because of `fault`.
 
 pub fn Input.new(take document: ProofOnly<List<u8>> = unforeseen()) -> Input {
   claim result.whole() == text_of(document) and result.place() == 0
@@ -77,9 +80,6 @@ pub fn Input.unread(self) -> [u8] { @text.bytes[@at..] }
 
 // Unlike `unread`, this doesn't make JavaScript copy a text that has been added to.
 pub fn Input.unread_size(self) -> Size { @text.size - @at }
-
-// Whether `problem` is just that the last character isn't all there.
-pub fn Input.is_cut_off(self) -> Bool { @problem is some(:invalid_bytes) and @decoder.is_cut_off() }
 
 // The cursor sees at most `max_size` unread bytes, so a limit acts the same however many have come.
 pub fn Input.cursor(self, max_size: Size) -> Cursor {
@@ -134,7 +134,7 @@ pub simd fn Input.refill(edit self) -> Refill {
       and @undecoded() == old @undecoded()
       and @unread().size == old @unread().size)
 
-  if @problem is not none { return :stopped }
+  if @fault is not none { return :stopped }
   if @at > 0 {
     @start = @position_of(@at)
     @landmark = none
@@ -147,12 +147,16 @@ pub simd fn Input.refill(edit self) -> Refill {
     :text(block) => {
       proof normalizings_join(block, @decoder.ahead().text, @follows_return)
       forbidden = add_normalized(edit @text, block, @follows_return)
-      @problem = forbidden.map(c => :forbidden_character(c))
+      @fault = forbidden.map(c => :problem(:forbidden_character(c)))
       @follows_return = block.ends_with("\r")
       :progressed(block)
     }
+    :partial_char => {
+      @fault = :partial_char
+      :stopped
+    }
     :invalid => {
-      @problem = :invalid_bytes
+      @fault = :problem(:invalid_bytes)
       :stopped
     }
     :need_input => :need_input
@@ -245,12 +249,12 @@ pub spec fn Input.place(self) -> Int { @dropped.size + @at }
 
 // The whole document's text: what has been decoded, and what's going to be.
 pub spec fn Input.whole(self) -> Characters {
-  if @problem is not none { return Characters { text: @so_far(), is_complete: false } }
+  if @fault is not none { return Characters { text: @so_far(), is_complete: false } }
   normalized(@decoder.ahead(), @follows_return).after(@so_far())
 }
 
 pub spec fn Input.has_all(self) -> Bool {
-  @whole() == Characters { text: @so_far(), is_complete: @problem is none }
+  @whole() == Characters { text: @so_far(), is_complete: @fault is none }
 }
 
 // Whether a position is the one that follows this much of a document.

@@ -1,4 +1,4 @@
-data Decoded { text: Text, end: Position, problem: Problem? }
+data Decoded { text: Text, end: Position, fault: Fault? }
 
 fn decode(bytes: [u8], chunk_size: Int) -> Decoded {
   var input = Input.new(), text = ""
@@ -9,7 +9,7 @@ fn decode(bytes: [u8], chunk_size: Int) -> Decoded {
 
   input.finish()
   drain(edit input, edit text)
-  Decoded { text, end: input.position_of(input.at), problem: input.problem }
+  Decoded { text, end: input.position_of(input.at), fault: input.fault }
 }
 
 fn drain(edit input: Input, edit text: Text) {
@@ -21,28 +21,31 @@ fn drain(edit input: Input, edit text: Text) {
 
 test "every kind of line end becomes one LF" {
   expect decode("a\r\nb\rc\n\r\r\n\né€😀", each(1..20))
-    == Decoded { text: "a\nb\nc\n\n\n\né€😀", end: Position { line: 7, column: 4 }, problem: none }
+    == Decoded { text: "a\nb\nc\n\n\n\né€😀", end: Position { line: 7, column: 4 }, fault: none }
 }
 
 test "the text stops just before a character that XML forbids" {
   c: Char = each('\u{0}', '\u{b}', '\u{1f}', '\u{fffe}', '\u{ffff}')
-  expect decode("é\t{c}x\u{fffe}\u{ffff}\u{1}", each(1..20))
-    == Decoded { text: "é\t", end: Position { column: 3 }, problem: :forbidden_character(c) }
+  expect decode("é\t{c}x\u{fffe}\u{ffff}\u{1}", each(1..20)) == Decoded {
+    text: "é\t",
+    end: Position { column: 3 },
+    fault: :problem(:forbidden_character(c)),
+  }
 }
 
 test "the text stops just before bytes that aren't UTF-8" {
-  // A stray byte, an overlong form, a surrogate, a number past Unicode, and two cut characters.
-  bad: List<u8> = each(
-    [0x80],
-    [0xc0, 0xbc],
-    [0xed, 0xa0, 0x80],
-    [0xf4, 0x90, 0x80, 0x80],
-    [0xe2, 0x82],
-    [0xe2, 0x82, 'x'],
-  )
+  // A stray byte, an overlong form, a surrogate, a number past Unicode, and an unfinished
+  // character.
+  bad: List<u8> =
+    each([0x80], [0xc0, 0xbc], [0xed, 0xa0, 0x80], [0xf4, 0x90, 0x80, 0x80], [0xe2, 0x82, 'x'])
 
   expect decode(concat(["é\n", bad]), each(1..8))
-    == Decoded { text: "é\n", end: Position { line: 2 }, problem: :invalid_bytes }
+    == Decoded { text: "é\n", end: Position { line: 2 }, fault: :problem(:invalid_bytes) }
+}
+
+test "part of a last character is told apart from those" {
+  expect decode(concat(["é\n", [0xe2, 0x82]]), each(1..8))
+    == Decoded { text: "é\n", end: Position { line: 2 }, fault: :partial_char }
 }
 
 test "a character or a line end can span two blocks of one chunk" {

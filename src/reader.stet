@@ -123,9 +123,12 @@ pub fn Reader.next(edit self) -> Event {
     :need_input => :need_input
     :ended(at) => {
       if @elements.problem_at_end() is some(problem) { fail Flaw { problem, at } }
-      if @scanner.input.problem is some(problem) { fail Flaw { problem, at } }
       :done
     }
+
+    // A download that's cut off gets the error that it would without that part of a character. The
+    // bytes are only blamed if the document is complete without them.
+    :partial_char(at) => fail Flaw { problem: @elements.problem_at_end() else :invalid_bytes, at }
   }
 }
 

@@ -23,7 +23,12 @@ pub type Scanner {
   claim if @lookout is some(lookout) { @input.unread().starts_with(lookout.opening) }
   claim if @is_at_start { @mode is :content }
 
-pub type Scanned = token(Token) | need_input | ended(Size)  // It holds the end's offset.
+// The last two mean that the text has ended outside any markup, and hold the offset of its end.
+pub type Scanned =
+  | token(Token)
+  | need_input
+  | ended(Size)         // So have the bytes.
+  | partial_char(Size)  // The bytes go on, with part of one more character.
 
 pub fn Scanner.new(
   max_step_size: TagSize,
@@ -66,8 +71,8 @@ pub fn Scanner.next(edit self, is_in_root: Bool) -> Scanned {
       :token(token) =>
         not @is_at_start and before == put_back(token, @input.place(), @ahead(is_in_root))
       :need_input => before == @ahead(is_in_root)
-      :ended(_) =>
-        before == @ahead(is_in_root) and before == Scan { stop: :ended } and @input.has_all()
+      :ended(_) | :partial_char(_) =>
+        before == @ahead(is_in_root) and before == Scan { stop: :ended } and @ends_as(result)
     }
   }
 
@@ -250,12 +255,11 @@ fn Scanner.read_last_brackets(edit self) -> Text? {
   brackets
 }
 
-// Part of a last character is only blamed if nothing else is missing, so it's left to the caller.
 fn Scanner.end(self) -> Scanned {
   at = @input.text.size
-  if @input.problem is some(problem) and not @input.is_cut_off() { fail Flaw { problem, at } }
+  if @input.fault is some(:problem(problem)) { fail Flaw { problem, at } }
   if @input.at < at or @mode is :inside(_) { fail Flaw { problem: :unexpected_end, at } }
-  :ended(at)
+  if @input.fault is some(:partial_char) { :partial_char(at) } else { :ended(at) }
 }
 
 // The terms that the claims use.
@@ -278,6 +282,11 @@ pub spec fn Scanner.reads_same_as(self, earlier: Scanner) -> Bool {
   @keeps_encoding()
     and @input.whole() == earlier.input.whole()
     and (@input.has_all() or not earlier.input.has_all())
+}
+
+// Whether all the text has come, and it's `:ended` just if nothing was wrong with the bytes.
+pub spec fn Scanner.ends_as(self, ending: Scanned) -> Bool {
+  @input.has_all() and @input.whole().is_complete == (ending is :ended(_))
 }
 
 // Whether a problem is that a tag was too long for a limit that the caller set.

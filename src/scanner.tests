@@ -12,6 +12,7 @@ fn Scanner.drain(edit self, is_in_root: Bool = true) -> Text {
       :token(:text(text)) => seen.add("{text}|")
       :need_input => return seen
       :ended(_) => return "{seen}ended"
+      :partial_char(_) => return "{seen}partial"
     }
   }
 }
@@ -45,6 +46,13 @@ test "input can't end partway through a token" {
   expect scanner.feed(each("<", "<a", "<a b='", "</a", "&amp")) == ""
   scanner.finish()
   expect scanner.drain() fails Flaw { problem: :unexpected_end, .. }
+}
+
+test "input that stops inside a character hasn't ended well" {
+  var scanner = unlimited()
+  scanner.push(concat(["<a/>x", [0xc3]]))
+  scanner.finish()
+  expect scanner.drain() == "<a>|x|partial"
 }
 
 test "only white space can be outside the root, and it isn't reported" {
