@@ -95,7 +95,7 @@ pub fn read(limits: Limits, omit_indentation: Bool, calls: [Call]) -> Reading {
     invariant parser.is_foreseen() and parser.is_finished
     invariant parser.omits_indentation() == omit_indentation
     invariant is_on_course(parser, events, expected, reads_all)
-    decreases (Int(not parser.is_cut_short()), parser.ahead().items.size)
+    decreases (Int(not parser.is_limit_pending()), parser.ahead().items.size)
 
     event = parser.next() catch error { return Reading { events, error } }
     if event is :done { return Reading { events } }
@@ -119,7 +119,7 @@ pub fn gather(edit parser: Parser, limit: ByteCount, chunks: [List<u8>]) -> Gath
   for at, chunk in chunks {
     invariant parser.is_foreseen() and not parser.is_finished and parser.gathering_limit() == limit
     invariant parser.to_come() == chunks[at..].flat_map(rest => rest)
-    invariant parser.ahead() == unread.skipping(0) and not parser.is_cut_short()
+    invariant parser.ahead() == unread.skipping(0) and not parser.is_limit_pending()
     invariant if parser.record_ahead() is some(items) { items == unread.items }
 
     if parser.next() is not :need_input { return parser.take_gathered() }
@@ -171,7 +171,7 @@ pub proof fn other_text_is_kept(
 
 // Whether the events so far, and those that are ahead, make up what's expected.
 spec fn is_on_course(parser: Parser, events: [Event], expected: Outcome, reads_all: Bool) -> Bool {
-  if parser.is_cut_short() {
+  if parser.is_limit_pending() {
     return not reads_all or is_right_but_for_a_space(events, expected.items)
   }
 

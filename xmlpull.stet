@@ -92,7 +92,7 @@ internal fn Parser.foreseeing(
   claim result.is_foreseen() == events.keeps_encoding(document)
   claim result.ahead()
     == outcome_of(document, limits.max_depth, limits.max_open_bytes).omitting(omit_indentation)
-  claim result.omits_indentation() == omit_indentation and not result.is_cut_short()
+  claim result.omits_indentation() == omit_indentation and not result.is_limit_pending()
 
   Parser { reader: Reader.new(limits, omit_indentation, document) }
 }
@@ -101,7 +101,7 @@ internal fn Parser.foreseeing(
 pub fn Parser.push(edit self, chunk: [u8]) {
   require not @is_finished
   claim @unclosed() == (old self).unclosed() and @is_skipping() == (old self).is_skipping()
-  claim @is_cut_short() == (old self).is_cut_short()
+  claim @is_limit_pending() == (old self).is_limit_pending()
   claim if (old self).is_foreseen() and (old self).to_come().starts_with(chunk) {
     @is_foreseen() and @ahead() == (old self).ahead() and (old self).to_come() == chunk + @to_come()
   }
@@ -150,11 +150,11 @@ pub fn Parser.next(edit self) -> Event fails Error {
   // However the document has been cut, it takes the start of what's ahead and leaves the rest.
   spec before = (old self).ahead()
   claim if (old self).is_foreseen() and succeeds {
-    @is_foreseen() and (gives(result, before, @ahead()) or @is_cut_short())
+    @is_foreseen() and (gives(result, before, @ahead()) or @is_limit_pending())
   }
 
-  claim if succeeds and @is_cut_short() { result is :text(text) and is_white_space(text.bytes) }
-  claim if (old self).is_foreseen() and (old self).is_cut_short() {
+  claim if succeeds and @is_limit_pending() { result is :text(text) and is_white_space(text.bytes) }
+  claim if (old self).is_foreseen() and (old self).is_limit_pending() {
     fails error and @reader.scanner.is_limit(error.problem)
   }
 
@@ -251,9 +251,9 @@ fn Parser.read_unskipped_event(edit self) -> Event {
 
     invariant @gathering_limit() == (old self).gathering_limit()
     invariant @omits_indentation() == (old self).omits_indentation()
-    invariant if (old self).is_cut_short() { @is_cut_short() }
+    invariant if (old self).is_limit_pending() { @is_limit_pending() }
     invariant if (old self).is_foreseen() { @is_foreseen() }
-    invariant if (old self).is_foreseen() and not @is_cut_short() {
+    invariant if (old self).is_foreseen() and not @is_limit_pending() {
       @keeps_record(old self) and @ahead() == (old self).ahead()
     }
 

@@ -45,7 +45,9 @@ pub fn Cursor.within(take window: ProofOnly<Window>, text: Str, at: Size) -> Cur
 
 pub fn Cursor.is_at_end(self) -> Bool { @at == @text.size }
 
-pub fn Cursor.peek(self, ahead: Size = 0) -> u8 { @text.get(@at + ahead) else fail @cut_short() }
+pub fn Cursor.peek(self, ahead: Size = 0) -> u8 {
+  @text.get(@at + ahead) else fail @unexpected_end()
+}
 
 pub fn Cursor.read_char(edit self) -> Char {
   claim fails == (old self).is_at_end()
@@ -54,7 +56,7 @@ pub fn Cursor.read_char(edit self) -> Char {
   }
 
   var rest = @text[@at..]
-  c = rest.next_char() else fail @cut_short()
+  c = rest.next_char() else fail @unexpected_end()
   @at = @text.size - rest.size
   c
 }
@@ -76,7 +78,7 @@ pub inline fn Cursor.accept(edit self, word: Str) -> Bool {
     return true
   }
 
-  if rest.size < word.size and word.bytes.starts_with(rest) { fail @cut_short() }
+  if rest.size < word.size and word.bytes.starts_with(rest) { fail @unexpected_end() }
   false
 }
 
@@ -142,7 +144,7 @@ pub fn Cursor.name(edit self) -> Str {
   claim if succeeds { plain == (result.bytes, @place()) and not @is_at_end() }
   claim if fails flaw { plain is none or @must_wait(flaw) }
 
-  (first, _) = @text.bytes.decode_char(@at) else fail @cut_short()
+  (first, _) = @text.bytes.decode_char(@at) else fail @unexpected_end()
   prove grammar.code_at(@whole(), @place()) == Int(first)
   if not is_name_start(first) { fail @expected("a name") }
 
@@ -158,7 +160,7 @@ pub fn Cursor.name(edit self) -> Str {
       @window.start + @text.bytes.skip(end, ascii_name_chars),
     )
     end = @text.bytes.skip(end, ascii_name_chars)
-    (next, size) = @text.bytes.decode_char(end) else fail @cut_short()
+    (next, size) = @text.bytes.decode_char(end) else fail @unexpected_end()
     prove grammar.code_at(@whole(), @window.start + end) == Int(next)
     if size == 1 or not is_name_char(next) { break }
     end += size
@@ -185,10 +187,10 @@ pub fn Cursor.qualified_name(edit self, owner_at: Size) -> QualifiedName {
 }
 
 pub fn Cursor.expected(self, what: Str) -> Flaw {
-  if @is_at_end() { @cut_short() } else { Flaw { problem: :expected(what), at: @at } }
+  if @is_at_end() { @unexpected_end() } else { Flaw { problem: :expected(what), at: @at } }
 }
 
-fn Cursor.cut_short(self) -> Flaw { Flaw { problem: :unexpected_end, at: @text.size } }
+fn Cursor.unexpected_end(self) -> Flaw { Flaw { problem: :unexpected_end, at: @text.size } }
 
 fn Cursor.read_to(edit self, end: Size) -> Str {
   require @at <= end <= @text.size, @text.is_boundary(end)

@@ -29,7 +29,7 @@ pub fn named(name: Str) -> List<Encoding> {
   }
 }
 
-// Stops at the first character that's invalid or cut off.
+// Stops at the first character that's invalid or isn't all there.
 pub inline fn decode(encoding: Encoding, bytes: [u8]) -> Decoded {
   claim result.size <= bytes.size and (result.size > 0 or result.text.is_empty())
   claim is_decoding(result, encoding, bytes) by {

@@ -48,8 +48,11 @@ pub simd fn IndentationFilter.next(edit self, edit scanner: Scanner, is_in_root:
 
   claim if succeeds and result is :need_input { not scanner.input.decoder.is_finished }
 
-  claim if (old self).is_cut_short(old scanner) { fails flaw and scanner.is_limit(flaw.problem) }
-  claim if @is_cut_short(scanner) {
+  claim if (old self).is_limit_pending(old scanner) {
+    fails flaw and scanner.is_limit(flaw.problem)
+  }
+
+  claim if @is_limit_pending(scanner) {
     succeeds and result is :token(:text(text)) and is_white_space(text.bytes)
   }
 
@@ -63,7 +66,7 @@ pub simd fn IndentationFilter.next(edit self, edit scanner: Scanner, is_in_root:
         or (token is :text(text)
           and @ahead(scanner, is_in_root) == malformed()
           and before == Scan { text: text.bytes, stop: :ended })
-        or @is_cut_short(scanner)
+        or @is_limit_pending(scanner)
       :need_input => before == @ahead(scanner, is_in_root)
       :ended(_) | :partial_char(_) => before == Scan { stop: :ended }
         and (is_in_root or (before == @ahead(scanner, is_in_root) and scanner.ends_as(result)))
@@ -167,9 +170,10 @@ pub spec fn IndentationFilter.fits(self, scanner: Scanner, is_in_root: Bool) -> 
       or (scanner.mode is :content and not scanner.is_at_start))
 }
 
-// Whether `max_tag_bytes` has cut short the white space that was just returned. That was judged by
-// what there was of it, so in the whole document it may be the start of some indentation.
-pub spec fn IndentationFilter.is_cut_short(self, scanner: Scanner) -> Bool {
+// Whether a `:tag_too_long` error is waiting behind the white space that was just returned. That
+// was judged by what there was of it, so in the whole document it may be the start of some
+// indentation.
+pub spec fn IndentationFilter.is_limit_pending(self, scanner: Scanner) -> Bool {
   @postponed is some(:flaw(flaw)) and scanner.is_limit(flaw.problem)
 }
 

@@ -45,9 +45,9 @@ internal spec fn Parser.is_foreseen(self) -> Bool {
 
 internal spec fn Parser.omits_indentation(self) -> Bool { @reader.omits_indentation() }
 
-// Whether the latest event was white space that a `:tag_too_long` error is about to cut short. That
+// Whether the latest event was white space, with a `:tag_too_long` error waiting behind it. That
 // only happens with `omit_indentation`, and `ahead` doesn't foresee it.
-internal spec fn Parser.is_cut_short(self) -> Bool { @reader.is_cut_short() }
+internal spec fn Parser.is_limit_pending(self) -> Bool { @reader.is_limit_pending() }
 
 // A record never holds more than the limit, and the size that's reported for a larger one is over
 // it.

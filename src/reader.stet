@@ -70,17 +70,17 @@ pub fn Reader.next(edit self) -> Event {
   claim if succeeds and result is :start(element) { @has_just_started(element) }
   claim @is_after_start() == (succeeds and result is :start(_))
   claim @omits_indentation() == (old self).omits_indentation()
-  claim if @is_cut_short() {
+  claim if @is_limit_pending() {
     succeeds and result is :text(text) and is_white_space(text.bytes)
   }
 
-  claim if (old self).is_cut_short() { fails flaw and @scanner.is_limit(flaw.problem) }
+  claim if (old self).is_limit_pending() { fails flaw and @scanner.is_limit(flaw.problem) }
 
   // However the document has been cut, it takes the start of what's ahead and leaves the rest.
   spec before = (old self).ahead()
   claim if (old self).scanner.keeps_encoding() { @scanner.keeps_encoding() }
   claim if (old self).scanner.keeps_encoding() and succeeds {
-    gives(result, before, @ahead()) or @is_cut_short()
+    gives(result, before, @ahead()) or @is_limit_pending()
   }
 
   claim if (old self).scanner.keeps_encoding() and fails flaw {
@@ -164,8 +164,8 @@ pub fn Reader.record_of(edit self, take element: Element) -> Record {
 
 pub spec fn Reader.omits_indentation(self) -> Bool { @filter is not none }
 
-pub spec fn Reader.is_cut_short(self) -> Bool {
-  @filter is some(filter) and filter.is_cut_short(@scanner)
+pub spec fn Reader.is_limit_pending(self) -> Bool {
+  @filter is some(filter) and filter.is_limit_pending(@scanner)
 }
 
 // Each event that's returned without any more being read makes this smaller.
