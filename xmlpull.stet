@@ -240,7 +240,8 @@ pub fn Parser.namespace_of(self, prefix: Str) -> Str? {
   @reader.elements.namespace_of(prefix, @depth())
 }
 
-fn Parser.read_unskipped_event(edit self) -> Event {
+// It's `inline` to save a call for each event (see the top of src/scanner.stet).
+inline fn Parser.read_unskipped_event(edit self) -> Event {
   depth = @skipped_depth else return @reader.next()
   loop {
     invariant @skipped_depth == depth and depth <= @reader.elements.open.size

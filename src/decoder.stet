@@ -100,7 +100,7 @@ pub fn Decoder.keep_encoding(edit self) {
 }
 
 // All the text that comes before the bytes at fault is returned before `:partial_char` or
-// `:invalid`.
+// `:invalid`. It's `inline` to save a call for each chunk (see the top of scanner.stet).
 pub inline fn Decoder.next(edit self) -> Block {
   claim @undecoded() + Int(result is :text(_)) <= old @undecoded()
   claim @encoding_ahead() == (old self).encoding_ahead()

@@ -29,7 +29,8 @@ pub fn named(name: Str) -> List<Encoding> {
   }
 }
 
-// Stops at the first character that's invalid or isn't all there.
+// Stops at the first character that's invalid or isn't all there. It's `inline` to save a call for
+// each chunk (see the top of scanner.stet).
 pub inline fn decode(encoding: Encoding, bytes: [u8]) -> Decoded {
   claim result.size <= bytes.size and (result.size > 0 or result.text.is_empty())
   claim is_decoding(result, encoding, bytes) by {

@@ -29,8 +29,7 @@ type Ending = scanned(Scanned) | flaw(Flaw)
 
 pub fn IndentationFilter.new() -> IndentationFilter { IndentationFilter {} }
 
-// Stands in for `Scanner.next`. A `simd` function is never inlined, and inlining this one would
-// slow down the callers who don't use it.
+// Stands in for `Scanner.next`. The top of scanner.stet says why it's `simd`.
 pub simd fn IndentationFilter.next(edit self, edit scanner: Scanner, is_in_root: Bool) -> Scanned {
   proved require is_in_root or scanner.mode is not :inside(:cdata)
   proved require @fits(scanner, is_in_root)

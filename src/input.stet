@@ -122,8 +122,8 @@ pub fn Input.locate(edit self, at: Size) -> Position {
   position
 }
 
-// Drops the text that has been read, and decodes some more. Offsets into the text change. It's
-// `simd` so that it isn't inlined, which would slow down the scanner's loop for every token.
+// Drops the text that has been read, and decodes some more. Offsets into the text change. The
+// top of scanner.stet says why it's `simd`.
 pub simd fn Input.refill(edit self) -> Refill {
   claim @whole() == (old self).whole() and @place() == (old self).place()
   claim @decoder.encoding_ahead() == (old self).decoder.encoding_ahead()

@@ -1,5 +1,14 @@
 // Runs the grammar over input that arrives in chunks. A step that's cut short changes nothing, and
 // is tried again from its start when more has come.
+//
+// The loop in `next` runs for every token, and the package's speed depends on what's inlined there.
+// These marks control that, so count a native build's instructions before you change one.
+// - `Input.refill`, `Scanner.read_start` and `IndentationFilter.next` have no vector code. They're
+//   `simd` only because such a function is never inlined, and each would slow down the loop for the
+//   tokens that don't need it.
+// - `Decoder.next` and `encodings.decode` run for every chunk, and `Parser.read_unskipped_event`
+//   for every event. They're `inline` because the compiler would otherwise call them, which takes
+//   up to 3% more instructions.
 
 import ./content { Mode, Token, fits, is_last_text, malformed, put_back, step, within }
 import ./cursor { Cursor }
@@ -118,6 +127,8 @@ pub fn Scanner.rules_out_space(self) -> Bool {
     is_white_space(@ahead(true).text) == @ahead(true).text.is_empty()
   }
 
+  // These are the same bytes. But this runs after every chunk, and in JavaScript, reading the
+  // unread text copies all of it, so a long tag would take quadratic time.
   opening = if @lookout is some(lookout) { lookout.opening[..] } else { @input.unread() }
   @mode is :content and match opening {
     ['<', '!' | '?', ..] | ['&', '#', ..] => false
@@ -211,7 +222,7 @@ fn Scanner.take_step(edit self, is_in_root: Bool) -> Token? {
   token
 }
 
-// It's only needed once, and `simd` keeps it from being inlined in the loop that reads each token.
+// Reads the XML declaration, if there is one. The top of this file says why it's `simd`.
 simd fn Scanner.read_start(edit self) {
   proved require @lookout is none
   claim @input.unread().size <= old @input.unread().size
@@ -244,6 +255,9 @@ simd fn Scanner.read_start(edit self) {
 // A "]" or "]]" waits in case it starts "]]>". Once the input has stopped, it's just text.
 fn Scanner.read_last_brackets(edit self) -> Text? {
   if @mode is :inside(:comment | :instruction) { return none }
+
+  // Slicing `@input.text` would be shorter, but a JavaScript build would then warn
+  // that it may be quadratic, though this only runs at the end.
   brackets: Text = match @input.unread() {
     [']'] => "]"
     [']', ']'] => "]]"
