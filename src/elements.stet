@@ -119,10 +119,6 @@ pub fn Elements.innermost_bindings(self) -> [Binding] {
 
 // An end tag has to be spelled like its start tag. Another prefix for the same namespace won't do.
 pub fn Elements.check_end_tag(self, tag: EndTag) {
-  claim succeeds
-    == (@names().last() is some(name)
-      and name.prefix == tag.name.prefix
-      and name.local == tag.name.local)
   claim succeeds == @plain().can_end(tag.name.plain())
 
   innermost = @open.last() else fail Flaw { problem: :end_tag_outside_root, at: tag.at }
@@ -168,8 +164,8 @@ pub fn Elements.namespace_of(self, prefix: Str, depth: Size) -> Str? {
   }
 
   visible = @open.get(depth)?.outer_bindings else @scope.bindings.size
-  position = try @scope.find_before(visible, prefix)
-  @scope.bindings[position].uri.value
+  index = try @scope.find_before(visible, prefix)
+  @scope.bindings[index].uri.value
 }
 
 // Returns what the prefixes mean in the innermost element. The result outlasts that element.

@@ -1,5 +1,7 @@
-// Memory goes to the longest tag and to the elements that are open, so limiting both limits it all.
-// An open element keeps its declarations, so without `max_open_bytes` the other two multiply.
+// Besides the chunks that are pushed ahead, memory goes to four things. `Limits` bounds the longest
+// tag and the open elements, `gather`'s own limit bounds a record, and `max_indentation_bytes`
+// bounds the white space that's held back. An open element keeps its declarations, so without
+// `max_open_bytes`, `max_tag_bytes` and `max_depth` multiply.
 
 pub const no_limit = 1 << 56
 

@@ -10,7 +10,7 @@ import ./tags { StartTag, WrittenAttribute, plain_attributes }
 pub const xml_namespace = "http://www.w3.org/XML/1998/namespace"
 const xmlns_namespace = "http://www.w3.org/2000/xmlns/"
 
-// The position of the binding that an attribute without a prefix uses, whatever the default is.
+// The index of the binding that an attribute without a prefix uses, whatever the default is.
 const no_namespace = 0
 
 // Up to this many attributes, comparing each pair is faster than making a Set.
@@ -88,7 +88,7 @@ fn declare(edit scope: Scope, attributes: [WrittenAttribute]) {
     prove resolved.declarations(plain_attributes(attributes)[..index + 1]) == done + added
     prove (done + added).is_prefix_of(own)
     prefix = declared_prefix(attribute.name) else continue
-    if scope.find(prefix) is some(position) and position >= outer_count {
+    if scope.find(prefix) is some(binding_index) and binding_index >= outer_count {
       fail duplicate(attribute)
     }
 
@@ -134,8 +134,8 @@ fn resolve_attributes(scope: Scope, take written: List<WrittenAttribute>) -> Lis
       attributes[at].name.local == (old written)[at].name.local
         and attributes[at].name.prefix == (old written)[at].name.prefix
         and attributes[at].value == (old written)[at].value
-        and binding_for(scope, (old written)[at]) is some(position)
-        and attributes[at].name.namespace() == scope.bindings[position].uri.value
+        and binding_for(scope, (old written)[at]) is some(binding_index)
+        and attributes[at].name.namespace() == scope.bindings[binding_index].uri.value
     }
 
     uri = scope.bindings[attribute_binding(scope, attribute)].uri
@@ -172,8 +172,8 @@ fn find_duplicate(scope: Scope, attributes: [WrittenAttribute]) -> Size? {
     invariant keys.size == index
     invariant every at in 0..index {
       keys[at].1 == attributes[at].name.local
-        and binding_for(scope, attributes[at]) is some(position)
-        and keys[at].0 == scope.bindings[position].uri_number
+        and binding_for(scope, attributes[at]) is some(binding_index)
+        and keys[at].0 == scope.bindings[binding_index].uri_number
     }
 
     binding = scope.bindings[attribute_binding(scope, attribute)]

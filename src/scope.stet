@@ -8,9 +8,9 @@ import ./plain/resolved { Declaration, meaning }
 pub data Binding {
   prefix: Text,
   uri: Frozen<Text>,
-  hides: Size?,  // The position of the outer binding of the same prefix.
+  hides: Size?,  // The index of the outer binding of the same prefix.
 
-  // The position of the first binding with this URI. Comparing these takes the same time however
+  // The index of the first binding with this URI. Comparing these takes the same time however
   // long the URIs are.
   uri_number: Size,
 }
@@ -20,7 +20,7 @@ pub fn Binding.size(self) -> Int { "xmlns".size + size_with_colon(@prefix) + @ur
 
 pub type Scope {
   pub readonly bindings: List<Binding> = [],
-  innermost: Map<Text, Size> = Map(),  // For each prefix, the position of its last binding.
+  innermost: Map<Text, Size> = Map(),  // For each prefix, the index of its last binding.
   uri_numbers: Map<Text, Size> = Map(),
 }
   // Neither Map is ever out of step with the stack.
@@ -41,7 +41,7 @@ pub fn Scope.new() -> Scope {
   Scope {}
 }
 
-// Returns the position of the binding that's in force for a prefix.
+// Returns the index of the binding that's in force for a prefix.
 pub fn Scope.find(self, prefix: Str) -> Size? {
   claim is_nearest(@bindings, @bindings.size, prefix, result)
   claim meaning(@declarations(), prefix)
@@ -86,11 +86,11 @@ pub fn Scope.bind(edit self, prefix: Str, uri: Str) {
   claim @declarations()
     == old @declarations() + [Declaration { prefix: prefix.bytes, uri: uri.bytes }]
 
-  position = @bindings.size
+  index = @bindings.size
   hides = @find(prefix)
-  uri_number = @uri_numbers.get_or_insert(uri, position)
+  uri_number = @uri_numbers.get_or_insert(uri, index)
   @bindings.push(Binding { prefix, uri: Frozen.of(copy uri), hides, uri_number })
-  @innermost[prefix] = position
+  @innermost[prefix] = index
 }
 
 // Undoes the latest bindings, until only `size` are left.
@@ -121,7 +121,7 @@ pub spec fn Binding.plain(self) -> Declaration {
   Declaration { prefix: @prefix.bytes, uri: @uri.value.bytes }
 }
 
-// Whether `found` is the position of the prefix's last binding before `end`, or none if it has
+// Whether `found` is the index of the prefix's last binding before `end`, or none if it has
 // none.
 pub spec fn is_nearest(bindings: [Binding], end: Int, prefix: Str, found: Size?) -> Bool {
   require end <= bindings.size
