@@ -1,18 +1,7 @@
 import xmlpull { Error, Position }
-import ./helpers { parsed, read_every_way }
+import ./helpers { Encoding, declaration, parsed, read_every_way }
 
-fn utf16(text: Str, is_big_endian: Bool) -> List<u8> { bytes_of(text.to_utf16(), is_big_endian) }
-
-fn bytes_of(units: [u16], is_big_endian: Bool) -> List<u8> {
-  var bytes = List<u8>()
-  for unit in units {
-    if is_big_endian { bytes.put_be16(unit) } else { bytes.put_le16(unit) }
-  }
-
-  bytes
-}
-
-fn declaration(encoding: Str) -> Text { "<?xml version='1.0' encoding='{encoding}'?>" }
+fn either_utf16() -> Encoding { each(Encoding.utf16_big, Encoding.utf16_little) }
 
 test "a byte order mark isn't part of the document" {
   expect parsed("\u{feff}{each("", declaration("UTF-8"))}<a>\u{feff}</a>") == "<a>[\u{feff}]</a>"
@@ -22,36 +11,36 @@ test "a byte order mark isn't part of the document" {
 
 test "UTF-16 is read in either byte order" {
   start = each("\u{feff}", "\u{feff}{declaration("utf-16")}", declaration("UTF-16"))
-  expect parsed(utf16("{start}<é b='㸾'>😀\r\n\u{10ffff}</é>", each(true, false)))
+  expect parsed(either_utf16().encode("{start}<é b='㸾'>😀\r\n\u{10ffff}</é>"))
     == "<é b=㸾>[😀\n\u{10ffff}]</é>"
 }
 
 test "UTF-16 needs no byte order mark, and a declaration can name its byte order" {
-  (is_big_endian, name) = each((true, "UTF-16BE"), (false, "UTF-16LE"))
-  expect parsed(utf16("{each("", declaration(name))}<a>é</a>", is_big_endian)) == "<a>[é]</a>"
+  (utf16, name) = each((Encoding.utf16_big, "UTF-16BE"), (Encoding.utf16_little, "UTF-16LE"))
+  expect parsed(utf16.encode("{each("", declaration(name))}<a>é</a>")) == "<a>[é]</a>"
 }
 
 test "half of a UTF-16 character is refused" {
-  is_big_endian = each(true, false)
+  utf16 = either_utf16()
   bad = each(
-    bytes_of([0xd800, 0x41], is_big_endian),
-    bytes_of([0xdc00, 0xdc00], is_big_endian),
-    bytes_of([0xdc00], is_big_endian),
+    utf16.encode_units([0xd800, 0x41]),
+    utf16.encode_units([0xdc00, 0xdc00]),
+    utf16.encode_units([0xdc00]),
   )
 
-  expect parsed(utf16("\u{feff}<a>x", is_big_endian) + bad)
+  expect parsed(utf16.encode("\u{feff}<a>x") + bad)
     == "<a>[x]!line 1, column 5: these bytes aren't valid in the document's encoding"
 }
 
 test "UTF-16 that's cut off inside a character ends too soon" {
-  is_big_endian = each(true, false)
-  start = each(bytes_of([0xd800], is_big_endian), bytes_of([0xd83d], is_big_endian), [0x41], [0x62])
-  expect parsed(utf16("\u{feff}<t>a", is_big_endian) + start)
+  utf16 = either_utf16()
+  start = each(utf16.encode_units([0xd800]), utf16.encode_units([0xd83d]), [0x41], [0x62])
+  expect parsed(utf16.encode("\u{feff}<t>a") + start)
     == "<t>[a]!line 1, column 5: the document ends before </t>"
 }
 
 test "part of a UTF-16 character is refused if nothing could complete it" {
-  start = utf16("\u{feff}<t>", true)
+  start = Encoding.utf16_big.encode("\u{feff}<t>")
   expect read_every_way(
     start + each([0xdc], [0xdf], [0xd8, 0, 0xdb], [0xd8, 0, 0xe0])
   ).error?.problem == :invalid_bytes
@@ -133,7 +122,7 @@ test "a declaration can't contradict the first bytes" {
     == :wrong_encoding("latin1")
 
   name = each("UTF-8", "UTF-16LE")
-  expect read_every_way(utf16("\u{feff}{declaration(name)}<a/>", true)).error?.problem
+  expect read_every_way(Encoding.utf16_big.encode("\u{feff}{declaration(name)}<a/>")).error?.problem
     == :wrong_encoding(name)
 }
 

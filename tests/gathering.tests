@@ -1,7 +1,7 @@
 import sim
 import tasks
 import xmlpull { Error, Limits, Parser }
-import ./helpers { Fed, in_utf16, outcome_of, show, show_gathered }
+import ./helpers { Encoding, Fed, outcome_of, show, show_gathered }
 
 // Shows a document's events and its error. Each element with this local name is gathered, and its
 // outcome is shown after its end.
@@ -47,7 +47,7 @@ test "declarations count, and so do prefixes" {
 
 test "sizes and positions don't depend on the encoding" {
   text = "<r>\r\n é<a/>\n<b>é</b></r>"
-  document = each(copy text.bytes, in_utf16(text))
+  document = each(Encoding.utf8, Encoding.utf16_big).encode(text)
   expect show_gathered(try outcome_of(document, "b", 35)) == "3:1<b>[é]</b>"
   expect show_gathered(try outcome_of(document, "b", 34)) == "3:1 too large: 35"
   expect show_gathered(try outcome_of(document, "a", 33)) == "2:3<a></a>"

@@ -1,7 +1,7 @@
 // Generated documents, most of them well formed or nearly so.
 import sim
 import xmlpull { Element, Error, Event, Gathered, Limits, Position, Record }
-import ./helpers { Fed, in_utf16, read_in_chunks, show }
+import ./helpers { Encoding, Fed, read_in_chunks, show }
 import ./model { is_indentation, peak_open_bytes, plain_events, record_sizes }
 
 // There are few of each, so that prefixes often hide one another and attributes often clash.
@@ -199,14 +199,10 @@ fn end_of(text: Str) -> Position {
   Position { line: lines.count("\n") + 1, column: (after else before).char_count() + 1 }
 }
 
-type Form = utf8 | utf16_big | utf16_little
-
-fn in_form(text: Str, form: Form) -> List<u8> {
-  if form is :utf8 { text.bytes } else { in_utf16(text, form is :utf16_big) }
-}
+type Unicode = Encoding where it is :utf8 | :utf16_big | :utf16_little
 
 test "part of a last character changes nothing, except that the document is never done" (
-  form: Form,
+  encoding: Unicode,
   is_limited: Bool,
   omit_indentation: Bool,
 ) {
@@ -214,13 +210,13 @@ test "part of a last character changes nothing, except that the document is neve
     (full, skipped) = (document(), pick(["", "s"]))
     text = if Sim.below(4) == 0 { full[..] } else { full.first_bytes(Sim.below(full.size)) }
     limits = if is_limited { any_limits() } else { Limits {} }
-    start = in_form("\u{feff}{text}", form)
+    start = encoding.encode("\u{feff}{text}")
     var expected = read_in_chunks(start, [start.size], skipped, limits, none, omit_indentation)
     if expected.error is none {
       expected.error = Error { problem: :invalid_bytes, position: end_of(text) }
     }
 
-    last = in_form("{any_char()}", form)
+    last = encoding.encode("{any_char()}")
     for part_size in 1..last.size {
       cut = start + last[..part_size]
       for size in [1, 1 + Sim.below(50), cut.size] {

@@ -85,12 +85,35 @@ pub fn outcome_of(
   fed.parser.take_gathered()
 }
 
-pub fn in_utf16(text: Str, is_big_endian: Bool = true) -> List<u8> {
-  text.to_utf16().flat_map(unit => {
-    bytes = if is_big_endian { unit.be_bytes() } else { unit.le_bytes() }
-    copy bytes[..]
-  })
+pub table Encoding | label: Str {
+  utf8             | "UTF-8"
+  utf16_big        | "UTF-16"
+  utf16_little     | "UTF-16"
+  latin1           | "ISO-8859-1"
+  ascii            | "US-ASCII"
 }
+
+pub fn Encoding.encode(self, text: Str) -> List<u8> {
+  match self {
+    :utf8 => text.bytes
+    :utf16_big | :utf16_little => @encode_units(text.to_utf16())
+    :latin1 | :ascii => text.to_utf16().map(unit => u8(unit))
+  }
+}
+
+// Writes UTF-16, with units that needn't make up whole characters.
+pub fn Encoding.encode_units(self, units: [u16]) -> List<u8> {
+  require self is :utf16_big | :utf16_little
+
+  var bytes = List<u8>()
+  for unit in units {
+    if self is :utf16_big { bytes.put_be16(unit) } else { bytes.put_le16(unit) }
+  }
+
+  bytes
+}
+
+pub fn declaration(name: Str) -> Text { "<?xml version='1.0' encoding='{name}'?>" }
 
 fn add_joined(edit events: List<Event>, take event: Event) {
   if event is :text(more) {

@@ -1,5 +1,5 @@
 import xmlpull { Limits, Parser, Position }
-import ./helpers { Fed, in_utf16, outcome_of, parsed, read_in_chunks, show, show_gathered }
+import ./helpers { Encoding, Fed, outcome_of, parsed, read_in_chunks, show, show_gathered }
 
 fn omitting(document: [u8]) -> Text { parsed(document, omit_indentation: true) }
 
@@ -7,7 +7,7 @@ const indented = "<r>\n  <a>1</a>\n  <b/>\n</r>"
 
 test "indentation gives no event, and moves no position" {
   text = each(indented, indented.replace("\n", "\r\n").replace(" ", "\t"))
-  document = each(copy text.bytes, in_utf16(text))
+  document = each(Encoding.utf8, Encoding.utf16_big).encode(text)
   expect omitting(document) == "<r><a>[1]</a><b></b></r>"
 
   var fed = Fed.new(document, each(1, 100), omit_indentation: true)

@@ -2,14 +2,7 @@
 // the proofs leave out: where each limit refuses, and how soon each event comes.
 import sim
 import xmlpull { Error, Limits, Parser, Position }
-import ./helpers { Fed, in_utf16, outcome_of, read_in_chunks, show, show_gathered }
-
-table Encoding | label: Str {
-  utf8         | "UTF-8"
-  utf16        | "UTF-16"
-  latin1       | "ISO-8859-1"
-  ascii        | "US-ASCII"
-}
+import ./helpers { Encoding, Fed, declaration, outcome_of, read_in_chunks, show, show_gathered }
 
 data Piece {
   written: Text,
@@ -39,10 +32,7 @@ fn any_content(letter: Str) -> List<Piece> {
 
 // It's all on one line.
 fn any_document(encoding: Encoding) -> List<Piece> {
-  var pieces: List<Piece> = [
-    held("<?xml version='1.0' encoding='{encoding.label}'?>"),
-    held("<a>", "<a>"),
-  ]
+  var pieces: List<Piece> = [held(declaration(encoding.label)), held("<a>", "<a>")]
   for _ in 0..8 {
     pieces.append(any_content(if encoding is :ascii { "e" } else { "é" }))
   }
@@ -50,19 +40,11 @@ fn any_document(encoding: Encoding) -> List<Piece> {
   pieces + [held("</a>", "</a>")]
 }
 
-fn encoded(text: Str, encoding: Encoding) -> List<u8> {
-  match encoding {
-    :utf8 => text.bytes
-    :utf16 => in_utf16(text)
-    else => text.to_utf16().map(unit => u8(unit))
-  }
-}
-
 test "an event comes with its last byte" (encoding: Encoding) {
   var parser = Parser.new()
   for piece in any_document(encoding) {
     var events = ""
-    for byte in encoded(piece.written, encoding) {
+    for byte in encoding.encode(piece.written) {
       parser.push([byte])
       loop {
         event = parser.next()
@@ -77,7 +59,7 @@ test "an event comes with its last byte" (encoding: Encoding) {
 
 test "each start and end is located at its tag" (encoding: Encoding) {
   pieces = any_document(encoding)
-  document = encoded(pieces.map(piece => piece.written).join(""), encoding)
+  document = encoding.encode(pieces.map(piece => piece.written).join(""))
   var fed = Fed.new(document, 1 + Sim.below(200)), column = 1
   for piece in pieces {
     for _ in 0..piece.events.count("<") {
@@ -92,8 +74,8 @@ test "each start and end is located at its tag" (encoding: Encoding) {
 
 test "a record and its size are the same in every encoding" (encoding: Encoding) {
   value = any_number_of(if encoding is :ascii { "e" } else { "é" })
-  declaration = "<?xml version='1.0' encoding='{encoding.label}'?>"
-  document = encoded("{declaration}\r\n<a{value} b='{value}'>&#x20AC;{value}</a{value}>", encoding)
+  start = declaration(encoding.label)
+  document = encoding.encode("{start}\r\n<a{value} b='{value}'>&#x20AC;{value}</a{value}>")
   size = 32 + "a{value}".size + 32 + "b{value}".size + "€{value}".size
   expect show_gathered(try outcome_of(document, "a{value}", size))
     == "2:1<a{value} b={value}>[€{value}]</a{value}>"
@@ -107,7 +89,7 @@ test "max_tag_bytes refuses the first markup that's longer, and nothing else" (e
   too_long = pieces.find_where(piece => piece.held_size > limit)
   accepted = pieces[..too_long else pieces.size]
 
-  document = encoded(pieces.map(piece => piece.written).join(""), encoding)
+  document = encoding.encode(pieces.map(piece => piece.written).join(""))
   outcome = read_in_chunks(document, [1 + Sim.below(200)], limits: Limits { max_tag_bytes: limit })
   expect outcome.events.map(show).join("")
     == accepted.map(piece => piece.events).join("").replace("][", "")
@@ -119,7 +101,7 @@ test "max_tag_bytes refuses the first markup that's longer, and nothing else" (e
 test "max_open_bytes refuses the first tag that doesn't fit" (encoding: Encoding) {
   letter = if encoding is :ascii { "e" } else { "é" }
   limit = Sim.below(600)
-  var text = "<?xml version='1.0' encoding='{encoding.label}'?>", total = 0, column = 0, count = 0
+  var text = declaration(encoding.label), total = 0, column = 0, count = 0
   while total <= limit {
     (prefix, value) = ("p{any_number_of(letter)}", any_number_of(letter))
     column = 1 + text.char_count()
@@ -129,7 +111,7 @@ test "max_open_bytes refuses the first tag that doesn't fit" (encoding: Encoding
   }
 
   limits = Limits { max_open_bytes: limit }
-  outcome = read_in_chunks(encoded(text, encoding), [1 + Sim.below(200)], limits: limits)
+  outcome = read_in_chunks(encoding.encode(text), [1 + Sim.below(200)], limits: limits)
   expect outcome.events.count(event => event is :start(_)) == count - 1
   expect outcome.error == Error { problem: :too_much_open(limit), position: Position { column } }
 }

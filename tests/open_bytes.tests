@@ -1,5 +1,5 @@
 import xmlpull { Error, Limits, Parser, Position, xml_namespace }
-import ./helpers { parsed, read_every_way, read_in_chunks }
+import ./helpers { Encoding, parsed, read_every_way, read_in_chunks }
 
 fn holding(max_open_bytes: Int) -> Limits { Limits { max_open_bytes } }
 
@@ -38,7 +38,7 @@ test "a tag that doesn't fit opens and declares nothing" {
 test "the count is in UTF-8, once references are resolved" {
   document = "<é xmlns='&#233;'/>"
   expect_peak(document, 9, column: 1)
-  expect_peak(document.to_utf16().flat_map(unit => copy unit.be_bytes()[..]), 9, column: 1)
+  expect_peak(Encoding.utf16_big.encode(document), 9, column: 1)
 }
 
 test "an element stops counting at its end" {

@@ -1,6 +1,6 @@
 // An export is often one very long line, so these go well past the 64 KB that's decoded at a time.
 import xmlpull { Error, Parser, Position }
-import ./helpers { Fed, in_utf16, read_in_chunks, show }
+import ./helpers { Encoding, Fed, read_in_chunks, show }
 
 fn chunk_size() -> Int { each(1000, 65_537, 1 << 20) }
 
@@ -38,7 +38,7 @@ test "a long document that ends too soon has its error at its end" {
 
 test "a start or an end has its tag's position, and text has none" {
   text = "<r>\r\n é<a/>\n<b>é</b></r>"
-  document = each(copy text.bytes, in_utf16(text))
+  document = each(Encoding.utf8, Encoding.utf16_big).encode(text)
   way = each("read", "skip", "gather")
   var fed = Fed.new(document, each(1, 2, 3, 100)), seen = ""
   loop {
