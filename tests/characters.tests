@@ -1,6 +1,6 @@
 // Which characters XML allows, and where. A slip here could be about one character, so each is
 // tried.
-import ./helpers { read_in_chunks }
+import ./helpers { Fed }
 
 // The first and last of each range in productions 2, 4 and 4a of XML 1.0 (fifth edition).
 const chars: List<(Int, Int)> = [
@@ -55,7 +55,7 @@ fn misjudged(allowed: [(Int, Int)], document: fn(Char) -> Text) -> List<Int> {
   })
 }
 
-fn is_accepted(document: Str) -> Bool { read_in_chunks(document, [document.size]).error is none }
+fn is_accepted(document: Str) -> Bool { Fed.new(document).read_all().error is none }
 
 test "a name starts with exactly the characters that XML lists" {
   before = each("", "p:")

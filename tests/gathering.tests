@@ -1,12 +1,12 @@
 import sim
 import tasks
 import xmlpull { Error, Limits, Parser }
-import ./helpers { Encoding, Fed, outcome_of, show, show_gathered }
+import ./helpers { Encoding, Fed, gather_first, show, show_gathered }
 
 // Shows a document's events and its error. Each element with this local name is gathered, and its
 // outcome is shown after its end.
 fn gathering(document: [u8], local: Str, limit: Int, limits: Limits = Limits {}) -> Text {
-  var fed = Fed.new(document, each(1, 3, 1000), limits), seen = ""
+  var fed = Fed.new(document, [each(1, 3, 1000)], limits), seen = ""
   loop {
     event = fed.next() catch error {
       expect fed.parser.take_gathered() is none
@@ -41,16 +41,16 @@ test "a record's size may equal the limit, and a larger one isn't an error" {
 test "declarations count, and so do prefixes" {
   tag = "<p:e xmlns='' xmlns:p='&#233;' p:a = '&lt;\r\n' xmlns:xml='{xmlpull.xml_namespace}'/>"
   size = (32 + 3) + (32 + 5) + (32 + 7 + 2) + (32 + 3 + 2) + (32 + 9 + 36)
-  expect outcome_of(tag, "e", size - 1) is some(:too_large(large)) and large.size == size
-  expect show_gathered(try outcome_of(tag, "e", size)) == "1:1<é|e é|a=< ></é|e>"
+  expect gather_first(tag, "e", size - 1) is some(:too_large(large)) and large.size == size
+  expect show_gathered(try gather_first(tag, "e", size)) == "1:1<é|e é|a=< ></é|e>"
 }
 
 test "sizes and positions don't depend on the encoding" {
   text = "<r>\r\n é<a/>\n<b>é</b></r>"
   document = each(Encoding.utf8, Encoding.utf16_big).encode(text)
-  expect show_gathered(try outcome_of(document, "b", 35)) == "3:1<b>[é]</b>"
-  expect show_gathered(try outcome_of(document, "b", 34)) == "3:1 too large: 35"
-  expect show_gathered(try outcome_of(document, "a", 33)) == "2:3<a></a>"
+  expect show_gathered(try gather_first(document, "b", 35)) == "3:1<b>[é]</b>"
+  expect show_gathered(try gather_first(document, "b", 34)) == "3:1 too large: 35"
+  expect show_gathered(try gather_first(document, "a", 33)) == "2:3<a></a>"
 }
 
 test "an error inside the element is the usual one, and leaves no outcome" {

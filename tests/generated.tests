@@ -1,7 +1,7 @@
 // Generated documents, most of them well formed or nearly so.
 import sim
 import xmlpull { Element, Error, Event, Gathered, Limits, Position, Record }
-import ./helpers { Encoding, Fed, read_in_chunks, show }
+import ./helpers { Answers, Encoding, Fed, Reading, namespaces_by, owned, show_all }
 import ./model { is_indentation, peak_open_bytes, plain_events, record_sizes }
 
 // There are few of each, so that prefixes often hide one another and attributes often clash.
@@ -125,8 +125,9 @@ test "the parser agrees with a plain reader" (is_skipping: Bool, omit_indentatio
   skipped = if is_skipping { "s" } else { "" }
   for _ in 0..documents_per_run {
     text = document()
-    outcome = read_in_chunks(text, [1 + Sim.below(50)], skipped, omit_indentation: omit_indentation)
-    events = if outcome.error is none { some(outcome.events.map(show).join("")) } else { none }
+    reading =
+      Fed.new(text, [1 + Sim.below(50)], omit_indentation: omit_indentation).read_all(skipped)
+    events = if reading.error is none { some(show_all(reading.events)) } else { none }
     expect (text, events) == (text, plain_events(text, skipped, omit_indentation))
   }
 }
@@ -137,9 +138,9 @@ test "max_open_bytes refuses a document just when a plain reader counts more" (i
     text = document()
     peak = peak_open_bytes(text) else continue
     sizes = [1 + Sim.below(50)]
-    within = read_in_chunks(text, sizes, skipped, Limits { max_open_bytes: peak })
-    expect (text, within) == (text, read_in_chunks(text, sizes, skipped))
-    over = read_in_chunks(text, sizes, skipped, Limits { max_open_bytes: peak - 1 })
+    within = Fed.new(text, sizes, Limits { max_open_bytes: peak }).read_all(skipped)
+    expect (text, within) == (text, Fed.new(text, sizes).read_all(skipped))
+    over = Fed.new(text, sizes, Limits { max_open_bytes: peak - 1 }).read_all(skipped)
     expect (text, over.error?.problem) == (text, some(:too_much_open(peak - 1)))
   }
 }
@@ -148,8 +149,8 @@ test "skipping never changes the error" (is_limited: Bool) {
   for _ in 0..documents_per_run {
     text = document()
     limits = if is_limited { any_limits() } else { Limits {} }
-    skipping = read_in_chunks(text, [1 + Sim.below(50)], pick(locals), limits)
-    expect (text, skipping.error) == (text, read_in_chunks(text, [text.size], "", limits).error)
+    skipping = Fed.new(text, [1 + Sim.below(50)], limits).read_all(pick(locals))
+    expect (text, skipping.error) == (text, Fed.new(text, [text.size], limits).read_all().error)
   }
 }
 
@@ -158,9 +159,9 @@ test "the events and the error don't depend on the chunks" (is_skipping: Bool, i
   for _ in 0..documents_per_run {
     text = document()
     limits = if is_limited { any_limits() } else { Limits {} }
-    whole = read_in_chunks(text, [text.size], skipped, limits)
+    whole = Fed.new(text, [text.size], limits).read_all(skipped)
     for sizes in [[1, 1, 1], [Sim.below(4), Sim.below(40), 1 + Sim.below(9)]] {
-      expect (text, read_in_chunks(text, sizes, skipped, limits)) == (text, whole)
+      expect (text, Fed.new(text, sizes, limits).read_all(skipped)) == (text, whole)
     }
   }
 }
@@ -169,7 +170,7 @@ test "nor do they when any byte is damaged" (byte: u8) {
   start = pick(["", "\u{feff}", "<?xml version='1.0' encoding='latin1'?>"])
   var bytes = concat([start, document()])
   bytes[Sim.below(bytes.size)] = byte
-  expect read_in_chunks(bytes, [1 + Sim.below(3)]) == read_in_chunks(bytes, [bytes.size])
+  expect Fed.new(bytes, [1 + Sim.below(3)]).read_all() == Fed.new(bytes).read_all()
 }
 
 test "a document in ISO-8859-1 says the same as in UTF-8, whichever name it declares" {
@@ -181,8 +182,8 @@ test "a document in ISO-8859-1 says the same as in UTF-8, whichever name it decl
     // Each x, whether it's in a name, a value or text, becomes a byte above ASCII.
     body = document().bytes.map(byte => if byte == 'x' { u8(0x80 + Sim.below(0x80)) } else { byte })
     bytes = concat(["<?xml version='1.0' encoding='", name, "'\n?>", body])
-    expect (bytes, read_in_chunks(bytes, [1 + Sim.below(50)]))
-      == (bytes, read_in_chunks("<?xml version='1.0'\n?>{Text.from_latin1(body)}", [1 << 20]))
+    expect (bytes, Fed.new(bytes, [1 + Sim.below(50)]).read_all())
+      == (bytes, Fed.new("<?xml version='1.0'\n?>{Text.from_latin1(body)}", [1 << 20]).read_all())
   }
 }
 
@@ -211,7 +212,7 @@ test "part of a last character changes nothing, except that the document is neve
     text = if Sim.below(4) == 0 { full[..] } else { full.first_bytes(Sim.below(full.size)) }
     limits = if is_limited { any_limits() } else { Limits {} }
     start = encoding.encode("\u{feff}{text}")
-    var expected = read_in_chunks(start, [start.size], skipped, limits, none, omit_indentation)
+    var expected = Fed.new(start, [start.size], limits, omit_indentation).read_all(skipped)
     if expected.error is none {
       expected.error = Error { problem: :invalid_bytes, position: end_of(text) }
     }
@@ -220,7 +221,7 @@ test "part of a last character changes nothing, except that the document is neve
     for part_size in 1..last.size {
       cut = start + last[..part_size]
       for size in [1, 1 + Sim.below(50), cut.size] {
-        expect (cut, read_in_chunks(cut, [size], skipped, limits, none, omit_indentation))
+        expect (cut, Fed.new(cut, [size], limits, omit_indentation).read_all(skipped))
           == (cut, expected)
       }
     }
@@ -241,7 +242,7 @@ fn split_at(text: Str, position: Position) -> (Text, Text) {
 test "an error about an element is at its '<', and one about an attribute's name is at that name" {
   for _ in 0..documents_per_run {
     text = document()
-    error = read_in_chunks(text, [1 + Sim.below(50)], limits: any_limits()).error else continue
+    error = Fed.new(text, [1 + Sim.below(50)], any_limits()).read_all().error else continue
     (before, after) = split_at(text, error.position)
     is_at_attribute = before.trim_end().size < before.size and not after.starts_with("<")
     is_right = match error.problem {
@@ -262,42 +263,35 @@ test "an error about an element is at its '<', and one about an attribute's name
 data Start { element: Element, position: Position?, namespaces: List<Text?> }
 type Step = start(Start) | other(Event)
 
-const asked_prefixes: List<Text> = ["", "p", "q", "r", "xml"]
-
 // Reads a document without gathering, and returns the steps of each element in the order that they
 // start. One that doesn't end has none.
 fn steps_of_elements(text: Str, limits: Limits, omit_indentation: Bool) -> List<List<Step>?> {
-  var fed = Fed.new(text, text.size, limits, omit_indentation), steps = List<Step>()
-  var elements = List<List<Step>?>(), unclosed = List<(Int, Int)>()
-  loop {
-    event = fed.next() catch _ { return elements }
-    match event {
-      :start(element) => {
-        unclosed.push((elements.size, steps.size))
-        elements.push(none)
-        namespaces = asked_prefixes.map(prefix => owned(fed.parser.namespace_of(prefix)))
-        steps.push(:start(Start { element, position: fed.parser.position(), namespaces }))
-      }
-      :text(piece) => if edit steps.last() is some(:other(:text(joined))) {
-        joined.add(piece)
-      } else {
-        steps.push(:other(event))
-      }
-      :end(_) => {
-        steps.push(:other(event))
-        (index, first_step) = unclosed.pop() else panic("an end has a start")
-        elements[index] = copy steps[first_step..]
-      }
-      :need_input | :done => return elements
+  reading = Fed.new(text, [text.size], limits, omit_indentation).read_all(is_asking: true)
+  var steps = List<Step>(), elements = List<List<Step>?>(), unclosed = List<(Int, Int)>()
+  for at, event in reading.events {
+    if event is :start(element) {
+      unclosed.push((elements.size, at))
+      elements.push(none)
+      Answers { position, namespaces, .. } = reading.answers[at]
+      steps.push(:start(Start { element, position, namespaces }))
+    } else {
+      steps.push(:other(event))
+    }
+
+    if event is :end(_) {
+      (index, first_step) = unclosed.pop() else panic("an end has a start")
+      elements[index] = copy steps[first_step..]
     }
   }
+
+  elements
 }
 
 fn steps_of(record: Record) -> List<Step> {
   start = Start {
     element: Element { name: record.name, attributes: record.attributes },
     position: record.position,
-    namespaces: asked_prefixes.map(prefix => owned(record.namespace_of(prefix))),
+    namespaces: namespaces_by(prefix => owned(record.namespace_of(prefix))),
   }
 
   var steps: List<Step> = [:start(start)]
@@ -311,8 +305,6 @@ fn steps_of(record: Record) -> List<Step> {
   steps + [:other(:end(record.name))]
 }
 
-fn owned(uri: Str?) -> Text? { copy (try uri) }
-
 // Gathers the element that starts after `index` others, and returns what there is at its end.
 fn gather_at(
   text: Str,
@@ -321,7 +313,7 @@ fn gather_at(
   index: Int,
   limit: Int,
 ) -> Gathered? {
-  var fed = Fed.new(text, 1 + Sim.below(50), limits, omit_indentation)
+  var fed = Fed.new(text, [1 + Sim.below(50)], limits, omit_indentation)
   for _ in 0..=index {
     while fed.next() is not :start(_) {}
   }
@@ -367,47 +359,32 @@ test "gathering gives the same events and error as skipping" (is_limited: Bool) 
   for _ in 0..documents_per_run {
     (text, local) = (document(), pick(locals))
     limits = if is_limited { any_limits() } else { Limits {} }
-    gathering = read_in_chunks(text, [1 + Sim.below(50)], local, limits, Sim.below(500))
-    expect (text, gathering) == (text, read_in_chunks(text, [text.size], local, limits))
+    gathering = Fed.new(text, [1 + Sim.below(50)], limits).read_all(local, Sim.below(500))
+    expect (text, gathering) == (text, Fed.new(text, [text.size], limits).read_all(local))
   }
 }
 
-// An event, with what the parser answers just after it.
-data Seen { event: Event, position: Position?, depth: Size, namespace: Text? }
-
-// Joins adjacent text, and skips or gathers each element that has this local name.
-fn watch(take fed: Fed, local: Str, is_gathering: Bool) -> (List<Seen>, Error?) {
-  var seen = List<Seen>()
-  loop {
-    event = fed.next() catch error { return (seen, error) }
-    if event is :done { return (seen, none) }
-    if event is :start(element) and element.name.local == local {
-      if is_gathering { fed.parser.gather(200) } else { fed.parser.skip() }
-    }
-
-    if event is :text(piece) and edit seen.last() is some(Seen { event: :text(joined), .. }) {
-      joined.add(piece)
-    } else {
-      namespace = owned(fed.parser.namespace_of("p"))
-      seen.push(Seen {
-        event,
-        position: fed.parser.position(),
-        depth: fed.parser.depth(),
-        namespace,
-      })
-    }
+fn without_indentation(reading: Reading) -> Reading {
+  var kept = Reading { error: reading.error }
+  for at, event in reading.events {
+    if event is :text(text) and is_indentation(text) { continue }
+    kept.events.push(event)
+    kept.answers.push(reading.answers[at])
   }
+
+  kept
 }
 
 test "omit_indentation leaves out indentation, and changes nothing else" (is_limited: Bool) {
   for _ in 0..documents_per_run {
-    (text, local, is_gathering) = (document(), pick(["", "s"]), Sim.below(2) == 1)
+    (text, local) = (document(), pick(["", "s"]))
+    gather_limit = if Sim.below(2) == 1 { some(200) } else { none }
     limits = if is_limited { any_limits() } else { Limits {} }
-    (all, error) = watch(Fed.new(text, text.size, limits), local, is_gathering)
-    expected = all.filter(seen => not (seen.event is :text(joined) and is_indentation(joined)))
+    all = Fed.new(text, [text.size], limits).read_all(local, gather_limit, is_asking: true)
     for size in [1, 1 + Sim.below(50), text.size] {
-      fed = Fed.new(text, size, limits, omit_indentation: true)
-      expect (text, watch(fed, local, is_gathering)) == (text, (expected, error))
+      fed = Fed.new(text, [size], limits, omit_indentation: true)
+      expect (text, fed.read_all(local, gather_limit, is_asking: true))
+        == (text, without_indentation(all))
     }
   }
 }

@@ -1,55 +1,18 @@
 import xmlpull { Element, Error, Event, Gathered, Limits, Name, Parser, Position, Record }
 
-// The events up to `:done` or the error, with adjacent text joined.
-pub data Outcome { events: List<Event>, error: Error? }
-
-// Reads a document in chunks of the given sizes, which are used in turn and then again. Each
-// element whose local name is `skipped` is skipped, or gathered if there's a limit for that.
-pub fn read_in_chunks(
-  document: [u8],
-  sizes: [Int],
-  skipped: Str = "",
-  limits: Limits = Limits {},
-  gather_limit: Int? = none,
-  omit_indentation: Bool = false,
-) -> Outcome {
-  var parser = Parser.new(limits, omit_indentation), events = List<Event>()
-  var rest = document, chunk_count = 0
-  loop {
-    event = parser.next() catch error { return Outcome { events, error } }
-    if event is :start(element) and element.name.local == skipped {
-      if gather_limit is some(limit) { parser.gather(limit) } else { parser.skip() }
-    }
-
-    match event {
-      :done => return Outcome { events, error: none }
-      :need_input if rest.is_empty() => {
-        expect not parser.is_finished
-        parser.finish()
-      }
-      :need_input => {
-        chunk = rest.first_items(sizes[chunk_count % sizes.size])
-        parser.push(chunk)
-        rest = rest[chunk.size..]
-        chunk_count += 1
-      }
-      else => add_joined(edit events, event)
-    }
-  }
-}
-
 // A parser with its document, which it's given a chunk at a time.
-pub data Fed { parser: Parser, rest: [u8], chunk_size: Int }
+pub data Fed { parser: Parser, rest: [u8], sizes: List<Int>, chunk_count: Int = 0 }
 
+// The chunks' sizes are used in turn, and then again.
 pub fn Fed.new(
   document: [u8],
-  chunk_size: Int = 1 << 30,
+  sizes: [Int] = [1 << 30],
   limits: Limits = Limits {},
   omit_indentation: Bool = false,
 ) -> Fed {
   from document
 
-  Fed { parser: Parser.new(limits, omit_indentation), rest: document, chunk_size }
+  Fed { parser: Parser.new(limits, omit_indentation), rest: document, sizes }
 }
 
 // Returns the next event that isn't `:need_input`.
@@ -57,15 +20,86 @@ pub fn Fed.next(edit self) -> Event {
   loop {
     event = @parser.next()
     if event is not :need_input { return event }
-    expect @parser.position() is none
-    chunk = @rest.first_items(@chunk_size)
-    if chunk.is_empty() { @parser.finish() } else { @parser.push(chunk) }
+    expect @parser.position() is none and not @parser.is_finished
+    chunk = @rest.first_items(@sizes[@chunk_count % @sizes.size])
+    if @rest.is_empty() { @parser.finish() } else { @parser.push(chunk) }
     @rest = @rest[chunk.size..]
+    @chunk_count += 1
   }
 }
 
+// The events up to `:done` or the error, with adjacent text joined.
+pub data Reading {
+  events: List<Event> = [],
+  answers: List<Answers> = [],  // There's one for each event, if they were asked for.
+  error: Error? = none,
+}
+
+// What the parser says just after an event.
+pub data Answers { position: Position?, depth: Size, namespaces: List<Text?> }
+
+// Each element whose local name is `skipped` is skipped, or gathered if there's a limit for that.
+pub fn Fed.read_all(
+  take self,
+  skipped: Str = "",
+  gather_limit: Int? = none,
+  is_asking: Bool = false,
+) -> Reading {
+  var reading = Reading {}
+  loop {
+    event = @next() catch error { return Reading { ..reading, error } }
+    if event is :done { return reading }
+    if event is :start(element) and element.name.local == skipped {
+      if gather_limit is some(limit) { @parser.gather(limit) } else { @parser.skip() }
+    }
+
+    add_joined(edit reading.events, event)
+    if is_asking and reading.answers.size < reading.events.size {
+      reading.answers.push(Answers {
+        position: @parser.position(),
+        depth: @parser.depth(),
+        namespaces: namespaces_by(prefix => owned(@parser.namespace_of(prefix))),
+      })
+    }
+  }
+}
+
+// Looks up each prefix that a generated document can use.
+pub fn namespaces_by(look_up: fn(Str) -> Text?) -> List<Text?> {
+  ["", "p", "q", "r", "xml"].map(prefix => look_up(prefix))
+}
+
+pub fn owned(uri: Str?) -> Text? { copy (try uri) }
+
+// Pushes some of a document, and returns the events that are ready, with adjacent text joined.
+pub fn ready_events(edit parser: Parser, bytes: [u8], chunk_size: Int) -> List<Event> {
+  var events = List<Event>()
+  for chunk in bytes.chunks(chunk_size) {
+    parser.push(chunk)
+    loop {
+      event = parser.next()
+      if event is :need_input { break }
+      add_joined(edit events, event)
+    }
+  }
+
+  events
+}
+
+fn add_joined(edit events: List<Event>, take event: Event) {
+  if event is :text(more) {
+    expect not more.is_empty()
+    if edit events.last() is some(:text(text)) {
+      text.add(more)
+      return
+    }
+  }
+
+  events.push(event)
+}
+
 // Gathers the first element with this local name, and only takes the outcome after `:done`.
-pub fn outcome_of(
+pub fn gather_first(
   document: [u8],
   local: Str,
   limit: Int,
@@ -85,63 +119,18 @@ pub fn outcome_of(
   fed.parser.take_gathered()
 }
 
-pub table Encoding | label: Str {
-  utf8             | "UTF-8"
-  utf16_big        | "UTF-16"
-  utf16_little     | "UTF-16"
-  latin1           | "ISO-8859-1"
-  ascii            | "US-ASCII"
-}
-
-pub fn Encoding.encode(self, text: Str) -> List<u8> {
-  match self {
-    :utf8 => text.bytes
-    :utf16_big | :utf16_little => @encode_units(text.to_utf16())
-    :latin1 | :ascii => text.to_utf16().map(unit => u8(unit))
-  }
-}
-
-// Writes UTF-16, with units that needn't make up whole characters.
-pub fn Encoding.encode_units(self, units: [u16]) -> List<u8> {
-  require self is :utf16_big | :utf16_little
-
-  var bytes = List<u8>()
-  for unit in units {
-    if self is :utf16_big { bytes.put_be16(unit) } else { bytes.put_le16(unit) }
-  }
-
-  bytes
-}
-
-pub fn declaration(name: Str) -> Text { "<?xml version='1.0' encoding='{name}'?>" }
-
-fn add_joined(edit events: List<Event>, take event: Event) {
-  if event is :text(more) {
-    expect not more.is_empty()
-    if edit events.last() is some(:text(text)) {
-      text.add(more)
-      return
-    }
-  }
-
-  events.push(event)
-}
-
-// Reads a document whole, and checks that other ways of cutting it give the same outcome.
+// Reads a document whole, and checks that other ways of cutting it give the same reading.
 pub fn read_every_way(
   document: [u8],
   skipped: Str = "",
   limits: Limits = Limits {},
   omit_indentation: Bool = false,
-) -> Outcome {
-  whole = read_in_chunks(document, [document.size], skipped, limits, none, omit_indentation)
-  for size in [1, 2, 3, 7] {
-    expect read_in_chunks(document, [size], skipped, limits, none, omit_indentation) == whole
-  }
-
-  for cut in 0..min(document.size, 200) {
-    expect read_in_chunks(document, [cut, document.size], skipped, limits, none, omit_indentation)
-      == whole
+) -> Reading {
+  whole = Fed.new(document, [document.size], limits, omit_indentation).read_all(skipped)
+  var ways: List<List<Int>> = [[1], [2], [3], [7]]
+  for cut in 0..min(document.size, 200) { ways.push([cut, document.size]) }
+  for sizes in ways {
+    expect Fed.new(document, sizes, limits, omit_indentation).read_all(skipped) == whole
   }
 
   whole
@@ -154,10 +143,12 @@ pub fn parsed(
   limits: Limits = Limits {},
   omit_indentation: Bool = false,
 ) -> Text {
-  outcome = read_every_way(document, skipped, limits, omit_indentation)
-  shown = outcome.events.map(show).join("")
-  if outcome.error is some(error) { "{shown}!{error}" } else { shown }
+  reading = read_every_way(document, skipped, limits, omit_indentation)
+  shown = show_all(reading.events)
+  if reading.error is some(error) { "{shown}!{error}" } else { shown }
 }
+
+pub fn show_all(events: [Event]) -> Text { events.map(show).join("") }
 
 pub fn show(event: Event) -> Text {
   match event {
@@ -195,3 +186,33 @@ fn show_record(record: Record) -> Text {
 fn expanded(name: Name) -> Text {
   if name.namespace().is_empty() { name.local } else { "{name.namespace()}|{name.local}" }
 }
+
+pub table Encoding | label: Str {
+  utf8             | "UTF-8"
+  utf16_big        | "UTF-16"
+  utf16_little     | "UTF-16"
+  latin1           | "ISO-8859-1"
+  ascii            | "US-ASCII"
+}
+
+pub fn Encoding.encode(self, text: Str) -> List<u8> {
+  match self {
+    :utf8 => text.bytes
+    :utf16_big | :utf16_little => @encode_units(text.to_utf16())
+    :latin1 | :ascii => text.to_utf16().map(unit => u8(unit))
+  }
+}
+
+// Writes UTF-16, with units that needn't make up whole characters.
+pub fn Encoding.encode_units(self, units: [u16]) -> List<u8> {
+  require self is :utf16_big | :utf16_little
+
+  var bytes = List<u8>()
+  for unit in units {
+    if self is :utf16_big { bytes.put_be16(unit) } else { bytes.put_le16(unit) }
+  }
+
+  bytes
+}
+
+pub fn declaration(name: Str) -> Text { "<?xml version='1.0' encoding='{name}'?>" }

@@ -1,5 +1,7 @@
 import xmlpull { Limits, Parser, Position }
-import ./helpers { Encoding, Fed, outcome_of, parsed, read_in_chunks, show, show_gathered }
+import ./helpers {
+  Encoding, Fed, gather_first, parsed, ready_events, show, show_all, show_gathered,
+}
 
 fn omitting(document: [u8]) -> Text { parsed(document, omit_indentation: true) }
 
@@ -10,7 +12,7 @@ test "indentation gives no event, and moves no position" {
   document = each(Encoding.utf8, Encoding.utf16_big).encode(text)
   expect omitting(document) == "<r><a>[1]</a><b></b></r>"
 
-  var fed = Fed.new(document, each(1, 100), omit_indentation: true)
+  var fed = Fed.new(document, [each(1, 100)], omit_indentation: true)
   while show(fed.next()) != "<b>" {}
   expect fed.parser.position() == Position { line: 3, column: 3 }
 }
@@ -25,30 +27,31 @@ test "it arrives unless I ask" {
 }
 
 test "it isn't a child in a record, and adds nothing to its size" {
-  :record(record) = try outcome_of(indented, "r", 100, omit_indentation: true) else panic("it fits")
+  :record(record) =
+    try gather_first(indented, "r", 100, omit_indentation: true) else panic("it fits")
   expect show_gathered(:record(record)) == "1:1<r>2:3<a>[1]</a>3:3<b></b></r>"
   expect record.text() == "1"
-  expect show_gathered(try outcome_of(indented, "r", 99, omit_indentation: true))
+  expect show_gathered(try gather_first(indented, "r", 99, omit_indentation: true))
     == "1:1 too large: 100"
 
-  expect outcome_of(indented, "r", 107) is some(:record(whole)) and whole.children.size == 5
-  expect show_gathered(try outcome_of(indented, "r", 106)) == "1:1 too large: 107"
+  expect gather_first(indented, "r", 107) is some(:record(whole)) and whole.children.size == 5
+  expect show_gathered(try gather_first(indented, "r", 106)) == "1:1 too large: 107"
 }
 
 test "white space without a line feed stays" {
   inline = "<r><b>Earl</b> <i>Grey</i><s> </s></r>"
   expect omitting(inline) == "<r><b>[Earl]</b>[ ]<i>[Grey]</i><s>[ ]</s></r>"
   expect omitting("<r>\t&#13;</r>") == "<r>[\t\r]</r>"
-  expect show_gathered(try outcome_of(inline, "r", 142, omit_indentation: true))
+  expect show_gathered(try gather_first(inline, "r", 142, omit_indentation: true))
     == "1:1<r>1:4<b>[Earl]</b>[ ]1:16<i>[Grey]</i>1:27<s>[ ]</s></r>"
 }
 
 test "words that only indentation divides run together" {
   prose = "<a><b>Earl</b>\n<i>Grey</i></a>"
-  expect outcome_of(prose, "a", 107, omit_indentation: true) is some(:record(record))
+  expect gather_first(prose, "a", 107, omit_indentation: true) is some(:record(record))
     and record.text() == "EarlGrey"
 
-  expect show_gathered(try outcome_of(prose, "a", 107)) == "1:1 too large: 108"
+  expect show_gathered(try gather_first(prose, "a", 107)) == "1:1 too large: 108"
 }
 
 test "other text arrives whole" {
@@ -108,36 +111,27 @@ test "indentation is left out up to 1 MiB, and beyond that it arrives whole" {
   longest = " \t\n ".repeat(1 << 18)
   (more, end) = each(("", "</r>"), ("", "</a>"), (" ", "</r>"), (" ", "</a>"), ("x", "</r>"))
   document = "<r>{longest}{more}{end}"
-  var expected = read_in_chunks(document, [document.size])
+  var expected = Fed.new(document).read_all()
   expect expected.events[1] == :text("{longest}{more}")
   if more.is_empty() { _ = expected.events.remove(1) }
-  expect read_in_chunks(document, [each(1000, 1 << 21)], omit_indentation: true) == expected
+  expect Fed.new(document, [each(1000, 1 << 21)], omit_indentation: true).read_all() == expected
 }
 
 test "a record counts just the indentation that would have arrived" {
   longest = "\n".repeat(1 << 20)
   document = "<r>{longest}<a/>{longest}&#32;<a/>{longest}</r>"
   size = 3 * 33 + longest.size + 1
-  expect outcome_of(document, "r", size, omit_indentation: true) is some(:record(record))
+  expect gather_first(document, "r", size, omit_indentation: true) is some(:record(record))
     and record.text() == "{longest} "
 
-  expect show_gathered(try outcome_of(document, "r", 99, omit_indentation: true))
+  expect show_gathered(try gather_first(document, "r", 99, omit_indentation: true))
     == "1:1 too large: {size}"
 }
 
 // Shows the events that have come once this much has been pushed after "<r>".
 fn ready_after(start: Str) -> Text {
-  var parser = Parser.new(omit_indentation: true), seen = ""
-  for chunk in "<r>{start}".bytes.chunks(each(1, 100)) {
-    parser.push(chunk)
-    loop {
-      event = parser.next()
-      if event is :need_input { break }
-      seen.add(show(event))
-    }
-  }
-
-  seen.trim_prefix("<r>").replace("][", "")
+  var parser = Parser.new(omit_indentation: true)
+  show_all(ready_events(edit parser, "<r>{start}", each(1, 100))).trim_prefix("<r>")
 }
 
 test "white space waits while it may yet be indentation" {

@@ -1,8 +1,10 @@
 // Documents that are built from pieces whose events are known, in every encoding. They check what
 // the proofs leave out: where each limit refuses, and how soon each event comes.
 import sim
-import xmlpull { Error, Limits, Parser, Position }
-import ./helpers { Encoding, Fed, declaration, outcome_of, read_in_chunks, show, show_gathered }
+import xmlpull { Error, Event, Limits, Parser, Position }
+import ./helpers {
+  Encoding, Fed, declaration, gather_first, ready_events, show, show_all, show_gathered,
+}
 
 data Piece {
   written: Text,
@@ -40,19 +42,15 @@ fn any_document(encoding: Encoding) -> List<Piece> {
   pieces + [held("</a>", "</a>")]
 }
 
+// No piece has more than one character of text, so this shows events as the pieces do.
+fn show_by_char(event: Event) -> Text {
+  if event is :text(text) { text.char_list().map(c => "[{c}]").join("") } else { show(event) }
+}
+
 test "an event comes with its last byte" (encoding: Encoding) {
   var parser = Parser.new()
   for piece in any_document(encoding) {
-    var events = ""
-    for byte in encoding.encode(piece.written) {
-      parser.push([byte])
-      loop {
-        event = parser.next()
-        if event is :need_input { break }
-        events.add(show(event))
-      }
-    }
-
+    events = show_all(ready_events(edit parser, encoding.encode(piece.written), 1))
     expect (piece.written, events) == (piece.written, piece.events)
   }
 }
@@ -60,7 +58,7 @@ test "an event comes with its last byte" (encoding: Encoding) {
 test "each start and end is located at its tag" (encoding: Encoding) {
   pieces = any_document(encoding)
   document = encoding.encode(pieces.map(piece => piece.written).join(""))
-  var fed = Fed.new(document, 1 + Sim.below(200)), column = 1
+  var fed = Fed.new(document, [1 + Sim.below(200)]), column = 1
   for piece in pieces {
     for _ in 0..piece.events.count("<") {
       while fed.next() is :text(_) { expect fed.parser.position() is none }
@@ -77,10 +75,10 @@ test "a record and its size are the same in every encoding" (encoding: Encoding)
   start = declaration(encoding.label)
   document = encoding.encode("{start}\r\n<a{value} b='{value}'>&#x20AC;{value}</a{value}>")
   size = 32 + "a{value}".size + 32 + "b{value}".size + "€{value}".size
-  expect show_gathered(try outcome_of(document, "a{value}", size))
+  expect show_gathered(try gather_first(document, "a{value}", size))
     == "2:1<a{value} b={value}>[€{value}]</a{value}>"
 
-  expect show_gathered(try outcome_of(document, "a{value}", size - 1)) == "2:1 too large: {size}"
+  expect show_gathered(try gather_first(document, "a{value}", size - 1)) == "2:1 too large: {size}"
 }
 
 test "max_tag_bytes refuses the first markup that's longer, and nothing else" (encoding: Encoding) {
@@ -90,12 +88,11 @@ test "max_tag_bytes refuses the first markup that's longer, and nothing else" (e
   accepted = pieces[..too_long else pieces.size]
 
   document = encoding.encode(pieces.map(piece => piece.written).join(""))
-  outcome = read_in_chunks(document, [1 + Sim.below(200)], limits: Limits { max_tag_bytes: limit })
-  expect outcome.events.map(show).join("")
-    == accepted.map(piece => piece.events).join("").replace("][", "")
+  reading = Fed.new(document, [1 + Sim.below(200)], Limits { max_tag_bytes: limit }).read_all()
+  expect reading.events.map(show_by_char).join("") == accepted.map(piece => piece.events).join("")
 
   position = Position { column: 1 + accepted.sum(piece => piece.written.char_count()) }
-  expect outcome.error == too_long.map(_ => Error { problem: :tag_too_long(limit), position })
+  expect reading.error == too_long.map(_ => Error { problem: :tag_too_long(limit), position })
 }
 
 test "max_open_bytes refuses the first tag that doesn't fit" (encoding: Encoding) {
@@ -111,7 +108,7 @@ test "max_open_bytes refuses the first tag that doesn't fit" (encoding: Encoding
   }
 
   limits = Limits { max_open_bytes: limit }
-  outcome = read_in_chunks(encoding.encode(text), [1 + Sim.below(200)], limits: limits)
-  expect outcome.events.count(event => event is :start(_)) == count - 1
-  expect outcome.error == Error { problem: :too_much_open(limit), position: Position { column } }
+  reading = Fed.new(encoding.encode(text), [1 + Sim.below(200)], limits).read_all()
+  expect reading.events.count(event => event is :start(_)) == count - 1
+  expect reading.error == Error { problem: :too_much_open(limit), position: Position { column } }
 }

@@ -1,5 +1,5 @@
 import xmlpull { Error, Limits, Parser, Position, xml_namespace }
-import ./helpers { Encoding, parsed, read_every_way, read_in_chunks }
+import ./helpers { Encoding, Fed, parsed, read_every_way }
 
 fn holding(max_open_bytes: Int) -> Limits { Limits { max_open_bytes } }
 
@@ -43,8 +43,8 @@ test "the count is in UTF-8, once references are resolved" {
 
 test "an element stops counting at its end" {
   document = "<a>{"<b xmlns='u'/>".repeat(100_000)}</a>"
-  expect read_in_chunks(document, [4096], limits: holding(8)).error is none
-  expect read_in_chunks(document, [4096], limits: holding(7)).error == refusal(7, 4)
+  expect Fed.new(document, [4096], holding(8)).read_all().error is none
+  expect Fed.new(document, [4096], holding(7)).read_all().error == refusal(7, 4)
 }
 
 test "a declaration counts even if it's repeated, hidden or skipped" {

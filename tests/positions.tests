@@ -1,6 +1,6 @@
 // An export is often one very long line, so these go well past the 64 KB that's decoded at a time.
 import xmlpull { Error, Parser, Position }
-import ./helpers { Encoding, Fed, read_in_chunks, show }
+import ./helpers { Encoding, Fed, show }
 
 fn chunk_size() -> Int { each(1000, 65_537, 1 << 20) }
 
@@ -10,7 +10,7 @@ test "an error is located far along one line" {
     each(("", "xé€😀", ""), ("", "<b/>", ""), ("<!--", "xé€😀", "-->"), ("<b c='", "xé€😀", "'/>"))
 
   line = "<a>{start}{repeated.repeat(50_000)}{end}"
-  expect read_in_chunks("\n{line}<!DOCTYPE a>", [chunk_size()]).error == Error {
+  expect Fed.new("\n{line}<!DOCTYPE a>", [chunk_size()]).read_all().error == Error {
     problem: :document_type,
     position: Position { line: 2, column: line.char_count() + 1 },
   }
@@ -18,21 +18,21 @@ test "an error is located far along one line" {
 
 test "an error is located after many lines" {
   lines = "é{each("\n", "\r", "\r\n")}".repeat(100_000)
-  expect read_in_chunks("<a>{lines}é&b;", [chunk_size()]).error
+  expect Fed.new("<a>{lines}é&b;", [chunk_size()]).read_all().error
     == Error { problem: :unknown_entity("b"), position: Position { line: 100_001, column: 2 } }
 }
 
 test "an error is located inside a long tag, at either end" {
   long = "é".repeat(100_000)
-  expect read_in_chunks("<a b='{long}' b=''/>", [chunk_size()]).error?.position
+  expect Fed.new("<a b='{long}' b=''/>", [chunk_size()]).read_all().error?.position
     == Position { line: 1, column: 100_009 }
 
-  expect read_in_chunks("<a>x<p:b c='\n{long}'/>", [chunk_size()]).error?.position
+  expect Fed.new("<a>x<p:b c='\n{long}'/>", [chunk_size()]).read_all().error?.position
     == Position { line: 1, column: 5 }
 }
 
 test "a long document that ends too soon has its error at its end" {
-  expect read_in_chunks("<a>{"é".repeat(100_000)}", [chunk_size()]).error?.position
+  expect Fed.new("<a>{"é".repeat(100_000)}", [chunk_size()]).read_all().error?.position
     == Position { line: 1, column: 100_004 }
 }
 
@@ -40,7 +40,7 @@ test "a start or an end has its tag's position, and text has none" {
   text = "<r>\r\n é<a/>\n<b>é</b></r>"
   document = each(Encoding.utf8, Encoding.utf16_big).encode(text)
   way = each("read", "skip", "gather")
-  var fed = Fed.new(document, each(1, 2, 3, 100)), seen = ""
+  var fed = Fed.new(document, [each(1, 2, 3, 100)]), seen = ""
   loop {
     event = fed.next()
     if show(event) == "<b>" and way == "skip" { fed.parser.skip() }
@@ -67,7 +67,7 @@ test "a position lasts until the next event is asked for" {
 
 test "tags are located all through a long document" {
   document = "<a>\n{"{"é€😀<b/>".repeat(10_000)}\r\n".repeat(3)}</a>"
-  var fed = Fed.new(document, chunk_size())
+  var fed = Fed.new(document, [chunk_size()])
   _ = fed.next()
   for line in 2..=4 {
     for index in 0..10_000 {

@@ -1,9 +1,9 @@
 // What a record answers. Each is only asked after its parser has gone.
 import xmlpull { Record, xml_namespace }
-import ./helpers { Fed, outcome_of }
+import ./helpers { Fed, gather_first }
 
 fn record_of(document: Str, local: Str, limit: Int = 1000) -> Record {
-  some(:record(record)) = outcome_of(document, local, limit) else panic("it's within the limit")
+  some(:record(record)) = gather_first(document, local, limit) else panic("it's within the limit")
   record
 }
 
@@ -24,7 +24,7 @@ test "text is joined in the document's order" {
 const prefixed = "<r xmlns:p='u'><e><p:a/><p:a xmlns:p='v'/><q:a xmlns:q='u'><p:a/></q:a></e></r>"
 
 test "direct children are found by their namespace, and not their prefix" {
-  expect outcome_of(prefixed, "e", 252) is some(:too_large(large)) and large.size == 253
+  expect gather_first(prefixed, "e", 252) is some(:too_large(large)) and large.size == 253
   record = record_of(prefixed, "e", 253)
   expect record.children_named("u", "a").map(child => child.position.column) == [19, 43]
   expect record.child("u", "a")?.position.column == 19
@@ -64,5 +64,6 @@ test "a record can be nested far deeper than a stack would allow" {
   document = "{"<a>".repeat(200_000)}x{"</a>".repeat(200_000)}"
   record = record_of(document, "a", 6_600_001)
   expect record.text() == "x"
-  expect outcome_of(document, "a", 6_600_000) is some(:too_large(large)) and large.size == 6_600_001
+  expect gather_first(document, "a", 6_600_000) is some(:too_large(large))
+    and large.size == 6_600_001
 }
