@@ -1,5 +1,7 @@
-import xmlpull { Error, Position }
-import ./helpers { Encoding, declaration, parsed, read_every_way }
+import sim
+import xmlpull { Error, Limits, Position }
+import ./generator { any_chunk_size, any_document, any_limits, documents_per_run, pick }
+import ./helpers { Encoding, Fed, declaration, end_of, parsed, read_every_way }
 
 fn either_utf16() -> Encoding { each(Encoding.utf16_big, Encoding.utf16_little) }
 
@@ -129,4 +131,52 @@ test "a declaration can't contradict the first bytes" {
 test "part of a mark isn't a document" {
   bytes: List<u8> = each([0xef], [0xef, 0xbb], [0xfe], [0xff])
   expect read_every_way(bytes).error?.problem == :invalid_bytes
+}
+
+test "a document in ISO-8859-1 says the same as in UTF-8, whichever name it declares" {
+  for _ in 0..documents_per_run {
+    name = pick(["iso-8859-1", "iso_8859-1", "latin1", "latin-1"]).bytes.map(byte => {
+      if Sim.below(2) == 1 { byte.upper_ascii() } else { byte }
+    })
+
+    // Each x, whether it's in a name, a value or text, becomes a byte above ASCII.
+    body =
+      any_document().bytes.map(byte => if byte == 'x' { u8(0x80 + Sim.below(0x80)) } else { byte })
+    bytes = concat(["<?xml version='1.0' encoding='", name, "'\n?>", body])
+    expect (bytes, Fed.new(bytes, [any_chunk_size()]).read_all())
+      == (bytes, Fed.new("<?xml version='1.0'\n?>{Text.from_latin1(body)}", [1 << 20]).read_all())
+  }
+}
+
+// Each size of character is about as likely as the others.
+fn any_char() -> Char {
+  Char.of(u32(Sim.below([0x80, 0x800, 0x10000, 0x110000][Sim.below(4)]))) else any_char()
+}
+
+type Unicode = Encoding where it is :utf8 | :utf16_big | :utf16_little
+
+test "part of a last character changes nothing, except that the document is never done" (
+  encoding: Unicode,
+  is_limited: Bool,
+  omit_indentation: Bool,
+) {
+  for _ in 0..documents_per_run {
+    (full, skipped) = (any_document(), pick(["", "s"]))
+    text = if Sim.below(4) == 0 { full[..] } else { full.first_bytes(Sim.below(full.size)) }
+    limits = if is_limited { any_limits() } else { Limits {} }
+    start = encoding.encode("\u{feff}{text}")
+    var expected = Fed.new(start, [start.size], limits, omit_indentation).read_all(skipped)
+    if expected.error is none {
+      expected.error = Error { problem: :invalid_bytes, position: end_of(text) }
+    }
+
+    last = encoding.encode("{any_char()}")
+    for part_size in 1..last.size {
+      cut = start + last[..part_size]
+      for size in [1, any_chunk_size(), cut.size] {
+        expect (cut, Fed.new(cut, [size], limits, omit_indentation).read_all(skipped))
+          == (cut, expected)
+      }
+    }
+  }
 }

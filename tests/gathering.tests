@@ -1,6 +1,7 @@
 import sim
 import tasks
 import xmlpull { Error, Limits, Parser }
+import ./generator { any_chunk_size, any_document, any_limits, any_local_name, documents_per_run }
 import ./helpers { Encoding, Fed, gather_first, show, show_gathered }
 
 // Shows a document's events and its error. Each element with this local name is gathered, and its
@@ -127,4 +128,13 @@ test "so is gathering after a skip, a gather or an error" {
   }
 
   expect_gather_to_panic(parser)
+}
+
+test "gathering gives the same events and error as skipping" (is_limited: Bool) {
+  for _ in 0..documents_per_run {
+    (text, local) = (any_document(), any_local_name())
+    limits = if is_limited { any_limits() } else { Limits {} }
+    gathering = Fed.new(text, [any_chunk_size()], limits).read_all(local, Sim.below(500))
+    expect (text, gathering) == (text, Fed.new(text, [text.size], limits).read_all(local))
+  }
 }

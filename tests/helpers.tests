@@ -216,3 +216,12 @@ pub fn Encoding.encode_units(self, units: [u16]) -> List<u8> {
 }
 
 pub fn declaration(name: Str) -> Text { "<?xml version='1.0' encoding='{name}'?>" }
+
+pub fn with_line_feeds(text: Str) -> Text { text.replace("\r\n", "\n").replace("\r", "\n") }
+
+// Returns the position just after a text.
+pub fn end_of(text: Str) -> Position {
+  lines = with_line_feeds(text)
+  (before, after) = lines.cut_last('\n')
+  Position { line: lines.count("\n") + 1, column: (after else before).char_count() + 1 }
+}

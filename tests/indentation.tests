@@ -1,7 +1,10 @@
+import sim
 import xmlpull { Limits, Parser, Position }
+import ./generator { any_chunk_size, any_document, any_limits, documents_per_run, pick }
 import ./helpers {
-  Encoding, Fed, gather_first, parsed, ready_events, show, show_all, show_gathered,
+  Encoding, Fed, Reading, gather_first, parsed, ready_events, show, show_all, show_gathered,
 }
+import ./model { is_indentation }
 
 fn omitting(document: [u8]) -> Text { parsed(document, omit_indentation: true) }
 
@@ -151,4 +154,29 @@ test "other text, and a tag, come with their last byte" {
   expect ready_after("T\n ") == "[T\n ]"
   expect ready_after("\n <a>") == "<a>"
   expect ready_after(" <a/>") == "[ ]<a></a>"
+}
+
+fn without_indentation(reading: Reading) -> Reading {
+  var kept = Reading { error: reading.error }
+  for at, event in reading.events {
+    if event is :text(text) and is_indentation(text) { continue }
+    kept.events.push(event)
+    kept.answers.push(reading.answers[at])
+  }
+
+  kept
+}
+
+test "omit_indentation leaves out indentation, and changes nothing else" (is_limited: Bool) {
+  for _ in 0..documents_per_run {
+    (text, local) = (any_document(), pick(["", "s"]))
+    gather_limit = if Sim.below(2) == 1 { some(200) } else { none }
+    limits = if is_limited { any_limits() } else { Limits {} }
+    all = Fed.new(text, [text.size], limits).read_all(local, gather_limit, is_asking: true)
+    for size in [1, any_chunk_size(), text.size] {
+      fed = Fed.new(text, [size], limits, omit_indentation: true)
+      expect (text, fed.read_all(local, gather_limit, is_asking: true))
+        == (text, without_indentation(all))
+    }
+  }
 }

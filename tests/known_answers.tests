@@ -33,7 +33,7 @@ fn any_content(letter: Str) -> List<Piece> {
 }
 
 // It's all on one line.
-fn any_document(encoding: Encoding) -> List<Piece> {
+fn any_pieces(encoding: Encoding) -> List<Piece> {
   var pieces: List<Piece> = [held(declaration(encoding.label)), held("<a>", "<a>")]
   for _ in 0..8 {
     pieces.append(any_content(if encoding is :ascii { "e" } else { "é" }))
@@ -49,14 +49,14 @@ fn show_by_char(event: Event) -> Text {
 
 test "an event comes with its last byte" (encoding: Encoding) {
   var parser = Parser.new()
-  for piece in any_document(encoding) {
+  for piece in any_pieces(encoding) {
     events = show_all(ready_events(edit parser, encoding.encode(piece.written), 1))
     expect (piece.written, events) == (piece.written, piece.events)
   }
 }
 
 test "each start and end is located at its tag" (encoding: Encoding) {
-  pieces = any_document(encoding)
+  pieces = any_pieces(encoding)
   document = encoding.encode(pieces.map(piece => piece.written).join(""))
   var fed = Fed.new(document, [1 + Sim.below(200)]), column = 1
   for piece in pieces {
@@ -82,7 +82,7 @@ test "a record and its size are the same in every encoding" (encoding: Encoding)
 }
 
 test "max_tag_bytes refuses the first markup that's longer, and nothing else" (encoding: Encoding) {
-  pieces = any_document(encoding)
+  pieces = any_pieces(encoding)
   limit = max(16, pieces[Sim.below(pieces.size)].held_size - Sim.below(2))
   too_long = pieces.find_where(piece => piece.held_size > limit)
   accepted = pieces[..too_long else pieces.size]

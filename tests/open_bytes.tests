@@ -1,5 +1,7 @@
 import xmlpull { Error, Limits, Parser, Position, xml_namespace }
+import ./generator { any_chunk_size, any_document, documents_per_run }
 import ./helpers { Encoding, Fed, parsed, read_every_way }
+import ./model { peak_open_bytes }
 
 fn holding(max_open_bytes: Int) -> Limits { Limits { max_open_bytes } }
 
@@ -83,4 +85,17 @@ test "so does a tag that breaks another limit" {
   document = "<a><b c='a long value'/></a>"
   expect parsed(document, limits: Limits { ..other, max_open_bytes: 1 })
     == parsed(document, limits: other)
+}
+
+test "max_open_bytes refuses a document just when a plain reader counts more" (is_skipping: Bool) {
+  skipped = if is_skipping { "s" } else { "" }
+  for _ in 0..documents_per_run {
+    text = any_document()
+    peak = peak_open_bytes(text) else continue
+    sizes = [any_chunk_size()]
+    within = Fed.new(text, sizes, Limits { max_open_bytes: peak }).read_all(skipped)
+    expect (text, within) == (text, Fed.new(text, sizes).read_all(skipped))
+    over = Fed.new(text, sizes, Limits { max_open_bytes: peak - 1 }).read_all(skipped)
+    expect (text, over.error?.problem) == (text, some(:too_much_open(peak - 1)))
+  }
 }

@@ -1,6 +1,7 @@
 // An export is often one very long line, so these go well past the 64 KB that's decoded at a time.
 import xmlpull { Error, Parser, Position }
-import ./helpers { Encoding, Fed, show }
+import ./generator { any_chunk_size, any_document, any_limits, documents_per_run }
+import ./helpers { Encoding, Fed, end_of, show, with_line_feeds }
 
 fn chunk_size() -> Int { each(1000, 65_537, 1 << 20) }
 
@@ -74,5 +75,36 @@ test "tags are located all through a long document" {
       while fed.next() is not :start(_) {}
       expect fed.parser.position() == Position { line, column: 4 + 7 * index }
     }
+  }
+}
+
+// Returns the text before a position, and the text from there on.
+fn split_at(text: Str, position: Position) -> (Text, Text) {
+  lines = with_line_feeds(text)
+  for size in 0..=lines.size {
+    before = lines.first_bytes(size)
+    if end_of(before) == position { return (before, lines[before.size..]) }
+  }
+
+  panic("a position is in its document")
+}
+
+test "an error about an element is at its '<', and one about an attribute's name is at that name" {
+  for _ in 0..documents_per_run {
+    text = any_document()
+    error = Fed.new(text, [any_chunk_size()], any_limits()).read_all().error else continue
+    (before, after) = split_at(text, error.position)
+    is_at_attribute = before.trim_end().size < before.size and not after.starts_with("<")
+    is_right = match error.problem {
+      :misplaced_colon(name) | :undeclared_prefix(name) => ["<", "</", "<?"].any(
+        opener => after.starts_with(opener + name)
+      ) or (is_at_attribute and after.starts_with(name))
+      :duplicate_attribute(name) => is_at_attribute and after.starts_with(name)
+      :mismatched_end_tag(_) | :end_tag_outside_root => after.starts_with("</")
+      :second_root | :too_deep(_) | :too_much_open(_) => after.starts_with("<")
+      else => true
+    }
+
+    if not is_right { panic("{error}, in {text}") }
   }
 }

@@ -1,5 +1,6 @@
-import xmlpull { Parser }
-import ./helpers { parsed, show }
+import xmlpull { Limits, Parser }
+import ./generator { any_chunk_size, any_document, any_limits, any_local_name, documents_per_run }
+import ./helpers { Fed, parsed, show }
 
 test "a skipped element has only its start and its end" {
   expect parsed("<a>1<s x='y'>2<s><b/>3</s><![CDATA[</s>]]><!--</s>--></s>4<s/>5</a>", "s")
@@ -40,4 +41,13 @@ test "the elements inside a skipped one don't show while it waits for input" {
   parser.skip()  // This is the same element again.
   parser.push("</c></b></a>")
   expect show(parser.next()) == "</a>" and parser.depth() == 0
+}
+
+test "skipping never changes the error" (is_limited: Bool) {
+  for _ in 0..documents_per_run {
+    text = any_document()
+    limits = if is_limited { any_limits() } else { Limits {} }
+    skipping = Fed.new(text, [any_chunk_size()], limits).read_all(any_local_name())
+    expect (text, skipping.error) == (text, Fed.new(text, [text.size], limits).read_all().error)
+  }
 }
