@@ -14,7 +14,7 @@ MAX_SECONDS = 10
 
 def check(script, name, document, chunk_size, element_count, *options):
     started = time.monotonic()
-    command = ["node", script, str(chunk_size), *options]
+    command = ["node", script, "--chunk-size", str(chunk_size), *options]
     output = subprocess.check_output(command, input=document, timeout=MAX_SECONDS)
     print(f"{name}, {' '.join(command[2:])}: {time.monotonic() - started:.1f} s")
     assert output == b"%d\n" % element_count, name
@@ -55,12 +55,12 @@ if not shutil.which("node"):
     sys.exit()
 
 with tempfile.TemporaryDirectory() as folder:
-    subprocess.run(["stet", "build", "tests/count_in_chunks.stet", "--js", folder], check=True)
-    script = os.path.join(folder, "count_in_chunks.js")
+    subprocess.run(["stet", "build", "tests/count.stet", "--js", folder], check=True)
+    script = os.path.join(folder, "count.js")
     check(script, "a large image", svg(20_000_000), 4096, 2)
     check(script, "a small image", svg(1_000_000), 16, 2)
 
     # If each of these chunks copied what came before it, a document would take about a minute.
     for name, text, element_count in long_documents(2_000_000):
         check(script, name, text.encode(), 16, element_count)
-        check(script, name, text.encode("utf-16"), 31, 1, "omit", "gather")
+        check(script, name, text.encode("utf-16"), 31, 1, "--omit", "--gather", "r")

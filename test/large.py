@@ -112,17 +112,17 @@ def build(folder, name):
 
 
 with tempfile.TemporaryDirectory() as folder:
-    counter = build(folder, "count_elements")
-    check_flat([counter], LONG, 20 * MB)
+    counter = [build(folder, "count")]
+    check_flat(counter, LONG, 20 * MB)
     for case in AWKWARD:
-        run([counter], *case)
+        run(counter, *case)
 
-    gatherer = build(folder, "gather_records")
-    check_flat([gatherer], LONG_GATHERED, 64 * MB)
+    gatherer = [*counter, "--gather", "e", "--limit", str(8 * MB), "--positions"]
+    check_flat(gatherer, LONG_GATHERED, 64 * MB)
     for case in AWKWARD_GATHERED:
-        run([gatherer, "whole"], *case, max_seconds=10)
+        run([*gatherer, "--chunk-size", str(1 << 40)], *case, max_seconds=10)
 
     for name, chunks, element_count, record_count in LONG_WHITE_SPACE:
         chunks = list(chunks)
-        check_flat([counter, "omit"], [(name, chunks, element_count)], 20 * MB)
-        check_flat([gatherer, "omit"], [(f"{name}, gathered", chunks, record_count)], 64 * MB)
+        check_flat([*counter, "--omit"], [(name, chunks, element_count)], 20 * MB)
+        check_flat([*gatherer, "--omit"], [(f"{name}, gathered", chunks, record_count)], 64 * MB)
