@@ -5,12 +5,13 @@ from the project's top, after any change to the package. It takes a minute or tw
 A release proves the package's claims again, for the code that the program reaches and without
 proofs/found/, so a proof can pass here and fail there.
 """
-import re
 import subprocess
-import tempfile
-from pathlib import Path
+import sys
 
-EXAMPLE, IMPORTER = re.findall(r"```stet\n(.*?)```", Path("README.md").read_text(), re.DOTALL)
+sys.path.insert(0, "test")
+from support import new_importer, readme_examples, stet
+
+EXAMPLE, IMPORTER = readme_examples()
 
 # These reach the least and the most of the package that a program can.
 FEWEST_CALLS = """import local/xmlpull { Parser }
@@ -60,15 +61,10 @@ PROGRAMS = [
 
 
 def check(name, source, expected):
-    with tempfile.TemporaryDirectory() as folder:
-        def run(*command):
-            return subprocess.check_output(command, cwd=folder, text=True)
-
-        run("stet", "new", ".", "tool", "empty")
-        run("stet", "add", Path.cwd(), "local/xmlpull")
-        Path(folder, "src/main.stet").write_text(source)
-        run("stet", "release", "--fresh")  # A user's machine has none of our proofs in its cache.
-        assert run("out/main") == expected, name
+    with new_importer() as folder:
+        (folder / "src/main.stet").write_text(source)
+        stet("release", "--fresh", folder=folder)  # A user's cache has none of our proofs.
+        assert subprocess.check_output([folder / "out/main"], text=True) == expected, name
         print(f"{name} was released")
 
 

@@ -11,6 +11,8 @@ import subprocess
 import tempfile
 from xml.parsers import expat
 
+from support import build
+
 DOCUMENT_COUNT = 100_000
 NAMES = ["a", "b", "p:a", "q:a", "é-1.b", "p:日本", "xml:a"]
 ATTRIBUTES = [
@@ -69,8 +71,7 @@ def expat_answer(data):
 def our_answers(rng, documents):
     lines = "".join(f"{rng.choice([1, 3, 20, 65536])} {data.hex()}\n" for data in documents)
     with tempfile.TemporaryDirectory() as folder:
-        program = os.path.join(folder, "print_events")
-        subprocess.run(["stet", "build", "tests/print_events.stet", "-o", program], check=True)
+        program = build("tests/print_events.stet", os.path.join(folder, "print_events"))
         return subprocess.check_output([program], input=lines, text=True).splitlines()
 
 

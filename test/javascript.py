@@ -9,6 +9,8 @@ import tempfile
 import time
 from pathlib import Path
 
+from support import stet
+
 MAX_SECONDS = 10
 
 
@@ -55,7 +57,7 @@ if not shutil.which("node"):
     sys.exit()
 
 with tempfile.TemporaryDirectory() as folder:
-    subprocess.run(["stet", "build", "tests/count.stet", "--js", folder], check=True)
+    stet("build", "tests/count.stet", "--js", folder)
     script = os.path.join(folder, "count.js")
     check(script, "a large image", svg(20_000_000), 4096, 2)
     check(script, "a small image", svg(1_000_000), 16, 2)

@@ -6,7 +6,8 @@ import subprocess
 import tempfile
 import time
 
-MB = 1 << 20
+from support import MB, MIB, build, peak_memory
+
 ENTRY = (
     "<entry xmlns:m='urn:m'><title type='text'>Fish &amp; chips</title>\r\n"
     "<m:image m:w='10' m:h='20'/><summary>Some text about a café, and no more.</summary></entry>\n"
@@ -38,7 +39,7 @@ LONG = [
 ]
 
 # These need memory, but would take minutes if any work were quadratic.
-LONG_URIS = b"<a xmlns:p='%s1' xmlns:q='%s2'>" % (b"u" * 4 * MB, b"u" * 4 * MB)
+LONG_URIS = b"<a xmlns:p='%s1' xmlns:q='%s2'>" % (b"u" * 4 * MIB, b"u" * 4 * MIB)
 AWKWARD = [
     ("a huge value", repeated(b"<a b='", b">" * 65536, 1000, b"'/>"), 1),
     ("many attributes", numbered(b"<a", b" xmlns:p#='u#' p#:x=''", 500_000, b"/>"), 1),
@@ -67,7 +68,7 @@ AWKWARD_GATHERED = [
 
 # These are read with omit_indentation, which holds white space back, and gathered too. The mixed
 # kind has no pattern, so there's no shorter way to remember it.
-MIXED = bytes(random.Random(1).choices(b" \t\n", k=MB))
+MIXED = bytes(random.Random(1).choices(b" \t\n", k=MIB))
 LONG_WHITE_SPACE = [
     ("indented records", repeated(b"<a>", b"\n  <e/>" * 1000, 2000, b"</a>"), 2_000_001, 2_000_000),
     ("the longest indentation", repeated(b"<e>", MIXED + b"<a/>", 200, b"</e>"), 201, 1),
@@ -75,11 +76,6 @@ LONG_WHITE_SPACE = [
     ("white space before text", repeated(b"<e>", MIXED, 200, b"x</e>"), 1, 1),
     ("white space in pieces", repeated(b"<e>", b" <!---->&#32;" * 1000, 10_000, b"</e>"), 1, 1),
 ]
-
-
-def peak_memory(pid):
-    with open(f"/proc/{pid}/status") as status:
-        return next(int(line.split()[1]) * 1024 for line in status if line.startswith("VmHWM"))
 
 
 def run(command, name, chunks, element_count, max_seconds=30):
@@ -94,6 +90,7 @@ def run(command, name, chunks, element_count, max_seconds=30):
     seconds = time.monotonic() - started
     print(f"{name}: {size // MB} MB in {seconds:.1f} s")
     assert (child.returncode, output) == (0, b"%d\n" % element_count), name
+    assert peak > 0, f"{name} ended before its input did"
     assert seconds < max_seconds, f"{name} took too long"
     return peak
 
@@ -105,24 +102,18 @@ def check_flat(command, cases, max_memory):
         assert peak < max_memory, f"{case[0]} used too much memory"
 
 
-def build(folder, name):
-    program = os.path.join(folder, name)
-    subprocess.run(["stet", "build", f"tests/{name}.stet", "-o", program], check=True)
-    return program
-
-
 with tempfile.TemporaryDirectory() as folder:
-    counter = [build(folder, "count")]
-    check_flat(counter, LONG, 20 * MB)
+    counter = [build("tests/count.stet", os.path.join(folder, "count"))]
+    check_flat(counter, LONG, 20 * MIB)
     for case in AWKWARD:
         run(counter, *case)
 
-    gatherer = [*counter, "--gather", "e", "--limit", str(8 * MB), "--positions"]
-    check_flat(gatherer, LONG_GATHERED, 64 * MB)
+    gatherer = [*counter, "--gather", "e", "--limit", str(8 * MIB), "--positions"]
+    check_flat(gatherer, LONG_GATHERED, 64 * MIB)
     for case in AWKWARD_GATHERED:
         run([*gatherer, "--chunk-size", str(1 << 40)], *case, max_seconds=10)
 
     for name, chunks, element_count, record_count in LONG_WHITE_SPACE:
         chunks = list(chunks)
-        check_flat([*counter, "--omit"], [(name, chunks, element_count)], 20 * MB)
-        check_flat([*gatherer, "--omit"], [(f"{name}, gathered", chunks, record_count)], 64 * MB)
+        check_flat([*counter, "--omit"], [(name, chunks, element_count)], 20 * MIB)
+        check_flat([*gatherer, "--omit"], [(f"{name}, gathered", chunks, record_count)], 64 * MIB)

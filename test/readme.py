@@ -4,20 +4,16 @@ import json
 import random
 import re
 import subprocess
-import tempfile
-from pathlib import Path
 from xml.etree import ElementTree
 
-EXAMPLE, IMPORTER = re.findall(r"```stet\n(.*?)```", Path("README.md").read_text(), re.DOTALL)
+from support import new_importer, readme_examples, stet
 
-
-def stet(folder, *arguments):
-    return subprocess.check_output(["stet", *arguments], cwd=folder, text=True)
+EXAMPLE, IMPORTER = readme_examples()
 
 
 def run(folder, source):
-    Path(folder, "src/main.stet").write_text(source)
-    return stet(folder, "run", "src/main.stet")
+    (folder / "src/main.stet").write_text(source)
+    return stet("run", "src/main.stet", folder=folder)
 
 
 def example_reading(chunks):
@@ -60,9 +56,9 @@ def check_generated_shop(folder):
 
 def run_importer(folder, source):
     """Returns the lines that it prints, and those that it reports."""
-    Path(folder, "src/main.stet").write_text(source)
-    stet(folder, "build", "src/main.stet", "--dev", "-o", "importer")
-    done = subprocess.run([Path(folder, "importer")], capture_output=True, text=True, check=True)
+    (folder / "src/main.stet").write_text(source)
+    stet("build", "src/main.stet", "--dev", "-o", "importer", folder=folder)
+    done = subprocess.run([folder / "importer"], capture_output=True, text=True, check=True)
     return done.stdout.splitlines(), done.stderr.splitlines()
 
 
@@ -86,9 +82,7 @@ def check_importer(folder):
     )
 
 
-with tempfile.TemporaryDirectory() as folder:
-    stet(folder, "new", ".", "tool", "empty")
-    stet(folder, "add", Path.cwd(), "local/xmlpull")
+with new_importer() as folder:
     assert run(folder, EXAMPLE) == "Earl & Grey\n"
     check_generated_shop(folder)
     check_importer(folder)

@@ -9,10 +9,11 @@ from itertools import product
 from pathlib import Path
 from string import ascii_letters, digits
 
-MB = 1_000_000
+from support import MB, MIB, build, peak_memory
+
 MAX_MEMORY = 128 * MB
-MAX_TITLE = 1 << 20
-INDENTATION = b"\n" * (1 << 20)  # The longest that omit_indentation holds back.
+MAX_TITLE = MIB
+INDENTATION = b"\n" * MIB  # The longest that omit_indentation holds back.
 FEED = b"<feed xmlns='http://www.w3.org/2005/Atom'>"
 CUT_OFF = "the document ends before"
 TOO_MUCH_OPEN = "the open elements hold more than max_open_bytes"
@@ -41,7 +42,7 @@ def check(demo, title, tags, error, root=FEED):
         with suppress(BrokenPipeError), child.stdin:
             for tag in [root, *tags]:
                 child.stdin.write(tag)
-                assert peak_so_far(child.pid) < MAX_MEMORY, title  # Stop before it takes gigabytes.
+                assert peak_memory(child.pid) < MAX_MEMORY, title  # Stop before it takes gigabytes.
         message = child.stderr.read().decode()
         _, status, usage = os.wait4(child.pid, 0)
 
@@ -52,12 +53,6 @@ def check(demo, title, tags, error, root=FEED):
     with output:
         output.seek(0)
         return output.read()
-
-
-def peak_so_far(pid):
-    """A process that has ended has none to report."""
-    found = re.search(r"VmHWM:\s*(\d+)", Path(f"/proc/{pid}/status").read_text())
-    return int(found[1]) * 1024 if found else 0
 
 
 def check_largest_allowed(demo, omitting):
@@ -127,12 +122,11 @@ def build_omitting(program):
     with tempfile.TemporaryDirectory(dir="tmp") as folder:
         source = Path(folder, "main.stet")
         source.write_text(f"{before}Parser.new(limits, omit_indentation: true){after}")
-        subprocess.run(["stet", "build", source, "-o", program], check=True)
+        return build(source, program)
 
 
 with tempfile.TemporaryDirectory() as folder:
-    demo, omitting = os.path.join(folder, "titles"), os.path.join(folder, "omitting")
-    subprocess.run(["stet", "build", "demo/main.stet", "-o", demo], check=True)
-    build_omitting(omitting)
+    demo = build("demo/main.stet", os.path.join(folder, "titles"))
+    omitting = build_omitting(os.path.join(folder, "omitting"))
     check_largest_allowed(demo, omitting)
     check_huge_title(demo)
