@@ -1,15 +1,20 @@
 # xmlpull
 
-A pull parser for XML that's too large to hold in memory. You supply chunks of bytes and ask for the next event. It resolves namespaces and character references, and checks that the document is well formed.
+This package reads XML that's too large to hold in memory, such as a feed or a data export. You push chunks of bytes and ask for the next event, which is a start tag, some text or an end tag. It resolves namespaces and character references, checks that the document is well formed, and refuses document type declarations. It reads UTF-8, UTF-16, ISO-8859-1 and US-ASCII.
 
 Add it to a Stet program with `stet add PATH/TO/xmlpull local/xmlpull`. Your program's first `stet release` proves the package again, which takes about a minute.
 
+## Reading events
+
+This program prints the text of each item in a shop, and skips the ads.
+
 ```stet
-import local/xmlpull { Parser }
+import local/xmlpull { Limits, Parser }
 
 fn main() {
   chunks = ["<shop xmlns:t='urn:tea'><ad><b>Buy!</b></ad><t:it", "em>Earl &amp; ", "Grey</t:item></shop>"]
-  var parser = Parser.new(), pushed = 0, open_items = 0, text = ""
+  limits = Limits { max_tag_bytes: 1 << 20, max_depth: 1000, max_open_bytes: 1 << 20 }
+  var parser = Parser.new(limits), pushed = 0, open_items = 0, text = ""
   loop {
     match parser.next() {
       :start(element) => {
@@ -34,17 +39,24 @@ fn main() {
 }
 ```
 
-demo/main.stet is a program to start from. It prints the titles in an Atom feed of any size, reports any title that's over 1 MiB, and refuses any other document:
+CDATA sections arrive as text, and comments and processing instructions are dropped. An error can come after many events, so don't commit to what you've read until `:done`. A download that's cut off is reported as ending too soon, even if that's in the middle of a character.
 
-    stet build demo/main.stet -o tmp/titles
-    tmp/titles < demo/feed.xml
+## Documents from strangers
+
+There are no limits unless you set them, so a hostile document could make the parser use all of your memory. The example's three limits prevent that, as long as you only push a chunk when you're asked for one.
+
+- `max_tag_bytes` limits the length of one tag.
+- `max_depth` limits how many elements are open at once.
+- `max_open_bytes` limits the open elements' names, and the names and values of their namespace declarations, so `<a xmlns:p='urn:x'>` counts 13 bytes. Without it the other two multiply, and a document can take about ten times their product.
+
+None of them limits text that you join yourself, as the example does. To limit that too, gather it as a record.
 
 ## Importing records
 
 Right after a start event, `gather` puts that element together as a record, unless it's larger than your limit. Either way, you know where it is and reading goes on.
 
 ```stet
-import local/xmlpull { Parser, Record }
+import local/xmlpull { Limits, Parser, Record }
 
 data Tea { id: Text, name: Text, grams: Int }
 
@@ -61,7 +73,8 @@ fn main() {
     "<teas>\n<tea id='1'><name>Earl <b>Grey</b></name><grams>125</grams></tea>\n<tea id='2'><na",
     "me>Assam</name><grams>lots</grams></tea>\n</teas>",
   ]
-  var parser = Parser.new(), pushed = 0
+  limits = Limits { max_tag_bytes: 1 << 20, max_depth: 1000, max_open_bytes: 1 << 20 }
+  var parser = Parser.new(limits), pushed = 0
   loop {
     match parser.next() {
       :start(element) => if element.name.matches("", "tea") { parser.gather(10_000) }
@@ -85,17 +98,17 @@ fn main() {
 }
 ```
 
-A record's size is in bytes of UTF-8, and may equal the limit. Each element counts 32 plus its name, each attribute or namespace declaration counts 32 plus its name and its value, and text counts its bytes. An error or a `skip` before the element's end leaves no outcome.
+A record's size is in bytes of UTF-8, and may equal the limit. Each element counts 32 plus its name as it's written. Each attribute or namespace declaration counts 32 plus its name and its resolved value, and text counts its bytes. An error or a `skip` before the element's end leaves no outcome.
 
 ## Leaving out indentation
 
-`Parser.new(omit_indentation: true)`, or `Parser.new(limits, omit_indentation: true)`, leaves out the line ends and spaces between the tags of an indented document. It's off unless you ask for it.
+`Parser.new(limits, omit_indentation: true)` leaves out the line ends and spaces between the tags of an indented document. They give no event, aren't children in a record and add nothing to its size. Start and end events, positions and errors stay the same.
 
-- Indentation is the text between one tag and the next, if it's all spaces, tabs, line feeds and carriage returns, and includes a line feed. It gives no event, isn't a child in a record, and adds nothing to a record's size.
-- Any other text arrives whole, with the white space at its ends. So the space in `<b>Earl</b> <i>Grey</i>` stays.
+**Use it for data, and not for prose, since it can run words together.** If a line ends with `<b>Earl</b>` and the next begins with `<i>Grey</i>`, the text that you get is `EarlGrey`.
+
+- Indentation is the text between one tag and the next, if it's all spaces, tabs, line feeds and carriage returns, and includes a line feed. Any other text arrives whole, so the space in `<b>Earl</b> <i>Grey</i>` stays.
 - What counts is the text once it's joined. Comments and processing instructions don't divide it, and references, CDATA and `xml:space` make no difference. Text that an error cuts short is judged by what there is of it.
-- White space waits while it may yet be indentation. Start and end events, positions and errors are the same as without the option.
-- **Indentation that's over 1 MiB isn't left out.** It arrives whole, and counts in a record, like any other text. Otherwise the parser would have to hold any amount of white space, in case other text followed it.
+- White space is held back while it may yet be indentation. To bound that memory, indentation that's over 1 MiB isn't left out, and is like any other text.
 
 ## The calls
 
@@ -118,78 +131,45 @@ A record's size is in bytes of UTF-8, and may equal the limit. Each element coun
 | `record.text()` | Joins all the text beneath a record. |
 | `record.namespace_of(prefix)` | Returns what a prefix meant there, however far the parser has moved on. It looks once in each enclosing element that has declarations. |
 
-An error can come after many events, so don't commit to what you've read until `:done`. Calling `push` after `finish`, `skip` with no element open, or `gather` at any other time than right after a start, is a bug in the caller and panics.
+Adjacent text in a record is one child, which is never empty. Calling `push` after `finish`, `skip` with no element open, or `gather` at any other time than right after a start, is a bug in the caller and panics.
 
-It reads UTF-8, UTF-16, ISO-8859-1 and US-ASCII. CDATA sections are text, and comments and processing instructions are dropped. A download that's cut off is reported as ending too soon, even if that's in the middle of a character.
+## The demo
 
-On one core, a 230 MB feed took 2 seconds and under 1 MB of memory. Memory goes to the chunks that you've pushed ahead, the longest tag, and each open element's name and namespace declarations. `omit_indentation` also holds up to 1 MiB of white space.
+demo/main.stet is a program to start from. It prints the titles in an Atom feed of any size, reports any title that's over 1 MiB, and refuses any other document:
 
-By default there's no limit on those, so for documents from strangers, pass something like `Limits { max_tag_bytes: 1 << 20, max_depth: 1000, max_open_bytes: 1 << 20 }`, and push a chunk only when you're asked for one. Under those limits, the worst hostile document that we measured took 95 MB. None of them limits text that you join yourself, so gather it instead. A record can take some 17 times its size in memory, and shares the declarations around it. The demo's worst, with its titles of 1 MiB, was 126 MB.
+    stet build demo/main.stet -o tmp/titles
+    tmp/titles < demo/feed.xml
 
-`max_open_bytes` counts the open elements' names, and the names and values of their namespace declarations, so `<a xmlns:p='urn:x'>` holds 13 bytes. Without it the other two limits multiply, and a hostile document can take about ten times their product.
+It prints a title's line ends and control characters as they are. So one title can take several lines, and a stranger's feed can send commands to your terminal.
 
-Time is in proportion to a document's length, however long its tags are and however it's cut. A JavaScript build has one exception, since node is slow to tell very long keys apart: hundreds of different prefixes or namespaces of over 16 KB each, all in force at once. 1,200 of them, in 20 MB, took 5 seconds, and twice as many took 23. Set the limits above to rule that out, or use a native build.
+## Time and memory
 
-## What's proved
+On one core, a 230 MB feed took 2 seconds and under 1 MB of memory. Memory goes to the chunks that you've pushed ahead, the longest tag, the open elements, any white space that's held back, and records. A record can take some 17 times its size, and shares the declarations around it. Under the limits above, the worst hostile document that we measured took 95 MB, and the worst for the demo, with its titles of 1 MiB, took 126 MB.
 
-src/plain/ defines what a whole document means, with no chunks and none of the parser's code. The parser is proved to agree with it (see proved.stet, and the claims on `next`, `skip` and `gather`), so:
+Time is in proportion to a document's length, however long its tags are and however it's cut, even if you gather every record or ask for every position. A JavaScript build has one exception, since node is slow to tell very long keys apart. That's when hundreds of different prefixes or namespaces, of over 16 KB each, are in force at once: 1,200 of them took 5 seconds, and twice as many took 23. The limits above rule that out.
 
-- Once adjacent text is joined, you get the same events however the input is cut, and however you mix `push` and `next`. That includes the events before an error.
-- You get `:done` exactly when the document is well formed and within `max_depth` and `max_open_bytes`, whatever you skip or gather. So a document type declaration is refused, and so is `<a></b>`.
-- A start event has all of its tag's attributes apart from namespace declarations, in order and with their values. A tag is refused if two of them resolve to the same name.
-- Each `xmlns` attribute declares its prefix until its element ends, and each name has the namespace of the nearest declaration. An attribute without a prefix has none.
-- `skip` drops the rest of the element and nothing else. After `gather`, you get the same events as after `skip`.
-- An element that's gathered to its end has an outcome. If that's a record, its children are exactly the elements, attributes and text that the events inside it would have given, however the input is cut.
-- The names, attributes and text inside a record never count more than your limit, and the size that's reported for a larger element is over it.
-- After `finish`, reading comes to `:done` or an error.
-- All of that also holds with `omit_indentation`. It leaves out each indentation of up to 1 MiB, and never loses or changes a start, an end or any other text.
+## What's proved, and what's only tested
 
-That proof stops in three places.
+src/plain/ defines what a whole document means, with no chunks and none of the parser's code, and the parser is proved to agree with it (see proved.stet). That the definition says what the XML standards do is only tested, against a separate plain reader, the standard's lists of characters, and expat on 100,000 generated documents.
 
-- It covers UTF-8 and UTF-16. It leaves out a document whose XML declaration names an encoding other than the one that its first bytes show, so ISO-8859-1, US-ASCII and the refusal of a wrong or unknown encoding are only tested.
-- If you set `max_tag_bytes`, it allows a `:tag_too_long` error at any point, after events that are right as far as they go. With `omit_indentation`, it also allows any white space just before that error. That it comes at just the tags that are too long is only tested.
-- It says whether there's an error, and after which events, but not which problem is reported or where.
+The proof of agreement has two gaps, and only tests cover them:
 
-These are proved for every document, in any encoding, with any limits, and with or without `omit_indentation`:
+- It leaves out a document that declares an encoding other than the one that its first bytes show. So it covers UTF-8 and UTF-16, but not ISO-8859-1, US-ASCII or the refusal of a wrong encoding.
+- If you set `max_tag_bytes`, it allows a `:tag_too_long` error at any point, and with `omit_indentation`, any white space just before that error. It would also let the parser ignore that limit.
 
-- Every end event has the name of the latest unclosed start event, and none is unclosed at `:done`, in whatever order you push, skip, gather and ask for events (`ends_match_starts` in proved.stet).
-- No start event has two attributes with the same namespace and local name.
-- The open elements, including any that are being skipped, never hold more than `max_open_bytes`.
-- `namespace_of` returns what the nearest declaration among the open elements says, leaving out those that are being skipped.
-- `matches` compares just the namespace and the local name, and `attribute` finds the attribute that matches.
-- You get a record exactly when the size that the parser counts is within your limit, and once it's over, none of the record is kept. That it counts the right total is only tested, so the proof would let it call an element too large that isn't.
-- A record's text children are never empty or next to each other. `attribute`, `child`, `children_named` and `text` return what the table above says.
-- A record is made with the declarations in force at its start tag, and its `namespace_of` returns the nearest one. That it still has them when you get it is only tested.
-- After `skip` or `gather`, you get nothing but `:need_input` or an error until the element's end.
-- Once `next` has failed, it always fails with the same problem and position, and what you push isn't kept.
-- Turning a place in the text into a line and a column counts all the text before it, however long ago that was read. Choosing the place for an error, an event or a record is only tested.
-- `next` never loops forever. Apart from the checks below, no document can take an index, a slice or a sum in this package out of range.
+Within those bounds, this is how each part stands.
 
-## What's checked at run time
+| Part | What's proved | What's only tested |
+|-|-|-|
+| Events | Once adjacent text is joined, you get the document's events, however it's cut. Every end matches the latest unclosed start. | Each event comes as soon as its last byte is pushed. |
+| Names | Each prefix means what its nearest declaration says. A start event has all of its tag's ordinary attributes, and no two have the same namespace and local name. | |
+| Errors | You get `:done` exactly when the document is well formed and within `max_depth` and `max_open_bytes`, whatever you skip or gather. An error never changes once you've had it. | The right problem is reported, and it's the same however you cut, skip, gather or omit indentation. |
+| Positions | A place in the text is turned into the right line and column. | The right place is chosen for each error, event and record. |
+| Skipping | `skip` and `gather` drop the rest of the element from the events, and nothing else. | |
+| Records | An element that's gathered to its end has an outcome. A record's children are exactly the events inside it, and their names, attributes and text never count more than your limit. A record's calls answer correctly from what it holds. | A record has its own element's name, attributes and declarations. Its size is added up right, so one that fits is never called too large. An outcome is given once, and never after an error or a skip. |
+| Indentation | `omit_indentation` leaves out each indentation of up to 1 MiB, and never loses or changes anything else. | White space is only held back while it may be indentation. |
+| Time and memory | `next` never loops forever, and the open elements never hold more than `max_open_bytes`. | Time is linear, memory stays flat on long documents, and the limits above keep the demo under 128 MB. |
 
-These aren't proved. If one fails, the parser panics.
+It's also proved that no document can take an index, a slice or a sum in this package out of range, apart from a few checks that are made at run time and panic if they fail. Those are that an error's or a tag's place is inside the text, that `gather` can read its tag a second time, that lines, columns and a tag's attributes count under 2^56, and that an element's size is under 2^63.
 
-- That you don't `push` after `finish`, `skip` with no element open, or `gather` unless `can_gather()`.
-- That an error's or a tag's offset is inside the text, and that `gather` can read its start tag a second time.
-- That a line, a column and the size of a tag's attributes are under 2^56, and an element's size under 2^63.
-
-## What's only tested
-
-- That src/plain/ says what the XML standards do. The parser is compared with a separate plain reader (tests/model.tests), and with expat on 100,000 generated documents (test/expat.py). The characters that are allowed in names, text and references are checked against the standard's lists (tests/characters.tests).
-- Which problem is reported and where, and that those are the same however the input is cut and whatever you skip or gather, with any limits. Generated and damaged documents are read in chunks of many sizes, and tests/positions.tests has errors far into long ones.
-- That `omit_indentation` changes no position or error, and that white space which `:tag_too_long` cuts short is judged by what there is of it. Generated and damaged documents are read with it and without it (tests/generated.tests). That it holds back only what may yet be indentation is tested on examples (tests/indentation.tests).
-- That a gathered element's own name and attributes are those of its start event, and that its size is counted right. Generated documents are compared with plain reading and with the separate reader (tests/generated.tests).
-- That each record keeps its own element's declarations (tests/records.tests).
-- That an error or a `skip` leaves no outcome, and that an outcome is only given once (tests/gathering.tests).
-- The positions of events and records, and when there's none (tests/positions.tests and tests/known_answers.tests).
-- That a document which is cut off inside a character gets the error that it would without that part (tests/generated.tests). That it's never done is proved, as above.
-- That a document in ISO-8859-1 says the same under each of that encoding's names (tests/generated.tests).
-- The encodings that the proof leaves out. A few examples in proved.stet check that it doesn't leave out ordinary documents.
-- That `max_tag_bytes` refuses every tag that's longer, and no other (tests/known_answers.tests). The proof would let the parser ignore it.
-- That a tag which breaks `max_open_bytes` and is also wrong in another way gets the other error (tests/open_bytes.tests).
-- That an event is available as soon as its last byte has been pushed. The proof would let the parser wait until `finish`.
-- That memory stays flat on long documents, and that awkward ones aren't slow, also when you gather and ask for every position, or omit indentation (test/large.py).
-- That long tags aren't slow in a JavaScript build (test/javascript.py).
-- That a program which imports the package can be released (slow/release.py). That takes minutes and the gate doesn't run it, so run it after changing the code or a claim.
-- That the limits recommended above keep the demo's memory under 128 MB, even if it omitted indentation (test/strangers.py), and still let honest feeds through (demo/main.tests).
-- That the demo and the two examples above are right (demo/main.tests and test/readme.py).
+The demo and the examples on this page are only tested. So is releasing a program that imports the package. `python3 slow/release.py` does that, and since it takes minutes, `stet test --scripts` leaves it out. Run it after you change the code or a claim.

@@ -9,7 +9,7 @@ from itertools import product
 from pathlib import Path
 from string import ascii_letters, digits
 
-from support import MB, MIB, build, peak_memory
+from support import MB, MIB, build, peak_memory, readme_examples
 
 MAX_MEMORY = 128 * MB
 MAX_TITLE = MIB
@@ -62,6 +62,7 @@ def check_largest_allowed(demo, omitting):
         Path("README.md").read_text(),
     )
     assert limits[0] in Path("demo/main.stet").read_text(), "the demo uses the recommended limits"
+    assert all(limits[0] in example for example in readme_examples()), "and so do the examples"
     size, depth, open_bytes = 1 << int(limits[1]), int(limits[2]), 1 << int(limits[3])
 
     for pattern in [" xmlns:#='#'", " xmlns:#='u'", "#" * 10]:
